@@ -1,0 +1,78 @@
+// What a call is charged: a rate by the minute, applied to a length that's been rounded up.
+
+// An amount of money, to a millionth of a cent.
+pub type Money = Decimal(8)
+pub type Rate = Money where it >= 0
+pub type Seconds = Int where 1 <= it <= 0xffff_ffff
+
+// A call is billed for `first` seconds at least, and then in steps of `next`. It's written 30/6.
+pub data Increment { first: Seconds, next: Seconds }
+
+pub data Tariff { per_minute: Rate, increment: Increment }
+
+// A charge counts sixtieths of a millionth of a cent. One second at any rate is a whole number of
+// those, so a charge is never rounded.
+pub type Charge = i128
+
+// Whether a bill can show this many seconds.
+spec fn Increment.is_billable(self, seconds: Int) -> Bool {
+  seconds >= @first and (seconds - @first) % @next == 0
+}
+
+pub fn Increment.billed_seconds(self, length: Seconds) -> Int {
+  claim result >= length and @is_billable(result)
+
+  // Nobody pays for a step that their call didn't reach.
+  claim result == @first or result - @next < length
+  claim never panics
+
+  if length <= @first { @first } else { @first + (length - @first).ceil_div(@next) * @next }
+}
+
+pub fn Tariff.charge(self, length: Seconds) -> Charge {
+  claim result == @per_minute.units * @increment.billed_seconds(length)
+  claim never panics
+
+  i128(@per_minute.units) * i128(@increment.billed_seconds(length))
+}
+
+// Hanging up sooner never costs more.
+pub proof fn longer_calls_cost_no_less(tariff: Tariff, shorter: Seconds, longer: Seconds) {
+  require shorter <= longer
+
+  claim tariff.charge(shorter) <= tariff.charge(longer)
+}
+
+Increment is Shown {
+  fn text(self) -> Text { "{@first}/{@next}" }
+}
+
+Tariff is Shown {
+  fn text(self) -> Text {
+    "{charge_text(i128(@per_minute.units) * 60)}/min {@increment}"
+  }
+}
+
+// Writes a charge in whole currency units, cut off after 13 places. A charge either ends within 10
+// places or repeats a 3 or a 6 from there on.
+pub fn charge_digits(charge: Charge) -> Text {
+  require charge >= 0
+
+  per_unit: i128 = 60 * 100_000_000
+  fraction = charge % per_unit * 10_000_000_000_000 / per_unit
+  "{charge / per_unit}.{Int(fraction).zero_pad(13)}"
+}
+
+// Writes a charge exactly, with four places at least. A digit that repeats forever is shown three
+// times or more, as in 0.011666...
+pub fn charge_text(charge: Charge) -> Text {
+  require charge >= 0
+
+  var text = charge_digits(charge)
+  shortest = text.size - 9
+  repeats = not text.ends_with("0")
+  surplus = if repeats { text.last_bytes(1).repeat(4) } else { "0" }
+  while text.size > shortest and text.ends_with(surplus) { text.truncate(text.size - 1) }
+  if repeats { text.add("...") }
+  text
+}

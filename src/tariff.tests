@@ -1,0 +1,28 @@
+fn billed(first: Seconds, next: Seconds, length: Seconds) -> Int {
+  Increment { first, next }.billed_seconds(length)
+}
+
+fn by_the_second(per_minute: Rate, length: Seconds) -> Text {
+  charge_text(Tariff { per_minute, increment: Increment { first: 1, next: 1 } }.charge(length))
+}
+
+test "a length is rounded up to the increment" {
+  expect [1, 60, 61].map(length => billed(60, 60, length)) == [60, 60, 120]
+  expect [1, 30, 31, 36, 37].map(length => billed(30, 6, length)) == [30, 30, 36, 36, 42]
+
+  // The steps count from the end of the first interval, and not from the start of the call.
+  expect billed(45, 10, 46) == 55
+}
+
+test "a charge is written exactly" {
+  expect by_the_second(0, 60) == "0.0000"
+  expect by_the_second(0.012, 90) == "0.0180"
+  expect by_the_second(12.34567891, 60) == "12.34567891"
+  expect by_the_second(0.01, 70) == "0.011666..."
+  expect by_the_second(20, 1) == "0.3333..."
+  expect by_the_second(0.00000001, 1) == "0.0000000001666..."
+}
+
+test "the longest call at the highest rate is still exact" {
+  expect by_the_second(92233720368.54775807, 0xffff_ffff) == "6602346874651466125.9370386775"
+}
