@@ -14,6 +14,8 @@ pub data Tariff { per_minute: Rate, increment: Increment }
 // those, so a charge is never rounded.
 pub type Charge = i128
 
+pub fn parse_seconds(text: Str) -> Seconds? { Seconds.of(try text.trim().parse_digits(10)) }
+
 // Whether a bill can show this many seconds.
 spec fn Increment.is_billable(self, seconds: Int) -> Bool {
   seconds >= @first and (seconds - @first) % @next == 0

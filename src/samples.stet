@@ -1,0 +1,106 @@
+// The call lengths that are tried, and the search among them for a call that one tariff charges
+// more for than another does.
+import ./tariff { Seconds, Tariff, parse_seconds }
+
+// Every length from `shortest` to `longest`.
+pub data Lengths { shortest: Seconds, longest: Seconds } where shortest <= longest
+
+pub data Samples { lengths: List<Lengths> }
+
+// A minute comes first, since it shows a difference in rates most plainly.
+pub fn Samples.standard() -> Samples {
+  Samples {
+    lengths: [Lengths { shortest: 60, longest: 60 }, Lengths { shortest: 1, longest: 3600 }],
+  }
+}
+
+pub spec fn Samples.has(self, length: Int) -> Bool {
+  any lengths in @lengths { lengths.shortest <= length <= lengths.longest }
+}
+
+// Returns the first sample for which `tariff` charges more than `than`.
+pub fn Samples.dearer_call(self, tariff: Tariff, than: Tariff) -> Seconds? {
+  claim if result is some(length) { @has(length) and tariff.charge(length) > than.charge(length) }
+  claim if result is none {
+    every length: Seconds {
+      if @has(length) { tariff.charge(length) <= than.charge(length) }
+    }
+  }
+
+  for lengths in @lengths {
+    if lengths.dearer_call(tariff, than) is some(length) { return length }
+  }
+
+  none
+}
+
+// A charge stays level until the next step of its increment, and the other charge never falls. So
+// only the first second of each step has to be priced.
+fn Lengths.dearer_call(self, tariff: Tariff, than: Tariff) -> Seconds? {
+  claim if result is some(length) {
+    @shortest <= length <= @longest and tariff.charge(length) > than.charge(length)
+  }
+
+  claim if result is none {
+    every length: Seconds {
+      if @shortest <= length <= @longest { tariff.charge(length) <= than.charge(length) }
+    }
+  }
+
+  var length: Int = @shortest
+  while length <= @longest and not stays_cheaper(tariff, than, length) {
+    invariant @shortest <= length
+    invariant every tried: Seconds {
+      if @shortest <= tried < length { tariff.charge(tried) <= than.charge(tried) }
+    }
+
+    if tariff.charge(length) > than.charge(length) { return length }
+    length = tariff.increment.billed_seconds(length) + 1
+  }
+
+  none
+}
+
+// Whether it's plain that `tariff` charges no more than `than` for any call from this length up.
+// That ends the search at once for most pairs of rows.
+fn stays_cheaper(tariff: Tariff, than: Tariff, length: Seconds) -> Bool {
+  claim if result {
+    every longer: Seconds {
+      if longer >= length { tariff.charge(longer) <= than.charge(longer) }
+    }
+  }
+
+  if tariff.per_minute > than.per_minute { return false }
+  if tariff.increment == than.increment { return true }
+
+  // The margin on the seconds that were spoken covers the most that rounding can add.
+  most_billed = max(tariff.increment.first, length + tariff.increment.next - 1)
+  i128(tariff.per_minute.units) * i128(most_billed) <= i128(than.per_minute.units) * i128(length)
+}
+
+Lengths is Shown {
+  fn text(self) -> Text {
+    if @shortest == @longest { "{@shortest}" } else { "{@shortest}-{@longest}" }
+  }
+}
+
+Samples is Shown {
+  fn text(self) -> Text { @lengths.map(lengths => "{lengths}").join(",") }
+}
+
+Samples is FromText {
+  misfit = "must be seconds from 1 up, or ranges of them, as in 30,60-180"
+
+  fn read(text: Str) -> Samples? {
+    var lengths = List<Lengths>()
+    for part in text.split(',') {
+      (from, to) = part.cut('-')
+      shortest = try parse_seconds(from)
+      longest = try parse_seconds(to else from)
+      if shortest > longest { return none }
+      lengths.push(Lengths { shortest, longest })
+    }
+
+    Samples { lengths }
+  }
+}

@@ -1,0 +1,43 @@
+import ./tariff { Increment, Money, Rate }
+
+fn priced(per_minute: Rate, first: Seconds, next: Seconds) -> Tariff {
+  Tariff { per_minute, increment: Increment { first, next } }
+}
+
+test "a dearer rate is shown on a call of one minute" {
+  expect Samples.standard().dearer_call(priced(0.02, 1, 1), than: priced(0.01, 1, 1)) == 60
+}
+
+test "an equal charge isn't dearer" {
+  expect Samples.standard().dearer_call(priced(0.02, 6, 6), than: priced(0.02, 60, 60)) is none
+}
+
+test "a lower rate can be dearer just after a step of its increment" {
+  expect Samples.standard().dearer_call(priced(0.01, 60, 60), than: priced(0.012, 60, 1)) == 61
+}
+
+test "only the samples are tried" {
+  samples = Samples.read("60,101-120") else panic("those are lengths")
+  expect samples.dearer_call(priced(0.01, 60, 60), than: priced(0.012, 60, 1)) is none
+}
+
+test "a list of lengths that makes no sense is refused" {
+  expect Samples.read(each("", "0", "5,", "-5", "9-3", "1-2-3", "1.5", "4294967296")) is none
+}
+
+type Small = Int where 1 <= it <= 12
+data SmallTariff { units: Small, first: Small, next: Small }
+
+fn SmallTariff.tariff(self) -> Tariff { priced(Money.units(@units), @first, @next) }
+
+test "the search finds the call that trying every length does" (
+  one: SmallTariff,
+  other: SmallTariff,
+  shortest: Small,
+) {
+  (tariff, than) = (one.tariff(), other.tariff())
+  dearer = List
+    .filled_by(200, at => at + 1)
+    .first_where(length => length >= shortest and tariff.charge(length) > than.charge(length))
+  expect Lengths { shortest, longest: 200 }.dearer_call(tariff, than) == dearer
+}
