@@ -1,0 +1,4 @@
+// Helpers that the tests of several modules share.
+import time { Date }
+
+pub fn day(text: Str) -> Date { Date.parse(text) else panic("that's a date") }
