@@ -8,6 +8,9 @@ pub type Prefix = Text where it.bytes.all(digit => '0' <= digit <= '9')
 // its numbers fall back on a shorter prefix.
 pub type Terms<T> = offered(T) | blocked | removed
 
+// The names of the suppliers that a call may be sent to, with the first choice first.
+pub type Route = List<Text>
+
 // A row holds from its effective date until the next row for its prefix does.
 pub data Row<T> {
   prefix: Prefix,

@@ -1,0 +1,147 @@
+// Reads rate sheets and routes from CSV. A sheet with any mistake in it is refused whole, since a
+// row that was skipped could be the one that loses money.
+import csv
+import time { Date }
+import ./sheet { Prefix, Route, Row, Sheet, Terms }
+import ./tariff { Increment, Money, Rate, Tariff, parse_seconds }
+
+pub data Mistake { line: Size, message: Text }
+pub data Refused { mistakes: List<Mistake> }
+
+type BadCell { message: Text }
+
+// Any other column is refused, because one such as an end date or a fee would change the answer.
+data Columns { required: List<Text>, optional: List<Text> }
+
+const rate_columns = Columns {
+  required: ["prefix", "rate", "increment", "effective"],
+  optional: ["announced", "destination", "note"],
+}
+
+const route_columns = Columns {
+  required: ["prefix", "suppliers", "effective"],
+  optional: ["destination", "note"],
+}
+
+pub fn rate_sheet(name: Str, text: Str) -> Sheet<Tariff> {
+  read_sheet(name, text, rate_columns, reader => {
+    keyword<Tariff>(cell(reader, "rate")) else :offered(read_tariff(reader))
+  })
+}
+
+pub fn route_sheet(name: Str, text: Str, suppliers: [Text]) -> Sheet<Route> {
+  read_sheet(name, text, route_columns, reader => {
+    keyword<Route>(cell(reader, "suppliers")) else :offered(read_route(reader, suppliers))
+  })
+}
+
+// Whether a route could name a supplier that's called this.
+pub fn is_supplier_name(name: Str) -> Bool {
+  not name.is_empty() and name == name.trim() and not name.has('>') and keyword<Route>(name) is none
+}
+
+fn read_sheet<T: Copy + Equal + Owned>(
+  name: Str,
+  text: Str,
+  columns: Columns,
+  read_terms: fn(csv.Reader) -> Terms<T> fails BadCell,
+) -> Sheet<T> {
+  var sheet = Sheet<T>.new(name), mistakes = List<Mistake>()
+  {
+    var reader = csv.named_reader(text, csv.guess_separator(text))
+    reader.rename_columns(column => column.trim().lower_ascii())
+    mistakes = header_mistakes(reader, columns)
+    if not mistakes.is_empty() { fail Refused { mistakes } }
+
+    while reader.next() {
+      if reader.row.all(each => each.is_blank()) { continue }
+      sheet.add(read_row(reader, read_terms(reader))) catch BadCell { message } {
+        mistakes.push(Mistake { line: reader.line, message })
+      }
+    }
+  } catch csv.ParseError { line, kind } {
+    mistakes.push(Mistake { line, message: "{kind.message()}" })
+  }
+
+  if not mistakes.is_empty() { fail Refused { mistakes } }
+  sheet
+}
+
+fn header_mistakes(reader: csv.Reader, columns: Columns) -> List<Mistake> {
+  known = columns.required + columns.optional
+  missing = columns.required
+    .filter(name => not reader.names.has(name))
+    .map(name => "there's no column called {name}")
+  unknown = reader.names
+    .filter(name => not known.has(name))
+    .map(name => "the column \"{name}\" isn't one of {known.join(", ")}")
+
+  (missing + unknown).map(message => Mistake { line: reader.line, message })
+}
+
+// An optional column that the sheet leaves out reads as blank.
+fn cell(reader: csv.Reader, column: Str) -> Str { (reader.get(column) else "").trim() }
+
+fn bad_cell(reader: csv.Reader, column: Str, expected: Str) -> BadCell {
+  BadCell { message: "{column} is \"{cell(reader, column)}\", but has to be {expected}" }
+}
+
+fn read_row<T>(reader: csv.Reader, take terms: Terms<T>) -> Row<T> {
+  Row {
+    prefix: parse_prefix(cell(reader, "prefix"))
+      else fail bad_cell(reader, "prefix", "digits, or * for every number"),
+    effective: read_date(reader, "effective"),
+    terms,
+    announced: if cell(reader, "announced") == "" { none } else { read_date(reader, "announced") },
+    destination: cell(reader, "destination"),
+    line: reader.line,
+  }
+}
+
+fn read_date(reader: csv.Reader, column: Str) -> Date {
+  Date.parse(cell(reader, column)) else fail bad_cell(reader, column, "a date such as 2027-01-31")
+}
+
+fn keyword<T>(text: Str) -> Terms<T>? {
+  if text.equals_no_case_ascii("blocked") { return :blocked }
+  if text.equals_no_case_ascii("removed") { return :removed }
+  none
+}
+
+fn read_tariff(reader: csv.Reader) -> Tariff {
+  Tariff {
+    per_minute: parse_rate(cell(reader, "rate"))
+      else fail bad_cell(reader, "rate", "a price with up to 8 decimals, blocked or removed"),
+    increment: parse_increment(cell(reader, "increment"))
+      else fail bad_cell(reader, "increment", "seconds from 1 up, such as 60/60 or 30/6"),
+  }
+}
+
+fn read_route(reader: csv.Reader, suppliers: [Text]) -> Route {
+  var route = List<Text>()
+  for part in cell(reader, "suppliers").split('>') {
+    name = part.trim()
+    if not suppliers.has(name) {
+      fail BadCell { message: "\"{name}\" isn't one of the suppliers: {suppliers.join(", ")}" }
+    }
+
+    if route.has(name) { fail BadCell { message: "{name} is on the route twice" } }
+    route.push(name)
+  }
+
+  route
+}
+
+fn parse_prefix(text: Str) -> Prefix? {
+  if text == "*" { return "" }
+  digits = text.trim_prefix("+")
+  if digits.is_empty() { none } else { Prefix.of(digits) }
+}
+
+fn parse_rate(text: Str) -> Rate? { Rate.of(try Money.read(text)) }
+
+// A lone number, such as 60, stands for 60/60.
+fn parse_increment(text: Str) -> Increment? {
+  (first, next) = text.cut('/')
+  Increment { first: try parse_seconds(first), next: try parse_seconds(next else first) }
+}

@@ -1,0 +1,77 @@
+import ./fixtures { day }
+
+const header = "prefix,rate,increment,effective\n"
+
+fn mistakes_in(text: Str) -> List<Text> {
+  _ = rate_sheet("rates.csv", text) catch refused {
+    return refused.mistakes.map(mistake => "{mistake.line}: {mistake.message}")
+  }
+
+  []
+}
+
+test "columns are found by name, however a spreadsheet wrote them" {
+  text = "\u{feff}Destination; Effective ;Prefix;Rate;Increment;Announced\r\n"
+    + "\"UK; mobile\";2027-02-01;+447; 0.0125 ;30/6;2027-01-02\r\n;;;;;\r\n"
+  expect rate_sheet("rates.csv", text).history("447") == [
+    Row {
+      prefix: "447",
+      effective: day("2027-02-01"),
+      terms: :offered(Tariff { per_minute: 0.0125, increment: Increment { first: 30, next: 6 } }),
+      announced: day("2027-01-02"),
+      destination: "UK; mobile",
+      line: 2,
+    },
+  ]
+}
+
+test "a prefix can be blocked or removed, and * is every number" {
+  sheet = rate_sheet("rates.csv", header + "*,Blocked,,2027-01-01\n01,removed,,2027-01-01")
+  expect sheet.history("")[0].terms is :blocked
+  expect sheet.history("01")[0].terms is :removed
+}
+
+test "a lone increment is both the first and the next" {
+  expect parse_increment("60") == Increment { first: 60, next: 60 }
+}
+
+test "a cell that can't be read exactly is refused" {
+  expect parse_prefix(each("", "+", "44-7", "4.4E+11", "44*", "٤٤")) is none
+  expect parse_rate(each("", "-0.01", "0.000000001", "0,01", "$1", "99999999999999")) is none
+  expect parse_increment(each("", "0/1", "1/0", "60/", "1/1/1", "-1", "4294967296")) is none
+}
+
+test "every bad row is named" {
+  rows = "44,x,1/1,2027-01-01\n\n33,1,1/1,2027-01-01\n1,1,1/1,2027-02-30\n1,1\n"
+  expect mistakes_in(header + rows) == [
+    "2: rate is \"x\", but has to be a price with up to 8 decimals, blocked or removed",
+    "5: effective is \"2027-02-30\", but has to be a date such as 2027-01-31",
+    "6: a row has a different number of cells than the header",
+  ]
+}
+
+test "a missing or unknown column is refused" {
+  expect mistakes_in("prefix,rate,effective,fee\n") == [
+    "1: there's no column called increment",
+    "1: the column \"fee\" isn't one of prefix, rate, increment, effective, announced, destination, note",
+  ]
+  expect not mistakes_in("").is_empty()
+}
+
+fn route_of(names: Str) -> Terms<Route> {
+  text = "prefix,suppliers,effective\n44,{names},2027-01-01"
+  route_sheet("routes.csv", text, ["alpha", "beta two"]).history("44")[0].terms
+}
+
+test "a route names known suppliers, once each" {
+  expect route_of("beta two > alpha") == :offered(["beta two", "alpha"])
+  expect route_of("blocked") is :blocked
+  expect route_of(each("", "gamma", "alpha >", "alpha > alpha")) fails Refused { .. }
+}
+
+test "a damaged sheet is read or refused, with no panic" (position: u16, new_byte: u8?) {
+  var bytes = concat([header, "44,0.01,30/6,2027-01-01\n\"*\",blocked,,2027-01-02\n"])
+  at = Int(position) % bytes.size
+  if new_byte is some(byte) { bytes[at] = byte } else { bytes.truncate(at) }
+  _ = mistakes_in(bytes.utf8_lossy())
+}
