@@ -1,4 +1,25 @@
 // Helpers that the tests of several modules share.
 import time { Date }
+import ./carrier { Carrier }
+import ./parse
+import ./sheet { Sheet }
+import ./tariff { Tariff }
 
 pub fn day(text: Str) -> Date { Date.parse(text) else panic("that's a date") }
+
+// Each row is a line of prefix, rate, increment, effective and announced. The first is line 2.
+pub fn rates(name: Str, rows: [Str]) -> Sheet<Tariff> {
+  parse.rate_sheet(name, "prefix,rate,increment,effective,announced\n{rows.join("\n")}")
+}
+
+pub fn carrier_of(customer: [Str], routes: [Str], alpha: [Str], beta: [Str] = []) -> Carrier {
+  routes_text = "prefix,suppliers,effective\n{routes.join("\n")}"
+  Carrier {
+    customer: rates("customer.csv", customer),
+    routes: parse.route_sheet("routes.csv", routes_text, ["alpha", "beta"]),
+    suppliers: Map.of_pairs([
+      ("alpha", rates("alpha.csv", alpha)),
+      ("beta", rates("beta.csv", beta)),
+    ]),
+  }
+}

@@ -1,0 +1,126 @@
+// Sets what a call earns against what it costs on its route, for one number on one date.
+import time { Date }
+import ./samples { Samples }
+import ./sheet { Prefix, Route, Row, Sheet }
+import ./tariff { Seconds, Tariff }
+
+// Every supplier that `routes` names has to be in `suppliers`.
+pub data Carrier {
+  customer: Sheet<Tariff>,
+  routes: Sheet<Route>,
+  suppliers: Map<Text, Sheet<Tariff>>,
+}
+
+// A tariff, and the row that offers it.
+pub data Price { tariff: Tariff, row: Row<Tariff> }
+
+// A call of `length` costs more than it earns. It's a fallback if an earlier supplier on the route
+// also carries the number.
+pub data Loss { sold: Price, supplier: Text, bought: Price, is_fallback: Bool, length: Seconds }
+
+// `route` is the row that matched, if any did.
+pub data NoRoute { sold: Price, route: Row<Route>? }
+
+pub type Verdict = not_sold | no_route(NoRoute) | carried(losses: List<Loss>)
+
+pub fn price(rates: Sheet<Tariff>, number: Prefix, date: Date) -> Price? {
+  claim result?.tariff == tariff_on(rates, number, date)
+  claim if result is some(found) { rates.lookup(number, date) == found.row }
+
+  row = try rates.lookup(number, date)
+  if row.terms is :offered(tariff) { Price { tariff, row } } else { none }
+}
+
+spec fn tariff_on(rates: Sheet<Tariff>, number: Prefix, date: Date) -> Tariff? {
+  if rates.lookup(number, date) is some(row) and row.terms is :offered(tariff) {
+    tariff
+  } else {
+    none
+  }
+}
+
+// What the supplier charges for the number, if it's on the number's route and will carry it.
+spec fn Carrier.cost(self, supplier: Text, number: Prefix, date: Date) -> Tariff? {
+  row = try @routes.lookup(number, date)
+  if row.terms is :offered(route) and route.has(supplier) {
+    tariff_on(try @suppliers.get(supplier), number, date)
+  } else {
+    none
+  }
+}
+
+spec fn Carrier.loses(self, supplier: Text, number: Prefix, date: Date, length: Seconds) -> Bool {
+  tariff_on(@customer, number, date) is some(sold)
+    and @cost(supplier, number, date) is some(bought)
+    and bought.charge(length) > sold.charge(length)
+}
+
+pub fn Carrier.judge(self, number: Prefix, date: Date, samples: Samples) -> Verdict {
+  claim (result is :not_sold) == (tariff_on(@customer, number, date) is none)
+
+  // A number that's sold has no route just when nobody will carry it.
+  claim if result is :no_route(_) {
+    every supplier: Text { @cost(supplier, number, date) is none }
+  }
+
+  claim if result is :carried(_) {
+    any supplier: Text { @cost(supplier, number, date) is not none }
+  }
+
+  // Every loss is real, and has the tariffs that apply.
+  claim if result is :carried(losses) {
+    every loss in losses {
+      samples.has(loss.length)
+        and @loses(loss.supplier, number, date, loss.length)
+        and tariff_on(@customer, number, date) == loss.sold.tariff
+        and @cost(loss.supplier, number, date) == loss.bought.tariff
+    }
+  }
+
+  // No sample call loses money unreported.
+  claim every supplier: Text {
+    every length: Seconds {
+      if samples.has(length) and @loses(supplier, number, date, length) {
+        result is :carried(losses) and any loss in losses { loss.supplier == supplier }
+      }
+    }
+  }
+
+  sold = price(@customer, number, date) else return :not_sold
+  row = @routes.lookup(number, date) else return :no_route(NoRoute { sold, route: none })
+  :offered(route) = row.terms else return :no_route(NoRoute { sold, route: row })
+
+  var losses = List<Loss>(), is_carried = false
+  for at, supplier in route {
+    invariant is_carried == any tried in route[..at] { @cost(tried, number, date) is not none }
+    invariant every tried in route[..at] {
+      every length: Seconds {
+        if samples.has(length) and @loses(tried, number, date, length) {
+          any loss in losses { loss.supplier == tried }
+        }
+      }
+    }
+
+    bought = price(@supplier_sheet(supplier), number, date) else continue
+    if samples.dearer_call(bought.tariff, than: sold.tariff) is some(length) {
+      losses.push(Loss { sold, supplier, bought, is_fallback: is_carried, length })
+    }
+
+    is_carried = true
+  }
+
+  if is_carried { :carried(losses) } else { :no_route(NoRoute { sold, route: row }) }
+}
+
+fn Carrier.supplier_sheet(self, supplier: Str) -> read Sheet<Tariff> {
+  @suppliers.get(supplier) else panic("routes are only read if their suppliers are known")
+}
+
+// Every date on which the verdict on a number could change, in order.
+pub fn Carrier.change_dates(self, number: Prefix) -> List<Date> {
+  var dates = @customer.change_dates(number) + @routes.change_dates(number)
+  for _, rates in @suppliers { dates.append(rates.change_dates(number)) }
+  dates.sort()
+  dates.dedup()
+  dates
+}
