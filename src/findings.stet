@@ -1,0 +1,72 @@
+// Checks every number on every date, and says which numbers have each problem, and when.
+import time { Date }
+import ./carrier { Carrier, Loss, NoRoute }
+import ./ranges { Range }
+import ./samples { Samples }
+import ./sheet { Prefix }
+
+// A problem that's over before `today` isn't reported.
+pub data Settings { today: Date, samples: Samples }
+
+pub type Problem = below_cost(Loss) | no_route(NoRoute)
+
+// A problem and the days on which it holds. It's gone on the day that it `ends`.
+pub data Spell { problem: Problem, begins: Date, ends: Date? }
+
+pub data Finding { range: Range, spell: Spell }
+
+// Returns the findings with the earliest first, and then by prefix.
+pub fn check(carrier: Carrier, settings: Settings) -> List<Finding> {
+  var prefixes = carrier.customer.prefixes() + carrier.routes.prefixes()
+  for _, rates in carrier.suppliers { prefixes.append(rates.prefixes()) }
+
+  var findings = walk(prefixes, number => routing_spells(carrier, number, settings))
+  findings.sort_by(finding => (finding.spell.begins, finding.range.prefix[..]))
+  findings
+}
+
+// The first day of the problem that isn't already past.
+pub fn Finding.example_date(self, today: Date) -> Date {
+  if @spell.begins > today { @spell.begins } else { today }
+}
+
+fn walk(take prefixes: List<Prefix>, spells_at: fn(Prefix) -> List<Spell>) -> List<Finding> {
+  ranges.walk(prefixes, spells_at).map(((range, spell)) => Finding { range, spell })
+}
+
+// Goes back in time from the last change, so that history is only priced for as long as it takes
+// to find when today's problems began.
+fn routing_spells(carrier: Carrier, number: Prefix, settings: Settings) -> List<Spell> {
+  var spells = List<Spell>(), next_change: Date? = none
+  for date in carrier.change_dates(number).reversed() {
+    is_past = next_change is some(end) and end <= settings.today
+    if is_past and not spells.any(spell => spell.begins == next_change) { break }
+
+    for problem in take routing_problems(carrier, number, date, settings.samples) {
+      continued =
+        spells.find_where(spell => spell.begins == next_change and spell.problem == problem)
+      if continued is some(at) {
+        spells[at].begins = date
+      } else if not is_past {
+        spells.push(Spell { problem, begins: date, ends: next_change })
+      }
+    }
+
+    next_change = date
+  }
+
+  spells
+}
+
+fn routing_problems(
+  carrier: Carrier,
+  number: Prefix,
+  date: Date,
+  samples: Samples,
+) -> List<Problem> {
+  match carrier.judge(number, date, samples) {
+    :not_sold => []
+    :no_route(gap) => [:no_route(gap)]
+    :carried(losses) => losses.map(loss => Problem.below_cost(loss))
+  }
+}
