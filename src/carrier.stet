@@ -11,8 +11,8 @@ pub data Carrier {
   suppliers: Map<Text, Sheet<Tariff>>,
 }
 
-// A tariff, and the row that offers it.
-pub data Price { tariff: Tariff, row: Row<Tariff> }
+// A tariff, with the row that offers it and the name of that row's sheet.
+pub data Price { tariff: Tariff, row: Row<Tariff>, sheet: Text }
 
 // A call of `length` costs more than it earns. It's a fallback if an earlier supplier on the route
 // also carries the number.
@@ -28,7 +28,7 @@ pub fn price(rates: Sheet<Tariff>, number: Prefix, date: Date) -> Price? {
   claim if result is some(found) { rates.lookup(number, date) == found.row }
 
   row = try rates.lookup(number, date)
-  if row.terms is :offered(tariff) { Price { tariff, row } } else { none }
+  if row.terms is :offered(tariff) { Price { tariff, row, sheet: rates.name } } else { none }
 }
 
 spec fn tariff_on(rates: Sheet<Tariff>, number: Prefix, date: Date) -> Tariff? {

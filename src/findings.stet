@@ -10,8 +10,24 @@ pub data Settings { today: Date, samples: Samples }
 
 pub type Problem = below_cost(Loss) | no_route(NoRoute)
 
+pub table Kind | title: Str {
+  below_cost   | "Below cost"
+  no_route     | "No route"
+}
+
+pub fn Problem.kind(self) -> Kind {
+  match self {
+    :below_cost(_) => :below_cost
+    :no_route(_) => :no_route
+  }
+}
+
 // A problem and the days on which it holds. It's gone on the day that it `ends`.
 pub data Spell { problem: Problem, begins: Date, ends: Date? }
+
+pub fn Spell.last_day(self) -> Date? {
+  (try @ends).plus_days(-1) else panic("a spell ends after it begins")
+}
 
 pub data Finding { range: Range, spell: Spell }
 

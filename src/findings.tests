@@ -6,11 +6,7 @@ const by_alpha: List<Str> = ["*,alpha,2020-01-01"]
 fn summary(carrier: Carrier) -> List<Text> {
   settings = Settings { today: day("2027-01-08"), samples: Samples.standard() }
   check(carrier, settings).map(finding => {
-    kind = match finding.spell.problem {
-      :below_cost(_) => "loss"
-      :no_route(_) => "no route"
-    }
-
+    kind = finding.spell.problem.kind().name
     except = finding.range.except.map(prefix => " -{prefix}").join("")
     ends = finding.spell.ends.map(date => "{date}") else ""
     "{kind} {finding.range.prefix}{except} {finding.spell.begins}..{ends}"
@@ -21,7 +17,7 @@ test "a pocket is found from the day that it begins until the day that it's gone
   carrier = carrier_of(customer: ["44,0.02,1/1,2026-01-01,"], routes: by_alpha, alpha: [
     "44,0.01,1/1,2026-01-01,", "4470,0.30,1/1,2027-02-01,", "4470,removed,,9999-12-31,",
   ])
-  expect summary(carrier) == ["loss 4470 2027-02-01..9999-12-31"]
+  expect summary(carrier) == ["below_cost 4470 2027-02-01..9999-12-31"]
 }
 
 test "a problem that's under way has its true start, and one that's over is left out" {
@@ -31,7 +27,7 @@ test "a problem that's under way has its true start, and one that's over is left
     alpha: ["1,0.03,1/1,2026-03-01,", "2,0.03,1/1,2026-03-01,", "2,0.02,1/1,2027-01-08,"],
     beta: ["1,0.01,1/1,2026-06-01,"],
   )
-  expect summary(carrier) == ["loss 1 2026-03-01.."]
+  expect summary(carrier) == ["below_cost 1 2026-03-01.."]
 }
 
 test "a sheet that isn't on the route doesn't split a finding" {
@@ -41,7 +37,7 @@ test "a sheet that isn't on the route doesn't split a finding" {
     alpha: ["4,0.03,1/1,2026-01-01,"],
     beta: ["441,0.01,1/1,2027-03-01,", "4420,0.01,1/1,2026-01-01,"],
   )
-  expect summary(carrier) == ["loss 44 -447 2026-01-01.."]
+  expect summary(carrier) == ["below_cost 44 -447 2026-01-01.."]
 }
 
 test "a gap in the routes that comes back is two findings" {
@@ -50,5 +46,5 @@ test "a gap in the routes that comes back is two findings" {
     routes: ["3,alpha,2027-01-11", "3,removed,2027-05-01"],
     alpha: ["3,0.01,1/1,2026-01-01,"],
   )
-  expect summary(carrier) == ["no route 33 2027-01-10..2027-01-11", "no route 33 2027-05-01.."]
+  expect summary(carrier) == ["no_route 33 2027-01-10..2027-01-11", "no_route 33 2027-05-01.."]
 }

@@ -84,11 +84,11 @@ Lengths is Shown {
   }
 }
 
-Samples is Shown {
+pub Samples is Shown {
   fn text(self) -> Text { @lengths.map(lengths => "{lengths}").join(",") }
 }
 
-Samples is FromText {
+pub Samples is FromText {
   misfit = "must be seconds from 1 up, or ranges of them, as in 30,60-180"
 
   fn read(text: Str) -> Samples? {

@@ -45,11 +45,11 @@ pub proof fn longer_calls_cost_no_less(tariff: Tariff, shorter: Seconds, longer:
   claim tariff.charge(shorter) <= tariff.charge(longer)
 }
 
-Increment is Shown {
+pub Increment is Shown {
   fn text(self) -> Text { "{@first}/{@next}" }
 }
 
-Tariff is Shown {
+pub Tariff is Shown {
   fn text(self) -> Text {
     "{charge_text(i128(@per_minute.units) * 60)}/min {@increment}"
   }
