@@ -1,24 +1,28 @@
 // Checks every number on every date, and says which numbers have each problem, and when.
 import time { Date }
 import ./carrier { Carrier, Loss, NoRoute }
+import ./notice { NoticeRule, Repricing }
 import ./ranges { Range }
 import ./samples { Samples }
-import ./sheet { Prefix }
+import ./sheet { Prefix, Sheet }
+import ./tariff { Tariff }
 
 // A problem that's over before `today` isn't reported.
-pub data Settings { today: Date, samples: Samples }
+pub data Settings { today: Date, samples: Samples, notice: NoticeRule }
 
-pub type Problem = below_cost(Loss) | no_route(NoRoute)
+pub type Problem = below_cost(Loss) | no_route(NoRoute) | short_notice(Repricing)
 
 pub table Kind | title: Str {
   below_cost   | "Below cost"
   no_route     | "No route"
+  short_notice | "Short notice"
 }
 
 pub fn Problem.kind(self) -> Kind {
   match self {
     :below_cost(_) => :below_cost
     :no_route(_) => :no_route
+    :short_notice(_) => :short_notice
   }
 }
 
@@ -37,6 +41,14 @@ pub fn check(carrier: Carrier, settings: Settings) -> List<Finding> {
   for _, rates in carrier.suppliers { prefixes.append(rates.prefixes()) }
 
   var findings = walk(prefixes, number => routing_spells(carrier, number, settings))
+
+  // The customer's sheet is about to be sent, but only a supplier's own dates say when it was.
+  proposed = NoticeRule { ..settings.notice, sent: settings.today }
+  findings.append(notice_findings(carrier.customer, proposed, settings))
+  for _, rates in carrier.suppliers {
+    findings.append(notice_findings(rates, settings.notice, settings))
+  }
+
   findings.sort_by(finding => (finding.spell.begins, finding.range.prefix[..]))
   findings
 }
@@ -50,12 +62,27 @@ fn walk(take prefixes: List<Prefix>, spells_at: fn(Prefix) -> List<Spell>) -> Li
   ranges.walk(prefixes, spells_at).map(((range, spell)) => Finding { range, spell })
 }
 
+// A repricing is a problem from its effective date until its notice has been served.
+fn notice_findings(rates: Sheet<Tariff>, rule: NoticeRule, settings: Settings) -> List<Finding> {
+  walk(rates.prefixes(), number => {
+    rule.early_repricings(rates, number, settings.samples)
+      .map(early => Spell {
+        problem: :short_notice(early),
+        begins: early.effective,
+        ends: rule.served_on(early.announced),
+      })
+      .filter(spell => not is_over(spell.ends, settings.today))
+  })
+}
+
+fn is_over(ends: Date?, today: Date) -> Bool { ends is some(end) and end <= today }
+
 // Goes back in time from the last change, so that history is only priced for as long as it takes
 // to find when today's problems began.
 fn routing_spells(carrier: Carrier, number: Prefix, settings: Settings) -> List<Spell> {
   var spells = List<Spell>(), next_change: Date? = none
   for date in carrier.change_dates(number).reversed() {
-    is_past = next_change is some(end) and end <= settings.today
+    is_past = is_over(next_change, settings.today)
     if is_past and not spells.any(spell => spell.begins == next_change) { break }
 
     for problem in take routing_problems(carrier, number, date, settings.samples) {

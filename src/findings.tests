@@ -4,7 +4,12 @@ const by_alpha: List<Str> = ["*,alpha,2020-01-01"]
 
 // One line for each finding on 2027-01-08: its kind, its range and its dates.
 fn summary(carrier: Carrier) -> List<Text> {
-  settings = Settings { today: day("2027-01-08"), samples: Samples.standard() }
+  settings = Settings {
+    today: day("2027-01-08"),
+    samples: Samples.standard(),
+    notice: NoticeRule { days: 7, covers_cuts: false },
+  }
+
   check(carrier, settings).map(finding => {
     kind = finding.spell.problem.kind().name
     except = finding.range.except.map(prefix => " -{prefix}").join("")
@@ -47,4 +52,16 @@ test "a gap in the routes that comes back is two findings" {
     alpha: ["3,0.01,1/1,2026-01-01,"],
   )
   expect summary(carrier) == ["no_route 33 2027-01-10..2027-01-11", "no_route 33 2027-05-01.."]
+}
+
+test "short notice lasts until it's served, and a supplier's needs a date of announcement" {
+  carrier = carrier_of(
+    customer: ["1,0.5,1/1,2026-01-01,", "1,0.6,1/1,2026-06-02,2026-06-01", "1,0.7,1/1,2027-01-09,"],
+    routes: by_alpha,
+    alpha: [
+      "1,0.01,1/1,2026-01-01,", "12,0.02,1/1,2027-01-09,", "13,0.02,1/1,2027-01-05,2027-01-04",
+    ],
+  )
+  expect summary(carrier)
+    == ["short_notice 13 2027-01-05..2027-01-11", "short_notice 1 2027-01-09..2027-01-15"]
 }

@@ -7,13 +7,14 @@ import system
 import time { Date }
 import ./carrier { Carrier }
 import ./findings { Finding, Settings }
+import ./notice { Days, NoticeRule }
 import ./parse
 import ./report
 import ./samples { Samples }
 import ./sheet { Sheet }
 import ./tariff { Tariff }
 
-// Finds number ranges that are sold below cost or without a route.
+// Finds number ranges that are sold below cost, sold without a route or repriced too soon.
 // Exits with 0 if there are none, 1 if there are some, and 2 if the input can't be used.
 data Options {
   customer: cli.File,        // the proposed rate sheet, as CSV
@@ -21,6 +22,8 @@ data Options {
   routes: cli.File,          // which suppliers carry each prefix
   date: Date?,               // the day of the check, if it isn't today in UTC
   lengths: Samples?,         // the calls to price, in seconds, if not 60,1-3600
+  notice_days: Days = 7,     // the notice that a rise needs
+  cuts_need_notice: Bool,    // ask the same notice of a cut
 }
 
 type SupplierFiles = List<cli.File> where it.size > 0
@@ -97,6 +100,7 @@ fn main() -> u8 {
   settings = Settings {
     today: options.date else time.date(Clock.now()),
     samples: options.lengths else Samples.standard(),
+    notice: NoticeRule { days: options.notice_days, covers_cuts: options.cuts_need_notice },
   }
 
   carrier = read_carrier(options) catch bad {

@@ -29,7 +29,8 @@ fn refusal(message: Str) -> CommandResult {
 test "sound sheets pass" with scenarios {
   with_tool(() => {
     expect check_sheets() == CommandResult {
-      stdout: "Checked from 2027-01-08 on, with calls of 60,1-3600 seconds.\nNo problems.\n",
+      stdout: "Checked from 2027-01-08 on, with calls of 60,1-3600 s and 7 days of notice.\n"
+        + "No problems.\n",
     }
   })
 }
@@ -50,6 +51,16 @@ test "--lengths chooses the calls that are priced" with scenarios {
       "A 29 s call to 44... on 2027-01-08 loses 0.000333... with alpha."
     )
     expect check_sheets("--lengths 0").exit_code == 2
+  })
+}
+
+test "the options set which changes need notice, and how much" with scenarios {
+  with_tool(() => {
+    write_file("customer.csv", header + "44,0.03,60,2026-01-01\n44,0.02,60,2027-01-09")
+    expect check_sheets().exit_code == 0
+    expect check_sheets("--cuts-need-notice").stdout.contains("falls on 2027-01-09, 1 day after")
+    expect check_sheets("--cuts-need-notice --notice-days 1").exit_code == 0
+    expect check_sheets("--notice-days=-1").exit_code == 2
   })
 }
 

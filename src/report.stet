@@ -3,6 +3,7 @@ import printf
 import time { Date }
 import ./carrier { Carrier, Loss, NoRoute, Price }
 import ./findings { Finding, Settings, Spell }
+import ./notice { Repricing }
 import ./ranges { Range }
 import ./sheet { Prefix, Row }
 import ./tariff { Seconds, charge_text }
@@ -16,6 +17,7 @@ pub fn paragraph(finding: Finding, carrier: Carrier, today: Date) -> Text {
   details = match finding.spell.problem {
     :below_cost(loss) => loss_lines(loss, example)
     :no_route(gap) => no_route_lines(gap, example, carrier.routes.name)
+    :short_notice(early) => notice_lines(early, finding.range.example)
   }
 
   title = finding.spell.problem.kind().title
@@ -37,7 +39,8 @@ pub fn summary(all: [Finding], settings: Settings) -> Text {
     "{all.size.with_noun("problem", "problems")}: {counts.join(", ")}."
   }
 
-  "Checked from {settings.today} on, with calls of {settings.samples} seconds.\n{outcome}"
+  notice = "{settings.notice.days.with_noun("day", "days")} of notice"
+  "Checked from {settings.today} on, with calls of {settings.samples} s and {notice}.\n{outcome}"
 }
 
 fn loss_lines(loss: Loss, example: Str) -> List<Text> {
@@ -73,6 +76,18 @@ fn no_route_reason(gap: NoRoute) -> Text {
   row = gap.route else return "no route matches it"
   :offered(route) = row.terms else return "its route is blocked"
   "it isn't offered by {route.join(" or ")}"
+}
+
+fn notice_lines(early: Repricing, example: Prefix) -> List<Text> {
+  is_rise = early.after.tariff.charge(early.length) > early.before.tariff.charge(early.length)
+  change = "{if is_rise { "rises" } else { "falls" }} on {early.effective}"
+  days = time.days_between(early.announced, early.effective)
+  gap = "{days.abs().with_noun("day", "days")} {if days < 0 { "before" } else { "after" }}"
+  [
+    "A {early.length} s call to {numbers_text(example)} {change}, {gap} the notice of {early.announced}.",
+    "from {call_text(early.before, early.length)}",
+    "to   {call_text(early.after, early.length)}",
+  ]
 }
 
 // Shows the working of a charge, as in "0.0200: 60 s at 0.0200/min 60/60 for 44 (rates.csv:2)".
