@@ -15,10 +15,15 @@ Below cost from 2027-02-01: 4470
   costs 0.3500: 60 s at 0.3500/min 60/60 for 4470 UK personal numbers (alpha.csv:7)
   This is an expensive pocket beneath 447.
 
+Conflict from 2027-02-01: 49
+  These rows take effect together, and disagree. The other checks use the last of them.
+  0.0140/min 60/60 for 49 Germany (customer.csv:10)
+  0.0190/min 60/60 for 49 Germany (customer.csv:11)
+
 No route from 2027-02-01: 53
   A call to 53... on 2027-02-01 is sold, but it isn't offered by alpha or beta.
   sold at 0.8000/min 60/60 for 53 Cuba (customer.csv:8)
   routed by * (routes.csv:2)
 
 Checked from 2027-01-08 on, with calls of 60,1-3600 s and 7 days of notice.
-4 problems: below cost 2, no route 1, short notice 1.
+5 problems: below cost 2, no route 1, short notice 1, conflict 1.

@@ -4,18 +4,24 @@ import ./carrier { Carrier, Loss, NoRoute }
 import ./notice { NoticeRule, Repricing }
 import ./ranges { Range }
 import ./samples { Samples }
-import ./sheet { Prefix, Sheet }
+import ./sheet { Conflict, Prefix, Route, Sheet }
 import ./tariff { Tariff }
 
 // A problem that's over before `today` isn't reported.
 pub data Settings { today: Date, samples: Samples, notice: NoticeRule }
 
-pub type Problem = below_cost(Loss) | no_route(NoRoute) | short_notice(Repricing)
+pub type Problem =
+  | below_cost(Loss)
+  | no_route(NoRoute)
+  | short_notice(Repricing)
+  | rate_conflict(Conflict<Tariff>)
+  | route_conflict(Conflict<Route>)
 
 pub table Kind | title: Str {
   below_cost   | "Below cost"
   no_route     | "No route"
   short_notice | "Short notice"
+  conflict     | "Conflict"
 }
 
 pub fn Problem.kind(self) -> Kind {
@@ -23,6 +29,7 @@ pub fn Problem.kind(self) -> Kind {
     :below_cost(_) => :below_cost
     :no_route(_) => :no_route
     :short_notice(_) => :short_notice
+    :rate_conflict(_) | :route_conflict(_) => :conflict
   }
 }
 
@@ -49,6 +56,7 @@ pub fn check(carrier: Carrier, settings: Settings) -> List<Finding> {
     findings.append(notice_findings(rates, settings.notice, settings))
   }
 
+  findings.append(conflict_findings(carrier, settings.today))
   findings.sort_by(finding => (finding.spell.begins, finding.range.prefix[..]))
   findings
 }
@@ -73,6 +81,26 @@ fn notice_findings(rates: Sheet<Tariff>, rule: NoticeRule, settings: Settings) -
       })
       .filter(spell => not is_over(spell.ends, settings.today))
   })
+}
+
+// A conflict is a fault in its sheet, so it's reported even if no call depends on it.
+fn conflict_findings(carrier: Carrier, today: Date) -> List<Finding> {
+  var in_rates = carrier.customer.conflicts()
+  for _, rates in carrier.suppliers { in_rates.append(rates.conflicts()) }
+
+  var findings = in_rates.map(each => conflict_finding(each, :rate_conflict(each)))
+  findings.append(
+    carrier.routes.conflicts().map(each => conflict_finding(each, :route_conflict(each)))
+  )
+  findings.filter(finding => not is_over(finding.spell.ends, today))
+}
+
+fn conflict_finding<T>(conflict: Conflict<T>, take problem: Problem) -> Finding {
+  row = conflict.rows[0]
+  Finding {
+    range: Range { prefix: row.prefix, except: [], example: row.prefix },
+    spell: Spell { problem, begins: row.effective, ends: conflict.ends },
+  }
 }
 
 fn is_over(ends: Date?, today: Date) -> Bool { ends is some(end) and end <= today }

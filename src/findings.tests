@@ -65,3 +65,14 @@ test "short notice lasts until it's served, and a supplier's needs a date of ann
   expect summary(carrier)
     == ["short_notice 13 2027-01-05..2027-01-11", "short_notice 1 2027-01-09..2027-01-15"]
 }
+
+test "a conflict is reported on any sheet, unless a later row has settled it" {
+  carrier = carrier_of(
+    customer: ["1,0.5,1/1,2027-03-01,2027-01-01", "1,0.5,1/1,2027-03-01,2027-01-02"],
+    routes: ["1,alpha > beta,2027-02-01", "1,beta > alpha,2027-02-01"],
+    alpha: ["1,0.1,1/1,2026-01-01,", "1,0.2,1/1,2026-01-01,", "1,0.1,1/1,2027-01-08,"],
+    beta: ["9,0.1,1/1,2026-01-01,", "9,0.1,6/6,2026-01-01,", "9,0.1,1/1,2027-01-09,"],
+  )
+  expect summary(carrier)
+    == ["conflict 9 2026-01-01..2027-01-09", "conflict 1 2027-02-01..", "conflict 1 2027-03-01.."]
+}

@@ -14,7 +14,7 @@ import ./samples { Samples }
 import ./sheet { Sheet }
 import ./tariff { Tariff }
 
-// Finds number ranges that are sold below cost, sold without a route or repriced too soon.
+// Finds number ranges sold below cost, sold without a route or repriced too soon, and conflicts.
 // Exits with 0 if there are none, 1 if there are some, and 2 if the input can't be used.
 data Options {
   customer: cli.File,        // the proposed rate sheet, as CSV

@@ -5,7 +5,7 @@ import ./carrier { Carrier, Loss, NoRoute, Price }
 import ./findings { Finding, Settings, Spell }
 import ./notice { Repricing }
 import ./ranges { Range }
-import ./sheet { Prefix, Row }
+import ./sheet { Conflict, Prefix, Row }
 import ./tariff { Seconds, charge_text }
 
 const exceptions_shown = 10
@@ -18,6 +18,8 @@ pub fn paragraph(finding: Finding, carrier: Carrier, today: Date) -> Text {
     :below_cost(loss) => loss_lines(loss, example)
     :no_route(gap) => no_route_lines(gap, example, carrier.routes.name)
     :short_notice(early) => notice_lines(early, finding.range.example)
+    :rate_conflict(conflict) => conflict_lines(conflict, tariff => "{tariff}")
+    :route_conflict(conflict) => conflict_lines(conflict, route => route.join(" > "))
   }
 
   title = finding.spell.problem.kind().title
@@ -88,6 +90,25 @@ fn notice_lines(early: Repricing, example: Prefix) -> List<Text> {
     "from {call_text(early.before, early.length)}",
     "to   {call_text(early.after, early.length)}",
   ]
+}
+
+fn conflict_lines<T>(conflict: Conflict<T>, offer_text: fn(T) -> Text) -> List<Text> {
+  var lines: List<Text> = [
+    "These rows take effect together, and disagree. The other checks use the last of them.",
+  ]
+
+  for row in conflict.rows {
+    terms: Text = match row.terms {
+      :offered(offer) => offer_text(offer)
+      :blocked => "blocked"
+      :removed => "removed"
+    }
+
+    announced = row.announced.map(date => ", announced {date}") else ""
+    lines.push("{terms} for {row_text(row, conflict.sheet)}{announced}")
+  }
+
+  lines
 }
 
 // Shows the working of a charge, as in "0.0200: 60 s at 0.0200/min 60/60 for 44 (rates.csv:2)".

@@ -102,3 +102,23 @@ pub fn Sheet.change_dates(self, number: Prefix) -> List<Date> {
   dates.dedup()
   dates
 }
+
+// Rows for one prefix and effective date that disagree, in the order they were added. `lookup` uses
+// the last of them, until the prefix's next row `ends` the conflict.
+pub data Conflict<T> { sheet: Text, rows: List<Row<T>>, ends: Date? }
+
+pub fn Sheet.conflicts<T: Copy + Equal>(self) -> List<Conflict<T>> {
+  var found = List<Conflict<T>>()
+  for _, rows in @histories {
+    var next = 0
+    for same_day in rows.chunks_by(row => row.effective) {
+      next += same_day.size
+      first = same_day[0]
+      if same_day.any(row => row.terms != first.terms or row.announced != first.announced) {
+        found.push(Conflict { sheet: @name, rows: same_day, ends: rows.get(next)?.effective })
+      }
+    }
+  }
+
+  found
+}

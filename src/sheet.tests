@@ -42,3 +42,16 @@ test "of two rows for one prefix and date, the later line is used" {
   sheet = sheet_of([("44", "2027-01-01", :offered(2)), ("44", "2027-01-01", :offered(1))])
   expect sheet.line_for("44", "2027-01-01") == 2
 }
+
+test "rows conflict if they share a prefix and a date, and disagree" {
+  sheet = sheet_of([
+    ("44", "2027-01-01", :offered(1)),
+    ("44", "2027-03-01", :offered(2)),
+    ("447", "2027-01-01", :offered(3)),
+    ("447", "2027-01-01", :offered(3)),
+    ("44", "2027-01-01", :blocked),
+    ("44", "2027-01-01", :offered(1)),
+  ])
+  expect sheet.conflicts().map(found => (found.rows.map(row => row.line), found.ends))
+    == [([1, 5, 6], day("2027-03-01"))]
+}
