@@ -1,4 +1,6 @@
 import ./fixtures { carrier_of, day }
+import ./model { Day, Line, Offer, Path, Start, World }
+import ./samples { Lengths }
 
 const by_alpha: List<Str> = ["*,alpha,2020-01-01"]
 
@@ -75,4 +77,112 @@ test "a conflict is reported on any sheet, unless a later row has settled it" {
   )
   expect summary(carrier)
     == ["conflict 9 2026-01-01..2027-01-09", "conflict 1 2027-02-01..", "conflict 1 2027-03-01.."]
+}
+
+// A fanned entry is ten rows, one for each next digit, which take every number of their prefix.
+data Entry<T> { start: Start, shape: Shape, day: Day, announced: Day?, offer: T }
+type Shape = plain | fanned | blocked | removed
+
+fn lines_of<T: Copy>(entries: [Entry<T>]) -> List<Line<T>> {
+  var lines = List<Line<T>>()
+  for entry in entries {
+    start = entry.start.digits
+    prefixes: List<Text> = if entry.shape is :fanned and start.size < 3 {
+      List.filled_by(10, digit => "{start}{digit}")
+    } else {
+      [start]
+    }
+
+    for prefix in prefixes {
+      lines.push(Line {
+        prefix,
+        day: entry.day,
+        announced: entry.announced,
+        offer: if entry.shape is :plain | :fanned { entry.offer } else { none },
+        is_removed: entry.shape is :removed,
+        line: lines.size + 2,
+      })
+    }
+  }
+
+  lines
+}
+
+fn csv_row<T>(line: Line<T>, offer: Text?, blank_cells: Str) -> Text {
+  terms = offer else "{if line.is_removed { "removed" } else { "blocked" }}{blank_cells}"
+  "{if line.prefix.is_empty() { "*" } else { line.prefix }},{terms},2027-01-0{line.day}"
+}
+
+fn rate_rows(lines: [Line<Offer>]) -> Text {
+  lines
+    .map(line => {
+      offer = line.offer.map(offer => "0.0{offer.cents},{offer.first}/{offer.next}")
+      "{csv_row(line, offer, ",")},{line.announced.map(date => "2027-01-0{date}") else ""}"
+    })
+    .join("\n")
+}
+
+fn in_model_words(spell: Spell) -> Text? {
+  problem = match spell.problem {
+    :below_cost(loss) => "loss: {loss.sold.row.line} {loss.supplier} {loss.bought.row.line} "
+      + "{loss.is_fallback} {loss.length} s"
+    :no_route(gap) => "no route: {gap.sold.row.line} {gap.route?.line else 0}"
+    :short_notice(early) => "rise: {early.after.sheet.trim_suffix(".csv")} "
+      + "{early.before.row.line} {early.after.row.line} {early.length} s"
+    :rate_conflict(_) | :route_conflict(_) => return none
+  }
+
+  "{problem}, {spell.begins.day}..{spell.ends.map(date => "{date.day}") else ""}"
+}
+
+fn Range.covers(self, number: Str) -> Bool {
+  number.starts_with(@prefix) and not @except.any(prefix => number.starts_with(prefix))
+}
+
+test "every number has just the problems that a plain checker finds" (
+  customer: [Entry<Offer>; 6],
+  routes: [Entry<Path>; 4],
+  alpha: [Entry<Offer>; 6],
+  beta: [Entry<Offer>; 4],
+) {
+  set_time_limit(120s)
+  world = World {
+    customer: lines_of(customer),
+    routes: lines_of(routes),
+    alpha: lines_of(alpha),
+    beta: lines_of(beta),
+  }
+
+  route_rows =
+    world.routes.map(line => csv_row(line, line.offer.map(path => "{path.suppliers}"), ""))
+  found = check(
+    carrier_of(
+      [rate_rows(world.customer)],
+      [route_rows.join("\n")],
+      [rate_rows(world.alpha)],
+      [rate_rows(world.beta)],
+    ),
+    Settings {
+      today: day("2027-01-0{model.today}"),
+      samples: Samples { lengths: [Lengths { shortest: 1, longest: model.longest_call }] },
+      notice: NoticeRule { days: model.notice_days, covers_cuts: false },
+    },
+  )
+
+  // Whatever digits follow an example, the number is in the range and has the problem.
+  var numbers = Set.of<Text>(["1110", "1150", "1200", "1250", "1500", "2000", "2500", "5000"])
+  for finding in found {
+    for rest in ["0000", "1111", "2222"] {
+      number = "{finding.range.example}{rest}"
+      expect finding.range.covers(number)
+      numbers.add(number[..4])
+    }
+  }
+
+  for number in numbers {
+    reported = found
+      .filter(finding => finding.range.covers(number))
+      .filter_map(finding => in_model_words(finding.spell))
+    expect (number, reported.sorted()) == (number, world.problems(number).sorted())
+  }
 }
