@@ -10,6 +10,9 @@ import ./tariff { Tariff }
 // A problem that's over before `today` isn't reported.
 pub data Settings { today: Date, samples: Samples, notice: NoticeRule }
 
+// The customer's sheet is about to be sent, but only a supplier's own dates say when its sheet was.
+pub fn Settings.customer_notice(self) -> NoticeRule { NoticeRule { ..@notice, sent: @today } }
+
 pub type Problem =
   | below_cost(Loss)
   | no_route(NoRoute)
@@ -49,9 +52,7 @@ pub fn check(carrier: Carrier, settings: Settings) -> List<Finding> {
 
   var findings = walk(prefixes, number => routing_spells(carrier, number, settings))
 
-  // The customer's sheet is about to be sent, but only a supplier's own dates say when it was.
-  proposed = NoticeRule { ..settings.notice, sent: settings.today }
-  findings.append(notice_findings(carrier.customer, proposed, settings))
+  findings.append(notice_findings(carrier.customer, settings.customer_notice(), settings))
   for _, rates in carrier.suppliers {
     findings.append(notice_findings(rates, settings.notice, settings))
   }

@@ -95,6 +95,16 @@ fn print_report(found: [Finding], carrier: Carrier, settings: Settings) {
   })
 }
 
+// A sheet of nothing but new rows would otherwise pass the check of notice in silence.
+fn warn_of_early_starts(customer: Sheet<Tariff>, settings: Settings) {
+  count = settings.customer_notice().count_early_starts(customer, settings.today)
+  if count == 0 { return }
+  io.print_error(
+    "ratecheck: notice wasn't checked for {count.with_noun("prefix", "prefixes")} with no earlier "
+      + "price in {customer.name}. Add the rows that are in force, if there are any."
+  )
+}
+
 fn main() -> u8 {
   options = cli.read<Options>("ratecheck", reject_repeats: true) catch e { return cli.report(e) }
   settings = Settings {
@@ -116,5 +126,6 @@ fn main() -> u8 {
     return io.report(3, "ratecheck: the report is incomplete: {e}")
   }
 
+  warn_of_early_starts(carrier.customer, settings)
   if found.is_empty() { 0 } else { 1 }
 }

@@ -64,6 +64,17 @@ test "the options set which changes need notice, and how much" with scenarios {
   })
 }
 
+test "a sheet with no earlier prices passes with a warning" with scenarios {
+  with_tool(() => {
+    write_file("customer.csv", header + "44,0.03,60,2027-01-14\n441,0.03,60,2027-01-15")
+    result = check_sheets()
+    expect result.exit_code == 0
+    expect result.stderr
+      == "ratecheck: notice wasn't checked for 1 prefix with no earlier price in "
+        + "customer.csv. Add the rows that are in force, if there are any.\n"
+  })
+}
+
 test "input that can't be used gives 2, and no report" with scenarios {
   with_tool(() => {
     expect check_sheets("beta.csv") == refusal("\"beta.csv\": no such file or folder")

@@ -43,6 +43,21 @@ pub fn NoticeRule.early_repricings(
   found
 }
 
+// Counts the prefixes that go on sale too soon for a change of price, with no earlier price to
+// compare. They're either new destinations or a sign that the sheet leaves out the rows in force.
+pub fn NoticeRule.count_early_starts(self, rates: Sheet<Tariff>, today: Date) -> Int {
+  rates.prefixes().count(prefix => {
+    for effective in rates.change_dates(prefix) {
+      first = price(rates, prefix, effective) else continue
+      if first.row.prefix != prefix { return false }
+      announced = @late_announcement(rates, prefix, effective, first) else return false
+      return time.days_between(announced, today) < @days
+    }
+
+    false
+  })
+}
+
 // The first day on which a change may take effect, or none if that's past the calendar's end.
 pub fn NoticeRule.served_on(self, announced: Date) -> Date? { announced.plus_days(@days) }
 
