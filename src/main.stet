@@ -12,6 +12,7 @@ import ./parse
 import ./report
 import ./samples { Samples }
 import ./sheet { Sheet }
+import ./spreadsheet
 import ./tariff { Tariff }
 
 // Finds number ranges sold below cost, sold without a route or repriced too soon, and conflicts.
@@ -24,6 +25,7 @@ data Options {
   lengths: Samples?,         // the calls to price, in seconds, if not 60,1-3600
   notice_days: Days = 7,     // the notice that a rise needs
   cuts_need_notice: Bool,    // ask the same notice of a cut
+  csv: Bool,                 // print the findings as CSV
 }
 
 type SupplierFiles = List<cli.File> where it.size > 0
@@ -85,8 +87,10 @@ fn read_carrier(options: Options) -> Carrier {
   Carrier { customer, routes, suppliers }
 }
 
-fn print_report(found: [Finding], carrier: Carrier, settings: Settings) {
+fn print_report(found: [Finding], carrier: Carrier, settings: Settings, as_csv: Bool) {
   io.with_stdout(add => {
+    if as_csv { return add(spreadsheet.text(found, carrier, settings.today)) }
+
     for finding in found {
       add("{report.paragraph(finding, carrier, settings.today)}\n\n")
     }
@@ -122,7 +126,7 @@ fn main() -> u8 {
   }
 
   found = findings.check(carrier, settings)
-  print_report(found, carrier, settings) catch e {
+  print_report(found, carrier, settings, as_csv: options.csv) catch e {
     return io.report(3, "ratecheck: the report is incomplete: {e}")
   }
 

@@ -75,6 +75,29 @@ test "a sheet with no earlier prices passes with a warning" with scenarios {
   })
 }
 
+test "the report shortens a long list of exceptions, and the CSV has them all" with scenarios {
+  with_tool(() => {
+    blocked = List.filled_by(12, at => "55{at + 10},blocked,,2027-01-01\n").join("")
+    write_file("customer.csv", header + "55,0.02,60,2027-01-01\n" + blocked)
+    first_ten = "5510, 5511, 5512, 5513, 5514, 5515, 5516, 5517, 5518, 5519"
+    expect check_sheets().stdout.lines()[..2] == [
+      "No route from 2027-01-01: 55 except {first_ten} and 2 more",
+      "  A call to 553... on 2027-01-08 is sold, but no route matches it.",
+    ]
+    expect check_sheets("--csv").stdout.lines()[1]
+      == "no_route,55,{first_ten.replace(",", "")} "
+        + "5520 5521,2027-01-01,,553,2027-01-08,,,,,customer.csv:2"
+  })
+}
+
+test "a sheet can't send control characters to the terminal" with scenarios {
+  with_tool(() => {
+    row = "55,0.02,60,2027-01-01,\u{1b}[2J"
+    write_file("customer.csv", "prefix,rate,increment,effective,destination\n{row}")
+    expect check_sheets().stdout.contains("for 55 \u{fffd}[2J (customer.csv:2)")
+  })
+}
+
 test "input that can't be used gives 2, and no report" with scenarios {
   with_tool(() => {
     expect check_sheets("beta.csv") == refusal("\"beta.csv\": no such file or folder")

@@ -144,7 +144,7 @@ fn range_text(range: Range) -> Text {
   text
 }
 
-fn prefix_text(prefix: Prefix) -> Text {
+pub fn prefix_text(prefix: Prefix) -> Text {
   if prefix.is_empty() { "*" } else { prefix }
 }
 

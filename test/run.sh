@@ -21,5 +21,8 @@ expect_exit() {
 expect_exit 1
 diff "$example/report.txt" out
 
+expect_exit 1 --csv
+diff "$example/report.csv" out
+
 expect_exit 2 missing.csv
 grep -q 'no such file or folder' err
