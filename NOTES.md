@@ -20,3 +20,27 @@
 6. I'm told of every rise that comes with too little notice, even one that's hidden in a new
    prefix, a removed prefix or a new increment.
 7. A row that can't be read, or that contradicts another, is never passed over in silence.
+
+## Other rules
+- A call that earns exactly what it costs isn't a loss. Calls of no length aren't priced.
+- A supplier that has no price for a number is passed over, which is no problem if another on the
+  route has one.
+- Numbers are taken to be longer than any prefix, so 44 has no numbers of its own if 440 to 449 are
+  all listed.
+- A finding is about particular rows. When one of them is replaced, the finding ends, and another
+  begins if the problem remains. One that's under way shows the day on which it began.
+- A rise is any change that makes a sample call to a number dearer than at its last price, even if
+  the number was blocked in between. A first price and a withdrawal need no notice.
+- Notice counts calendar days, from the latest announcement of the row that sets the new price and
+  of the removal of any longer prefix. Short notice is reported until the period has been served.
+- A customer row with no `announced` date that takes effect on or after the day of the check is
+  announced on that day. A supplier's row is checked for notice only if it has that date.
+- If prefixes go on sale within the notice period and the sheet has no earlier price for them, a
+  warning on standard error counts them. It doesn't change the exit code.
+- Rows conflict if they have one prefix and effective date, and differ in rate, increment, suppliers
+  or date of announcement. The other checks use the last of them in the file.
+- A bad row, an unknown column, or a route that names a supplier with no sheet stops the check.
+  Increments and call lengths run from 1 to 4,294,967,295 seconds.
+- Cells may be separated by commas, semicolons, tabs or bars. Bytes that aren't UTF-8 are shown as
+  U+FFFD in a destination.
+- The report shows the first ten exceptions to a range, and the CSV has them all.
