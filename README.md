@@ -17,7 +17,7 @@ That prints [example/report.txt](example/report.txt), in which one of the findin
 
 Any number that starts with the digits before `...` shows the problem. Amounts are exact, and one
 that ends in `...` repeats its last digit forever. The exit code is 0 for no problems, 1 for some,
-2 for input that can't be used, and 3 or 101 if the report couldn't be written.
+2 for input that can't be used, and 3 if the report couldn't be written.
 
 | Option | What it sets |
 |-|-|

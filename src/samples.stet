@@ -49,7 +49,7 @@ fn Lengths.dearer_call(self, tariff: Tariff, than: Tariff) -> Seconds? {
 
   var length: Int = @shortest
   while length <= @longest and not stays_cheaper(tariff, than, length) {
-    invariant @shortest <= length
+    // No shorter call was dearer, even among those that were stepped over.
     invariant every tried: Seconds {
       if @shortest <= tried < length { tariff.charge(tried) <= than.charge(tried) }
     }
