@@ -1,15 +1,16 @@
 import ./fixtures { carrier_of, day }
-import ./model { Day, Line, Offer, Path, Start, World }
+import ./model
 import ./samples { Lengths }
+import ./worlds { Draw, date_text, numbers_starting, numbers_to_try, rate_rows, route_rows }
 
 const by_alpha: List<Str> = ["*,alpha,2020-01-01"]
 
 // One line for each finding on 2027-01-08: its kind, its range and its dates.
-fn summary(carrier: Carrier) -> List<Text> {
+fn summary(carrier: Carrier, covers_cuts: Bool = false) -> List<Text> {
   settings = Settings {
     today: day("2027-01-08"),
     samples: Samples.standard(),
-    notice: NoticeRule { days: 7, covers_cuts: false },
+    notice: NoticeRule { days: 7, covers_cuts },
   }
 
   check(carrier, settings).map(finding => {
@@ -68,6 +69,21 @@ test "short notice lasts until it's served, and a supplier's needs a date of ann
     == ["short_notice 13 2027-01-05..2027-01-11", "short_notice 1 2027-01-09..2027-01-15"]
 }
 
+test "a cut needs notice on every sheet, if it does on any" {
+  carrier = carrier_of(
+    customer: ["1,0.6,1/1,2026-01-01,", "1,0.5,1/1,2027-01-09,"],
+    routes: by_alpha,
+    alpha: ["1,0.02,1/1,2026-01-01,", "12,0.01,1/1,2027-01-10,2027-01-07"],
+    beta: ["2,0.02,1/1,2026-01-01,", "2,0.01,1/1,2027-01-11,2027-01-06"],
+  )
+  expect summary(carrier).is_empty()
+  expect summary(carrier, covers_cuts: true) == [
+    "short_notice 1 2027-01-09..2027-01-15",
+    "short_notice 12 2027-01-10..2027-01-14",
+    "short_notice 2 2027-01-11..2027-01-13",
+  ]
+}
+
 test "a conflict is reported on any sheet, unless a later row has settled it" {
   carrier = carrier_of(
     customer: ["1,0.5,1/1,2027-03-01,2027-01-01", "1,0.5,1/1,2027-03-01,2027-01-02"],
@@ -79,110 +95,65 @@ test "a conflict is reported on any sheet, unless a later row has settled it" {
     == ["conflict 9 2026-01-01..2027-01-09", "conflict 1 2027-02-01..", "conflict 1 2027-03-01.."]
 }
 
-// A fanned entry is ten rows, one for each next digit, which take every number of their prefix.
-data Entry<T> { start: Start, shape: Shape, day: Day, announced: Day?, offer: T }
-type Shape = plain | fanned | blocked | removed
-
-fn lines_of<T: Copy>(entries: [Entry<T>]) -> List<Line<T>> {
-  var lines = List<Line<T>>()
-  for entry in entries {
-    start = entry.start.digits
-    prefixes: List<Text> = if entry.shape is :fanned and start.size < 3 {
-      List.filled_by(10, digit => "{start}{digit}")
-    } else {
-      [start]
-    }
-
-    for prefix in prefixes {
-      lines.push(Line {
-        prefix,
-        day: entry.day,
-        announced: entry.announced,
-        offer: if entry.shape is :plain | :fanned { entry.offer } else { none },
-        is_removed: entry.shape is :removed,
-        line: lines.size + 2,
-      })
-    }
-  }
-
-  lines
-}
-
-fn csv_row<T>(line: Line<T>, offer: Text?, blank_cells: Str) -> Text {
-  terms = offer else "{if line.is_removed { "removed" } else { "blocked" }}{blank_cells}"
-  "{if line.prefix.is_empty() { "*" } else { line.prefix }},{terms},2027-01-0{line.day}"
-}
-
-fn rate_rows(lines: [Line<Offer>]) -> Text {
-  lines
-    .map(line => {
-      offer = line.offer.map(offer => "0.0{offer.cents},{offer.first}/{offer.next}")
-      "{csv_row(line, offer, ",")},{line.announced.map(date => "2027-01-0{date}") else ""}"
-    })
-    .join("\n")
-}
-
-fn in_model_words(spell: Spell) -> Text? {
-  problem = match spell.problem {
+// A spell as a line of text, for comparing with the plain checker's.
+fn Spell.outline(self) -> Text {
+  problem = match @problem {
     :below_cost(loss) => "loss: {loss.sold.row.line} {loss.supplier} {loss.bought.row.line} "
       + "{loss.is_fallback} {loss.length} s"
     :no_route(gap) => "no route: {gap.sold.row.line} {gap.route?.line else 0}"
-    :short_notice(early) => "rise: {early.after.sheet.trim_suffix(".csv")} "
-      + "{early.before.row.line} {early.after.row.line} {early.length} s"
-    :rate_conflict(_) | :route_conflict(_) => return none
+    :short_notice(early) => "repricing: {early.after.sheet} {early.before.row.line} "
+      + "{early.after.row.line} {early.length} s, announced {early.announced.day}"
+    :rate_conflict(each) => "conflict: {each.sheet} {each.rows.map(row => row.line)}"
+    :route_conflict(each) => "conflict: {each.sheet} {each.rows.map(row => row.line)}"
   }
 
-  "{problem}, {spell.begins.day}..{spell.ends.map(date => "{date.day}") else ""}"
+  "{problem}, {@begins.day}..{@ends.map(date => "{date.day}") else ""}"
 }
 
-fn Range.covers(self, number: Str) -> Bool {
-  number.starts_with(@prefix) and not @except.any(prefix => number.starts_with(prefix))
+fn model_outline(spell: model.Spell) -> Text {
+  problem = match spell.problem {
+    :loss(loss) => "loss: {loss.sold.line} {loss.bought.sheet} {loss.bought.line} "
+      + "{loss.is_fallback} {loss.length} s"
+    :no_route(sold, route) => "no route: {sold.line} {route?.line else 0}"
+    :repricing(early) => "repricing: {early.after.sheet}.csv {early.before.line} "
+      + "{early.after.line} {early.length} s, announced {early.announced}"
+    :rate_conflict(rows) => "conflict: {rows[0].sheet}.csv {rows.map(row => row.line)}"
+    :route_conflict(rows) => "conflict: {rows[0].sheet}.csv {rows.map(row => row.line)}"
+  }
+
+  "{problem}, {spell.begins}..{spell.ends.map(end => "{end}") else ""}"
 }
 
-test "every number has just the problems that a plain checker finds" (
-  customer: [Entry<Offer>; 6],
-  routes: [Entry<Path>; 4],
-  alpha: [Entry<Offer>; 6],
-  beta: [Entry<Offer>; 4],
-) {
+fn is_in(range: Range, number: Str) -> Bool {
+  number.starts_with(range.prefix) and not range.except.any(prefix => number.starts_with(prefix))
+}
+
+test "every number has just the problems that a plain checker finds" (draw: Draw) {
   set_time_limit(120s)
-  world = World {
-    customer: lines_of(customer),
-    routes: lines_of(routes),
-    alpha: lines_of(alpha),
-    beta: lines_of(beta),
-  }
-
-  route_rows =
-    world.routes.map(line => csv_row(line, line.offer.map(path => "{path.suppliers}"), ""))
+  world = draw.world()
   found = check(
     carrier_of(
       [rate_rows(world.customer)],
-      [route_rows.join("\n")],
+      [route_rows(world.routes)],
       [rate_rows(world.alpha)],
       [rate_rows(world.beta)],
     ),
     Settings {
-      today: day("2027-01-0{model.today}"),
+      today: day(date_text(world.today)),
       samples: Samples { lengths: [Lengths { shortest: 1, longest: model.longest_call }] },
-      notice: NoticeRule { days: model.notice_days, covers_cuts: false },
+      notice: NoticeRule { days: world.notice_days, covers_cuts: world.cuts_need_notice },
     },
   )
 
   // Whatever digits follow an example, the number is in the range and has the problem.
-  var numbers = Set.of<Text>(["1110", "1150", "1200", "1250", "1500", "2000", "2500", "5000"])
   for finding in found {
-    for rest in ["0000", "1111", "2222"] {
-      number = "{finding.range.example}{rest}"
-      expect finding.range.covers(number)
-      numbers.add(number[..4])
-    }
+    expect numbers_starting(finding.range.example).all(number => is_in(finding.range, number))
   }
 
-  for number in numbers {
-    reported = found
-      .filter(finding => finding.range.covers(number))
-      .filter_map(finding => in_model_words(finding.spell))
-    expect (number, reported.sorted()) == (number, world.problems(number).sorted())
+  for number in numbers_to_try(found.map(finding => finding.range.example)) {
+    reported =
+      found.filter(finding => is_in(finding.range, number)).map(finding => finding.spell.outline())
+    expected = world.spells(number).map(model_outline)
+    expect (number, reported.sorted()) == (number, expected.sorted())
   }
 }

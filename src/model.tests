@@ -12,29 +12,54 @@ pub table Start | digits: Str {
 
 // Days of January 2027. Rows take effect by the 8th, and nothing changes after that.
 pub type Day = Int where 1 <= it <= 8
-pub const today = 4
-pub const notice_days = 3
+pub type NoticeDays = Int where 0 <= it <= 5
 pub const longest_call = 14
 
 type Few = Int where 1 <= it <= 4
-pub data Offer { cents: Few, first: Few, next: Few }
+
+// A second costs `mills` thousandths of a currency unit.
+pub data Offer { mills: Few, first: Few, next: Few }
 
 pub table Path | suppliers: Str {
   alpha        | "alpha"
   beta         | "beta"
-  both         | "alpha>beta"
-  reversed     | "beta>alpha"
+  both         | "alpha > beta"
+  reversed     | "beta > alpha"
 }
 
 // A row with no offer is blocked, unless it's removed.
-pub data Line<T> { prefix: Text, day: Day, announced: Day?, offer: T?, is_removed: Bool, line: Int }
+pub data Line<T> {
+  sheet: Text,
+  line: Int,
+  prefix: Text,
+  day: Day,
+  announced: Day?,
+  offer: T?,
+  is_removed: Bool,
+}
 
 pub data World {
   customer: List<Line<Offer>>,
   routes: List<Line<Path>>,
   alpha: List<Line<Offer>>,
   beta: List<Line<Offer>>,
+  today: Day,
+  notice_days: NoticeDays,
+  cuts_need_notice: Bool,
 }
+
+pub data Loss { sold: Line<Offer>, bought: Line<Offer>, is_fallback: Bool, length: Int }
+pub data Repricing { before: Line<Offer>, after: Line<Offer>, announced: Int, length: Int }
+
+pub type Problem =
+  | loss(Loss)
+  | no_route(sold: Line<Offer>, route: Line<Path>?)
+  | repricing(Repricing)
+  | rate_conflict(List<Line<Offer>>)
+  | route_conflict(List<Line<Path>>)
+
+// The problem is gone on the day that it `ends`.
+pub data Spell { problem: Problem, begins: Int, ends: Int? }
 
 // The newest row for exactly this prefix. Of two for one day, it's the later line.
 fn newest<T: Copy>(rows: [Line<T>], prefix: Str, day: Int) -> Line<T>? {
@@ -55,88 +80,114 @@ fn matching<T: Copy>(rows: [Line<T>], number: Str, day: Int) -> Line<T>? {
   best
 }
 
-// In sixtieths of a cent.
-fn charge(offer: Offer, length: Int) -> Int {
-  var billed: Int = offer.first
-  while billed < length { billed += offer.next }
-  billed * offer.cents
+pub fn Offer.billed(self, length: Int) -> Int {
+  var billed: Int = @first
+  while billed < length { billed += @next }
+  billed
 }
+
+// In thousandths.
+pub fn Offer.charge(self, length: Int) -> Int { @billed(length) * @mills }
 
 fn first_dearer(offer: Offer, than: Offer) -> Int? {
   for length in 1..=longest_call {
-    if charge(offer, length) > charge(than, length) { return length }
+    if offer.charge(length) > than.charge(length) { return length }
   }
 
   none
 }
 
-fn World.routing_problems(self, number: Str, day: Int) -> List<Text> {
+fn World.routing_problems(self, number: Str, day: Int) -> List<Problem> {
   sold = matching(@customer, number, day) else return []
   selling = sold.offer else return []
-  route = matching(@routes, number, day) else return ["no route: {sold.line} 0"]
+  route = matching(@routes, number, day) else return [:no_route(sold, none)]
+  path = route.offer else return [:no_route(sold, route)]
 
-  var problems = List<Text>(), carriers = 0
-  for name in (route.offer?.suppliers else "").split('>') {
-    if name.is_empty() { continue }
+  var problems = List<Problem>(), carriers = 0
+  for name in path.suppliers.split_text(" > ") {
     bought = matching(if name == "alpha" { @alpha } else { @beta }, number, day) else continue
     buying = bought.offer else continue
     if first_dearer(buying, selling) is some(length) {
-      problems.push("loss: {sold.line} {name} {bought.line} {carriers > 0} {length} s")
+      problems.push(:loss(Loss { sold, bought, is_fallback: carriers > 0, length }))
     }
 
     carriers += 1
   }
 
-  if carriers == 0 { ["no route: {sold.line} {route.line}"] } else { problems }
+  if carriers == 0 { [:no_route(sold, route)] } else { problems }
 }
 
-fn rises(name: Str, rows: [Line<Offer>], number: Str) -> List<Text> {
-  var found = List<Text>(), last: Line<Offer>? = none
-  for day in 1..=8 {
-    row = matching(rows, number, day) else continue
-    offer = row.offer else continue
-
-    var announced = -99
-    for size in row.prefix.size..=number.size {
-      cause = newest(rows, number[..size], day) else continue
-      is_proposed = name == "customer" and cause.day >= today
-      announced = max(announced, cause.announced else if is_proposed { today } else { -99 })
-    }
-
-    served = announced + notice_days
-    if last is some(before)
-        and before.offer is some(was)
-        and day < served
-        and today < served
-        and first_dearer(offer, was) is some(length) {
-      found.push("rise: {name} {before.line} {row.line} {length} s, {day}..{served}")
-    }
-
-    last = row
-  }
-
-  found
-}
-
-// Every problem that the number has today or later, with the days on which it begins and ends.
-pub fn World.problems(self, number: Str) -> List<Text> {
+fn World.routing_spells(self, number: Str) -> List<Spell> {
   by_day = List.filled_by(9, day => @routing_problems(number, day))
-  var found = List<Text>()
+  var found = List<Spell>()
   for day in 1..=8 {
     for problem in by_day[day] {
       if by_day[day - 1].has(problem) { continue }
       var end = day
       while end <= 8 and by_day[end].has(problem) { end += 1 }
-      if end > 8 {
-        found.push("{problem}, {day}..")
-      } else if end > today {
-        found.push("{problem}, {day}..{end}")
+      found.push(Spell { problem, begins: day, ends: if end > 8 { none } else { end } })
+    }
+  }
+
+  found
+}
+
+fn World.repricings(self, rows: [Line<Offer>], number: Str) -> List<Spell> {
+  var found = List<Spell>(), last: Line<Offer>? = none
+  for day in 1..=8 {
+    after = matching(rows, number, day) else continue
+    offer = after.offer else continue
+
+    var announced = -99
+    for size in after.prefix.size..=number.size {
+      cause = newest(rows, number[..size], day) else continue
+      is_proposed = cause.sheet == "customer" and cause.day >= @today
+      announced = max(announced, cause.announced else if is_proposed { @today } else { -99 })
+    }
+
+    served = announced + @notice_days
+    if last is some(before) and before.offer is some(was) and day < served {
+      cut = if @cuts_need_notice { first_dearer(was, offer) } else { none }
+      if (first_dearer(offer, was) else cut) is some(length) {
+        problem: Problem = :repricing(Repricing { before, after, announced, length })
+        found.push(Spell { problem, begins: day, ends: served })
+      }
+    }
+
+    last = after
+  }
+
+  found
+}
+
+fn conflicts<T: Copy + Equal>(
+  rows: [Line<T>],
+  number: Str,
+  problem_of: fn(List<Line<T>>) -> Problem,
+) -> List<Spell> {
+  var found = List<Spell>()
+  for size in 0..=number.size {
+    history = rows.filter(row => row.prefix == number[..size])
+    for day in 1..=8 {
+      together = history.filter(row => row.day == day)
+      says = together.map(row => (row.offer, row.is_removed, row.announced))
+      if says.any(one => says.any(other => one != other)) {
+        ends = history.map(row => Int(row.day)).filter(later => later > day).min()
+        found.push(Spell { problem: problem_of(together), begins: day, ends })
       }
     }
   }
 
   found
-    + rises("customer", @customer, number)
-    + rises("alpha", @alpha, number)
-    + rises("beta", @beta, number)
+}
+
+// Every problem that the number has today or later.
+pub fn World.spells(self, number: Str) -> List<Spell> {
+  var found = @routing_spells(number) + conflicts(@routes, number, rows => :route_conflict(rows))
+  for sheet in [@customer, @alpha, @beta] {
+    found.append(@repricings(sheet, number))
+    found.append(conflicts(sheet, number, rows => :rate_conflict(rows)))
+  }
+
+  found.filter(spell => (spell.ends else 99) > @today)
 }

@@ -55,3 +55,10 @@ test "rows conflict if they share a prefix and a date, and disagree" {
   expect sheet.conflicts().map(found => (found.rows.map(row => row.line), found.ends))
     == [([1, 5, 6], day("2027-03-01"))]
 }
+
+test "one row that disagrees is a conflict, wherever it stands among those that agree" {
+  odd_one = each(0..4)
+  rates = List.filled_by(4, at => if at == odd_one { 2 } else { 1 })
+  sheet = sheet_of(rates.map(rate => ("44", "2027-01-01", :offered(rate))))
+  expect sheet.conflicts().map(found => found.rows.map(row => row.line)) == [[1, 2, 3, 4]]
+}
