@@ -1,7 +1,12 @@
 // These tests run the real main on a simulated machine.
+import csv
 import server/scenarios { CommandResult, run_command, start_command, write_file }
+import ./model { World }
+import ./wording
+import ./worlds { Draw, date_text, numbers_starting, numbers_to_try, rate_rows, route_rows }
 
 const header = "prefix,rate,increment,effective\n"
+const dated_header = "prefix,rate,increment,effective,announced\n"
 const sheets = "customer.csv in/alpha.csv --routes routes.csv"
 
 // Runs a scene on a machine whose sheets have no problems.
@@ -118,5 +123,75 @@ test "a reader that goes away ends the tool with 141" with scenarios {
     process = start_command(sheets)
     process.close_output()
     expect process.wait_for_exit(1m) == 141
+  })
+}
+
+// A finding as it's printed: the CSV's range, example and other cells, and the report's paragraph.
+data Printed { prefix: Text, except: List<Text>, example: Text, cells: List<Text>, paragraph: Text }
+
+fn Printed.covers(self, number: Str) -> Bool {
+  number.starts_with(@prefix) and not @except.any(prefix => number.starts_with(prefix))
+}
+
+fn Printed.range_text(self) -> Text {
+  var text = "{worlds.prefix_text(@prefix)}"
+  if @except.size > 0 { text.add(" except {@except.first_items(10).join(", ")}") }
+  if @except.size > 10 { text.add(" and {@except.size - 10} more") }
+  text
+}
+
+// Runs the command on a world's sheets, for the report and for the CSV, and reads both back.
+fn printed_for(world: World) -> List<Printed> {
+  write_file("customer.csv", dated_header + rate_rows(world.customer))
+  write_file("alpha.csv", dated_header + rate_rows(world.alpha))
+  write_file("beta.csv", dated_header + rate_rows(world.beta))
+  write_file("routes.csv", "prefix,suppliers,effective\n" + route_rows(world.routes))
+  command = "customer.csv alpha.csv beta.csv --routes routes.csv --date {date_text(world.today)} "
+    + "--lengths 1-{model.longest_call} --notice-days {world.notice_days}"
+    + if world.cuts_need_notice { " --cuts-need-notice" } else { "" }
+
+  (as_text, as_csv) = (run_command(command), run_command("{command} --csv"))
+  paragraphs = as_text.stdout.split_text("\n\n").list()
+  rows = copy csv.rows(as_csv.stdout, ',')[1..]
+  exit_code = if rows.is_empty() { 0 } else { 1 }
+  expect as_text.exit_code == exit_code and as_csv.exit_code == exit_code
+  expect paragraphs.size == rows.size + 1
+
+  // The earliest comes first, and then they go by prefix.
+  expect rows.map(row => (row[3], row[1])).is_sorted()
+
+  List.filled_by(rows.size, at => Printed {
+    prefix: rows[at][1].trim_prefix("*"),
+    except: rows[at][2].words().map(prefix => "{prefix}"),
+    example: rows[at][5].trim_prefix("*"),
+    cells: rows[at][..1] + rows[at][3..5] + rows[at][6..],
+    paragraph: paragraphs[at],
+  })
+}
+
+test "all that's printed is borne out by a plain checker" (draw: Draw) with scenarios {
+  set_time_limit(120s)
+  world = draw.world()
+  with_tool(() => {
+    printed = printed_for(world)
+
+    // Each printed example, priced afresh, gives that very row and paragraph.
+    for finding in printed {
+      for number in numbers_starting(finding.example) {
+        expect finding.covers(number)
+        same =
+          world.spells(number).filter(each => wording.cells(each, world.today) == finding.cells)
+        expect same.map(spell => {
+          wording.paragraph(spell, world.today, finding.range_text(), finding.example)
+        }) == [finding.paragraph]
+      }
+    }
+
+    // The printed ranges hold just the numbers that have their problems.
+    for number in numbers_to_try(printed.map(finding => finding.example)) {
+      shown = printed.filter(finding => finding.covers(number)).map(finding => finding.cells)
+      expected = world.spells(number).map(spell => wording.cells(spell, world.today))
+      expect (number, shown.sorted()) == (number, expected.sorted())
+    }
   })
 }
