@@ -95,6 +95,41 @@ test "the report shortens a long list of exceptions, and the CSV has them all" w
   })
 }
 
+test "a loss's example lies outside its range's exceptions" with scenarios {
+  with_tool(() => {
+    write_file("customer.csv", header + "44,0.005,60,2027-01-01\n441,0.02,60,2027-01-01")
+    expect check_sheets().stdout.lines()[..2] == [
+      "Below cost from 2027-01-01: 44 except 441",
+      "  A 60 s call to 442... on 2027-01-08 loses 0.0050 with alpha.",
+    ]
+    expect check_sheets("--csv").stdout.lines()[1]
+      == "below_cost,44,441,2027-01-01,,442,2027-01-08,alpha,60,"
+        + "0.0050000000000,0.0100000000000,customer.csv:2 in/alpha.csv:2"
+  })
+}
+
+test "a backdated rise comes before its notice, with an example that does rise" with scenarios {
+  with_tool(() => {
+    rows = "44,0.02,60,2026-01-01,\n441,0.02,60,2026-01-01,\n44,0.03,60,2027-01-05,2027-01-07"
+    write_file("customer.csv", dated_header + rows)
+    expect check_sheets().stdout.lines()[..2] == [
+      "Short notice from 2027-01-05 through 2027-01-13: 44 except 441",
+      "  A 60 s call to 442... rises on 2027-01-05, 2 days before the notice of 2027-01-07.",
+    ]
+  })
+}
+
+test "a supplier is a fallback if an earlier one on the route carries the number" with scenarios {
+  with_tool(() => {
+    write_file("beta.csv", header + "44,0.03,60,2027-01-01")
+    write_file("routes.csv", "prefix,suppliers,effective\n4,alpha > beta,2027-01-01")
+    expect check_sheets("beta.csv").stdout.contains("loses 0.0100 with the fallback beta.\n")
+
+    write_file("in/alpha.csv", header + "44,blocked,,2027-01-01")
+    expect check_sheets("beta.csv").stdout.contains("loses 0.0100 with beta.\n")
+  })
+}
+
 test "a sheet can't send control characters to the terminal" with scenarios {
   with_tool(() => {
     row = "55,0.02,60,2027-01-01,\u{1b}[2J"
@@ -108,6 +143,12 @@ test "input that can't be used gives 2, and no report" with scenarios {
     expect check_sheets("beta.csv") == refusal("\"beta.csv\": no such file or folder")
     expect check_sheets("in/alpha.csv")
       == refusal("in/alpha.csv: there's already a supplier called alpha")
+
+    write_file("bad.csv", header + "44,x,60,2027-01-01\n45,1,60,2027-01-01\n4x,1,60,2027-01-01")
+    expect check_sheets("bad.csv") == refusal(
+      "bad.csv:2: rate is \"x\", but has to be a price with up to 8 decimals, blocked or removed\n"
+        + "ratecheck: bad.csv:4: prefix is \"4x\", but has to be digits, or * for every number"
+    )
 
     write_file("removed.csv", header)
     expect check_sheets("removed.csv")

@@ -50,6 +50,21 @@ test "every bad row is named" {
   ]
 }
 
+test "one bad cell refuses the sheet, whatever its column and whatever the row offers" {
+  var cells: List<Text> = ["44", each("0.01", "blocked", "removed"), "60", "2027-01-01", ""]
+  column = each(0..5)
+  is_read = column != 2 or cells[1] == "0.01"  // Only a price has an increment.
+  cells[column] = "?"
+  text = "prefix,rate,increment,effective,announced\n33,1,1,2027-01-01,\n{cells.join(",")}"
+  expect mistakes_in(text).map(mistake => "{mistake.cut(':').0}")
+    == if is_read { ["3"] } else { [] }
+}
+
+test "a column that's there twice is refused, however it's spelled" {
+  expect mistakes_in("prefix,rate,increment,effective, Rate\n44,1,60,2027-01-01,2")
+    == ["1: two columns have the same name"]
+}
+
 test "a missing or unknown column is refused" {
   expect mistakes_in("prefix,rate,effective,fee\n") == [
     "1: there's no column called increment",

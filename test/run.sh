@@ -26,3 +26,10 @@ diff "$example/report.csv" out
 
 expect_exit 2 missing.csv
 grep -q 'no such file or folder' err
+
+# A report that's lost mustn't look like one that was written.
+if [ -w /dev/full ]; then
+  ln -sf /dev/full out
+  expect_exit 3
+  grep -q 'the report is incomplete' err
+fi
