@@ -8,6 +8,9 @@
   effect before the day of the check is taken as history, so a backdated rise needs that date.
 - **What is a configured route?** Here it's a sheet of prefixes, each with its suppliers in order.
   A call can fall back on any of them, so a loss on a fallback is reported too.
+- **Is a conflict still a problem once a later row has replaced it?** It can hide a rise: after rows
+  of 0.01 and 0.03 for one day, a new price of 0.02 is taken as a cut. Here it gets a warning, and
+  isn't a finding, so that a sheet isn't failed forever by its history.
 - **Which fraction of a cent?** A sixtieth of a millionth, so that no charge is ever rounded. A
   billing system that rounds each call to four or five places can differ by that rounding.
 
@@ -39,6 +42,8 @@
   warning on standard error counts them. It doesn't change the exit code.
 - Rows conflict if they have one prefix and effective date, and differ in rate, increment, suppliers
   or date of announcement. The other checks use the last of them in the file.
+- Conflicts that are over by the day of the check are counted in a warning on standard error, which
+  gives a `--date` that shows them. It doesn't change the exit code.
 - A bad row, an unknown column, or a route that names a supplier with no sheet stops the check.
   Increments and call lengths run from 1 to 4,294,967,295 seconds.
 - Cells may be separated by commas, semicolons, tabs or bars. Bytes that aren't UTF-8 are shown as

@@ -57,9 +57,16 @@ pub fn check(carrier: Carrier, settings: Settings) -> List<Finding> {
     findings.append(notice_findings(rates, settings.notice, settings))
   }
 
-  findings.append(conflict_findings(carrier, settings.today))
+  findings.append(
+    conflict_findings(carrier).filter(finding => not is_over(finding.spell.ends, settings.today))
+  )
   findings.sort_by(finding => (finding.spell.begins, finding.range.prefix[..]))
   findings
+}
+
+// The conflicts that `check` leaves out, since a later row has replaced them.
+pub fn settled_conflicts(carrier: Carrier, today: Date) -> List<Finding> {
+  conflict_findings(carrier).filter(finding => is_over(finding.spell.ends, today))
 }
 
 // The first day of the problem that isn't already past.
@@ -85,7 +92,7 @@ fn notice_findings(rates: Sheet<Tariff>, rule: NoticeRule, settings: Settings) -
 }
 
 // A conflict is a fault in its sheet, so it's reported even if no call depends on it.
-fn conflict_findings(carrier: Carrier, today: Date) -> List<Finding> {
+fn conflict_findings(carrier: Carrier) -> List<Finding> {
   var in_rates = carrier.customer.conflicts()
   for _, rates in carrier.suppliers { in_rates.append(rates.conflicts()) }
 
@@ -93,7 +100,7 @@ fn conflict_findings(carrier: Carrier, today: Date) -> List<Finding> {
   findings.append(
     carrier.routes.conflicts().map(each => conflict_finding(each, :route_conflict(each)))
   )
-  findings.filter(finding => not is_over(finding.spell.ends, today))
+  findings
 }
 
 fn conflict_finding<T>(conflict: Conflict<T>, take problem: Problem) -> Finding {

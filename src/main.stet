@@ -109,6 +109,16 @@ fn warn_of_early_starts(customer: Sheet<Tariff>, settings: Settings) {
   )
 }
 
+// A rise is measured from the last of a conflict's rows, so even one that's over can hide a rise.
+fn warn_of_settled_conflicts(carrier: Carrier, today: Date) {
+  settled = findings.settled_conflicts(carrier, today)
+  earliest = settled.map(finding => finding.spell.begins).min() else return
+  io.print_error(
+    "ratecheck: left out {settled.size.with_noun("conflict", "conflicts")} that later rows have "
+      + "settled. An old price may come from one, and --date {earliest} shows them all."
+  )
+}
+
 fn main() -> u8 {
   options = cli.read<Options>("ratecheck", reject_repeats: true) catch e { return cli.report(e) }
   settings = Settings {
@@ -131,5 +141,6 @@ fn main() -> u8 {
   }
 
   warn_of_early_starts(carrier.customer, settings)
+  warn_of_settled_conflicts(carrier, settings.today)
   if found.is_empty() { 0 } else { 1 }
 }

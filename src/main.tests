@@ -80,6 +80,26 @@ test "a sheet with no earlier prices passes with a warning" with scenarios {
   })
 }
 
+test "a settled conflict, which could hide a rise, passes with a warning" with scenarios {
+  with_tool(() => {
+    rows = "44,0.01,60,2026-01-01\n44,0.03,60,2026-01-01\n44,0.02,60,2027-01-08"
+    write_file("customer.csv", header + rows)
+    result = check_sheets()
+    expect result.exit_code == 0
+    expect result.stderr
+      == "ratecheck: left out 1 conflict that later rows have settled. An old price may come "
+        + "from one, and --date 2026-01-01 shows them all.\n"
+
+    routes = "4,blocked,2020-01-01\n4,alpha,2020-01-01\n4,alpha,2021-01-01"
+    write_file("routes.csv", "prefix,suppliers,effective\n" + routes)
+    expect check_sheets().stderr.starts_with("ratecheck: left out 2 conflicts")
+    expect check_sheets().stderr.ends_with("--date 2020-01-01 shows them all.\n")
+
+    earlier = run_command("{sheets} --date 2020-01-01")
+    expect earlier.stdout.ends_with("\n2 problems: conflict 2.\n") and earlier.stderr == ""
+  })
+}
+
 test "the report shortens a long list of exceptions, and the CSV has them all" with scenarios {
   with_tool(() => {
     blocked = List.filled_by(12, at => "55{at + 10},blocked,,2027-01-01\n").join("")
