@@ -41,8 +41,9 @@ pub fn Sheet.history(self, prefix: Str) -> [Row<T>] {
 pub fn Sheet.prefixes(self) -> List<Prefix> { @histories.keys() }
 
 pub fn Sheet.add<T: Copy + Equal>(edit self, take row: Row<T>) {
-  // The sheet gains that row, and loses none.
+  // The sheet gains that row, which overrides any for the same day, and loses none.
   claim is_permutation(@history((old row).prefix), (old self).history((old row).prefix) + [old row])
+  claim @latest((old row).prefix, (old row).effective) == old row
   claim every other: Text {
     other == (old row).prefix or @history(other) == (old self).history(other)
   }
@@ -107,17 +108,84 @@ pub fn Sheet.change_dates(self, number: Prefix) -> List<Date> {
 // the last of them, until the prefix's next row `ends` the conflict.
 pub data Conflict<T> { sheet: Text, rows: List<Row<T>>, ends: Date? }
 
+pub spec fn Row.contradicts<T: Equal>(self, other: Row<T>) -> Bool {
+  @prefix == other.prefix
+    and @effective == other.effective
+    and (@terms != other.terms or @announced != other.announced)
+}
+
+// Whether it has just the rows of one day in a prefix's history, they disagree, and it ends on the
+// day of the next row.
+pub spec fn Conflict.is_in<T: Equal>(self, history: [Row<T>]) -> Bool {
+  first = @rows.first() else return false
+  (any row in @rows { row.contradicts(first) })
+    and (every row in @rows { history.has(row) and row.effective == first.effective })
+    and (every row in history { row.effective != first.effective or @rows.has(row) })
+    and @ends == history.first_where(row => row.effective > first.effective)?.effective
+}
+
 pub fn Sheet.conflicts<T: Copy + Equal>(self) -> List<Conflict<T>> {
-  var found = List<Conflict<T>>()
-  for _, rows in @histories {
-    var next = 0
-    for same_day in rows.chunks_by(row => row.effective) {
-      next += same_day.size
-      first = same_day[0]
-      if same_day.any(row => row.terms != first.terms or row.announced != first.announced) {
-        found.push(Conflict { sheet: @name, rows: same_day, ends: rows.get(next)?.effective })
+  claim every conflict in result {
+    conflict.sheet == @name
+      and conflict.rows.first() is some(first)
+      and conflict.is_in(@history(first.prefix))
+  }
+
+  // No two rows contradict each other in silence.
+  claim every prefix: Text {
+    every one in @history(prefix) {
+      every other in @history(prefix) {
+        if one.contradicts(other) {
+          any conflict in result { conflict.rows.has(one) }
+        }
       }
     }
+  }
+
+  var found = List<Conflict<T>>()
+  for _, history in @histories { found.append(conflicts_in(@name, history)) }
+  found
+}
+
+fn conflicts_in<T: Copy + Equal>(sheet: Str, history: [Row<T>]) -> List<Conflict<T>> {
+  proved require every i in 0..history.size {
+    every j in i..history.size {
+      history[i].prefix == history[j].prefix and history[i].effective <= history[j].effective
+    }
+  }
+
+  claim every conflict in result { conflict.sheet == sheet and conflict.is_in(history) }
+  claim every one in history {
+    every other in history {
+      if one.contradicts(other) {
+        any conflict in result { conflict.rows.has(one) }
+      }
+    }
+  }
+
+  var found = List<Conflict<T>>(), from = 0
+  while history.get(from) is some(first) {
+    invariant 0 <= from <= history.size
+    invariant every i in 0..from {
+      every j in from..history.size { history[i].effective < history[j].effective }
+    }
+
+    invariant every conflict in found { conflict.sheet == sheet and conflict.is_in(history) }
+    invariant every i in 0..from {
+      every j in 0..from {
+        if history[i].contradicts(history[j]) {
+          any conflict in found { conflict.rows.has(history[i]) }
+        }
+      }
+    }
+
+    next = history.partition_point(row => row.effective <= first.effective)
+    same_day = history[from..next]
+    if same_day.any(row => row.terms != first.terms or row.announced != first.announced) {
+      found.push(Conflict { sheet, rows: same_day, ends: history.get(next)?.effective })
+    }
+
+    from = next
   }
 
   found
