@@ -1,7 +1,7 @@
 // Sets what a call earns against what it costs on its route, for one number on one date.
 import time { Date }
 import ./samples { Samples }
-import ./sheet { Prefix, Route, Row, Sheet }
+import ./sheet { Prefix, Route, Row, Sheet, is_rising }
 import ./tariff { Seconds, Tariff }
 
 // Every supplier that `routes` names has to be in `suppliers`.
@@ -25,13 +25,18 @@ pub type Verdict = not_sold | no_route(NoRoute) | carried(losses: List<Loss>)
 
 pub fn price(rates: Sheet<Tariff>, number: Prefix, date: Date) -> Price? {
   claim result?.tariff == tariff_on(rates, number, date)
-  claim if result is some(found) { rates.lookup(number, date) == found.row }
+  claim if result is some(found) { found.applies(rates, number, date) }
 
   row = try rates.lookup(number, date)
   if row.terms is :offered(tariff) { Price { tariff, row, sheet: rates.name } } else { none }
 }
 
-spec fn tariff_on(rates: Sheet<Tariff>, number: Prefix, date: Date) -> Tariff? {
+// Whether this is the sheet's price for the number on the date, with the row that sets it.
+pub spec fn Price.applies(self, rates: Sheet<Tariff>, number: Prefix, date: Date) -> Bool {
+  rates.lookup(number, date) == @row and @row.terms == :offered(@tariff) and @sheet == rates.name
+}
+
+pub spec fn tariff_on(rates: Sheet<Tariff>, number: Prefix, date: Date) -> Tariff? {
   if rates.lookup(number, date) is some(row) and row.terms is :offered(tariff) {
     tariff
   } else {
@@ -40,7 +45,7 @@ spec fn tariff_on(rates: Sheet<Tariff>, number: Prefix, date: Date) -> Tariff? {
 }
 
 // What the supplier charges for the number, if it's on the number's route and will carry it.
-spec fn Carrier.cost(self, supplier: Text, number: Prefix, date: Date) -> Tariff? {
+pub spec fn Carrier.cost(self, supplier: Text, number: Prefix, date: Date) -> Tariff? {
   row = try @routes.lookup(number, date)
   if row.terms is :offered(route) and route.has(supplier) {
     tariff_on(try @suppliers.get(supplier), number, date)
@@ -49,10 +54,41 @@ spec fn Carrier.cost(self, supplier: Text, number: Prefix, date: Date) -> Tariff
   }
 }
 
-spec fn Carrier.loses(self, supplier: Text, number: Prefix, date: Date, length: Seconds) -> Bool {
+pub spec fn Carrier.loses(
+  self,
+  supplier: Text,
+  number: Prefix,
+  date: Date,
+  length: Seconds,
+) -> Bool {
   tariff_on(@customer, number, date) is some(sold)
     and @cost(supplier, number, date) is some(bought)
     and bought.charge(length) > sold.charge(length)
+}
+
+pub spec fn Carrier.lacks_route(self, number: Prefix, date: Date) -> Bool {
+  tariff_on(@customer, number, date) is not none
+    and every supplier: Text { @cost(supplier, number, date) is none }
+}
+
+// Whether all that the loss says is true of the number on the date.
+pub spec fn Loss.is_real(self, carrier: Carrier, number: Prefix, date: Date) -> Bool {
+  @bought.tariff.charge(@length) > @sold.tariff.charge(@length)
+    and @sold.applies(carrier.customer, number, date)
+    and carrier.suppliers.get(@supplier) is some(rates)
+    and @bought.applies(rates, number, date)
+    and carrier.routes.lookup(number, date)?.terms is some(:offered(route))
+    and any at, name in route {
+      name == @supplier
+        and @is_fallback
+          == any earlier in route[..at] { carrier.cost(earlier, number, date) is not none }
+    }
+}
+
+pub spec fn NoRoute.is_real(self, carrier: Carrier, number: Prefix, date: Date) -> Bool {
+  carrier.lacks_route(number, date)
+    and @sold.applies(carrier.customer, number, date)
+    and @route == carrier.routes.lookup(number, date)
 }
 
 pub fn Carrier.judge(self, number: Prefix, date: Date, samples: Samples) -> Verdict {
@@ -77,6 +113,12 @@ pub fn Carrier.judge(self, number: Prefix, date: Date, samples: Samples) -> Verd
     }
   }
 
+  // The rows that are named are the ones that apply, and a fallback is called one.
+  claim if result is :no_route(gap) { gap.is_real(self, number, date) }
+  claim if result is :carried(losses) {
+    every loss in losses { loss.is_real(self, number, date) }
+  }
+
   // No sample call loses money unreported.
   claim every supplier: Text {
     every length: Seconds {
@@ -93,6 +135,7 @@ pub fn Carrier.judge(self, number: Prefix, date: Date, samples: Samples) -> Verd
   var losses = List<Loss>(), is_carried = false
   for at, supplier in route {
     invariant is_carried == any tried in route[..at] { @cost(tried, number, date) is not none }
+    invariant every loss in losses { loss.is_real(self, number, date) }
     invariant every tried in route[..at] {
       every length: Seconds {
         if samples.has(length) and @loses(tried, number, date, length) {
@@ -116,8 +159,16 @@ fn Carrier.supplier_sheet(self, supplier: Str) -> read Sheet<Tariff> {
   @suppliers.get(supplier) else panic("routes are only read if their suppliers are known")
 }
 
+pub spec fn Carrier.changes_only_on(self, dates: [Date], number: Prefix) -> Bool {
+  @customer.changes_only_on(dates, number)
+    and @routes.changes_only_on(dates, number)
+    and every _, rates in @suppliers { rates.changes_only_on(dates, number) }
+}
+
 // Every date on which the verdict on a number could change, in order.
 pub fn Carrier.change_dates(self, number: Prefix) -> List<Date> {
+  claim is_rising(result), @changes_only_on(result, number)
+
   var dates = @customer.change_dates(number) + @routes.change_dates(number)
   for _, rates in @suppliers { dates.append(rates.change_dates(number)) }
   dates.sort()

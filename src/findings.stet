@@ -1,11 +1,13 @@
 // Checks every number on every date, and says which numbers have each problem, and when.
+part proofs/findings
+
 import time { Date }
 import ./carrier { Carrier, Loss, NoRoute }
 import ./notice { NoticeRule, Repricing }
 import ./ranges { Range }
 import ./samples { Samples }
-import ./sheet { Conflict, Prefix, Route, Sheet }
-import ./tariff { Tariff }
+import ./sheet { Conflict, Prefix, Route, Sheet, is_rising }
+import ./tariff { Seconds, Tariff }
 
 // A problem that's over before `today` isn't reported.
 pub data Settings { today: Date, samples: Samples, notice: NoticeRule }
@@ -41,6 +43,34 @@ pub data Spell { problem: Problem, begins: Date, ends: Date? }
 
 pub fn Spell.last_day(self) -> Date? {
   (try @ends).plus_days(-1) else panic("a spell ends after it begins")
+}
+
+spec fn Spell.holds_on(self, date: Date) -> Bool {
+  @begins <= date and not (@ends is some(end) and end <= date)
+}
+
+// What can go wrong with a call, and has to be reported.
+spec type Harm = loses(supplier: Text, length: Seconds) | lacks_route
+
+spec fn Harm.befalls(self, carrier: Carrier, number: Prefix, date: Date, samples: Samples) -> Bool {
+  match self {
+    :loses(supplier, length) =>
+      samples.has(length) and carrier.loses(supplier, number, date, length)
+    :lacks_route => carrier.lacks_route(number, date)
+  }
+}
+
+spec fn Problem.reports(self, harm: Harm) -> Bool {
+  match harm {
+    :loses(supplier, _) => self is :below_cost(loss) and loss.supplier == supplier
+    :lacks_route => self is :no_route(_)
+  }
+}
+
+// Whether it's a loss or a missing route that the number does have on the date.
+spec fn Problem.is_real(self, carrier: Carrier, number: Prefix, date: Date) -> Bool {
+  self is :below_cost(loss) and loss.is_real(carrier, number, date)
+    or self is :no_route(gap) and gap.is_real(carrier, number, date)
 }
 
 pub data Finding { range: Range, spell: Spell }
@@ -116,25 +146,77 @@ fn is_over(ends: Date?, today: Date) -> Bool { ends is some(end) and end <= toda
 // Goes back in time from the last change, so that history is only priced for as long as it takes
 // to find when today's problems began.
 fn routing_spells(carrier: Carrier, number: Prefix, settings: Settings) -> List<Spell> {
-  var spells = List<Spell>(), next_change: Date? = none
-  for date in carrier.change_dates(number).reversed() {
-    is_past = is_over(next_change, settings.today)
-    if is_past and not spells.any(spell => spell.begins == next_change) { break }
+  claim every spell in result {
+    spell.is_current(settings.today) and spell.is_real(carrier, number)
+  }
 
-    for problem in take routing_problems(carrier, number, date, settings.samples) {
-      continued =
-        spells.find_where(spell => spell.begins == next_change and spell.problem == problem)
-      if continued is some(at) {
-        spells[at].begins = date
-      } else if not is_past {
-        spells.push(Spell { problem, begins: date, ends: next_change })
+  claim every date: Date {
+    if date >= settings.today {
+      leaves_nothing_out(result, carrier, number, date, settings.samples)
+    }
+  }
+
+  dates = carrier.change_dates(number)
+  var spells = List<Spell>(), next_change: Date? = none
+  for at, date in reverse dates {
+    invariant next_change == dates.get(at)
+    invariant every spell in spells {
+      spell.is_current(settings.today) and spell.is_real(carrier, number)
+    }
+
+    invariant every day: Date {
+      if day >= settings.today and is_over(next_change, day) {
+        leaves_nothing_out(spells, carrier, number, day, settings.samples)
       }
     }
 
+    is_past = is_over(next_change, settings.today)
+    if is_past and not spells.any(spell => spell.begins == next_change) { break }
+
+    problems = routing_problems(carrier, number, date, settings.samples)
+    proof stand_until_next_change(problems, carrier, number, dates, at, settings.samples)
+    add_earlier(edit spells, problems, date, next_change, settings.today)
     next_change = date
   }
 
+  prove every day: Date {
+    if every date in dates { date > day } { carrier.customer.lookup(number, day) is none }
+  }
+
   spells
+}
+
+// Adds the problems that hold from `begins` until `ends`. Each lengthens the spell that has it from
+// then on. If there's none, it makes a new one, unless it's over by today.
+fn add_earlier(
+  edit spells: List<Spell>,
+  take problems: List<Problem>,
+  begins: Date,
+  ends: Date?,
+  today: Date,
+) {
+  proved require not is_over(ends, begins), every spell in spells { spell.is_current(today) }
+
+  claim every spell in spells { spell.is_current(today) }
+  claim every spell in spells { spell.comes_from(old spells, old problems, begins, ends) }
+  claim every was in old spells { has_spell(spells, was.problem, was.begins, was.ends) }
+  claim is_over(ends, today)
+    or every problem in old problems { has_spell(spells, problem, begins, ends) }
+
+  for at, problem in take problems {
+    invariant every spell in spells { spell.is_current(today) }
+    invariant every spell in spells { spell.comes_from(old spells, old problems, begins, ends) }
+    invariant every was in old spells { has_spell(spells, was.problem, was.begins, was.ends) }
+    invariant is_over(ends, today)
+      or every done in (old problems)[..at] { has_spell(spells, done, begins, ends) }
+
+    if spells.find_where(spell => spell.begins == ends and spell.problem == problem)
+        is some(later) {
+      spells[later].begins = begins
+    } else if not is_over(ends, today) {
+      spells.push(Spell { problem, begins, ends })
+    }
+  }
 }
 
 fn routing_problems(
@@ -143,6 +225,8 @@ fn routing_problems(
   date: Date,
   samples: Samples,
 ) -> List<Problem> {
+  claim are_the_problems(result, carrier, number, date, samples)
+
   match carrier.judge(number, date, samples) {
     :not_sold => []
     :no_route(gap) => [:no_route(gap)]

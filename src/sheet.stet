@@ -94,14 +94,50 @@ pub fn Sheet.lookup<T: Equal>(self, number: Prefix, date: Date) -> read Row<T>? 
 
 // Every date on which a row that matches the number takes effect, in order.
 pub fn Sheet.change_dates(self, number: Prefix) -> List<Date> {
+  claim is_rising(result), @changes_only_on(result, number)
+
   var dates = List<Date>()
-  for size in 0..=number.size {
-    for row in @history(number[..size]) { dates.push(row.effective) }
+  for size in 0..number.size + 1 {
+    invariant every shorter in 0..size {
+      every row in @history(number[..shorter]) { dates.has(row.effective) }
+    }
+
+    dates.append(@history(number[..size]).map(row => row.effective))
   }
 
   dates.sort()
   dates.dedup()
   dates
+}
+
+pub spec fn is_rising(dates: [Date]) -> Bool {
+  every j in 0..dates.size {
+    every i in 0..j { dates[i] < dates[j] }
+  }
+}
+
+pub spec fn Sheet.changes_only_on<T>(self, dates: [Date], number: Prefix) -> Bool {
+  every size in 0..=number.size {
+    every row in @history(number[..size]) { dates.has(row.effective) }
+  }
+}
+
+// One date stands for all the others until the next change.
+pub proof fn holds_until_next_change<T: Equal>(
+  sheet: Sheet<T>,
+  number: Prefix,
+  dates: [Date],
+  from: Date,
+  to: Date,
+) {
+  require sheet.changes_only_on(dates, number)
+  require from <= to, every date in dates { date <= from or date > to }
+
+  claim sheet.lookup(number, from) == sheet.lookup(number, to)
+
+  prove every size in 0..=number.size {
+    sheet.latest(number[..size], from) == sheet.latest(number[..size], to)
+  }
 }
 
 // Rows for one prefix and effective date that disagree, in the order they were added. `lookup` uses

@@ -1,0 +1,148 @@
+// Why the dates that are asked about stand for all the others.
+part of findings
+
+// Whether it has a day that's today or later.
+spec fn Spell.is_current(self, today: Date) -> Bool {
+  @holds_on(@begins) and not is_over(@ends, today)
+}
+
+spec fn are_the_problems(
+  problems: [Problem],
+  carrier: Carrier,
+  number: Prefix,
+  date: Date,
+  samples: Samples,
+) -> Bool {
+  (every problem in problems { problem.is_real(carrier, number, date) }) and every harm: Harm {
+    if harm.befalls(carrier, number, date, samples) {
+      any problem in problems { problem.reports(harm) }
+    }
+  }
+}
+
+spec fn Spell.is_real(self, carrier: Carrier, number: Prefix) -> Bool {
+  every date: Date {
+    if @holds_on(date) { @problem.is_real(carrier, number, date) }
+  }
+}
+
+spec fn leaves_nothing_out(
+  spells: [Spell],
+  carrier: Carrier,
+  number: Prefix,
+  date: Date,
+  samples: Samples,
+) -> Bool {
+  every harm: Harm {
+    if harm.befalls(carrier, number, date, samples) {
+      any spell in spells { spell.holds_on(date) and spell.problem.reports(harm) }
+    }
+  }
+}
+
+// Whether one of the spells has the problem for all of this time.
+spec fn has_spell(spells: [Spell], problem: Problem, begins: Date, ends: Date?) -> Bool {
+  any spell in spells {
+    spell.problem == problem
+      and spell.begins <= begins
+      and (spell.ends is none or ends is some(end) and spell.ends is some(own) and end <= own)
+  }
+}
+
+// Whether each of its days is either from an earlier spell, or one on which `problems` hold.
+spec fn Spell.comes_from(
+  self,
+  spells: [Spell],
+  problems: [Problem],
+  begins: Date,
+  ends: Date?,
+) -> Bool {
+  every day: Date {
+    if @holds_on(day) {
+      problems.has(@problem) and begins <= day and not is_over(ends, day)
+        or any was in spells { was.problem == @problem and was.holds_on(day) }
+    }
+  }
+}
+
+// Whether the same rows decide both numbers on their dates, on every sheet.
+spec fn are_alike(
+  carrier: Carrier,
+  number: Prefix,
+  date: Date,
+  other: Prefix,
+  other_date: Date,
+) -> Bool {
+  carrier.customer.lookup(number, date) == carrier.customer.lookup(other, other_date)
+    and carrier.routes.lookup(number, date) == carrier.routes.lookup(other, other_date)
+    and every _, rates in carrier.suppliers {
+      rates.lookup(number, date) == rates.lookup(other, other_date)
+    }
+}
+
+proof fn alike_until_next_change(
+  carrier: Carrier,
+  number: Prefix,
+  dates: [Date],
+  from: Date,
+  to: Date,
+) {
+  require carrier.changes_only_on(dates, number)
+  require from <= to, every date in dates { date <= from or date > to }
+
+  claim are_alike(carrier, number, from, number, to)
+
+  sheet.holds_until_next_change(carrier.customer, number, dates, from, to)
+  sheet.holds_until_next_change(carrier.routes, number, dates, from, to)
+  prove every _, rates in carrier.suppliers {
+    rates.lookup(number, from) == rates.lookup(number, to)
+  } by {
+    sheet.holds_until_next_change(rates, number, dates, from, to)
+  }
+}
+
+proof fn alike_have_the_same_problems(
+  carrier: Carrier,
+  number: Prefix,
+  date: Date,
+  other: Prefix,
+  other_date: Date,
+  samples: Samples,
+) {
+  require are_alike(carrier, number, date, other, other_date)
+
+  claim every problem: Problem {
+    if problem.is_real(carrier, number, date) { problem.is_real(carrier, other, other_date) }
+  }
+
+  claim every harm: Harm {
+    if harm.befalls(carrier, other, other_date, samples) {
+      harm.befalls(carrier, number, date, samples)
+    }
+  }
+
+  prove every supplier: Text {
+    carrier.cost(supplier, number, date) == carrier.cost(supplier, other, other_date)
+  }
+}
+
+proof fn stand_until_next_change(
+  problems: [Problem],
+  carrier: Carrier,
+  number: Prefix,
+  dates: [Date],
+  at: Int,
+  samples: Samples,
+) {
+  require is_rising(dates), carrier.changes_only_on(dates, number), 0 <= at < dates.size
+  require are_the_problems(problems, carrier, number, dates[at], samples)
+
+  claim every day: Date {
+    if dates[at] <= day and not is_over(dates.get(at + 1), day) {
+      are_the_problems(problems, carrier, number, day, samples)
+    }
+  } by {
+    alike_until_next_change(carrier, number, dates, dates[at], day)
+    alike_have_the_same_problems(carrier, number, dates[at], number, day, samples)
+  }
+}
