@@ -1,9 +1,11 @@
 // Finds the changes of price that come too soon after they were announced. It compares what a
 // number is charged, and not rows, so a rise can't hide in a new prefix or a new increment.
+part proofs/notice
+
 import time { Date }
-import ./carrier { Price, price }
+import ./carrier { Price, price, tariff_on }
 import ./samples { Samples }
-import ./sheet { Prefix, Row, Sheet }
+import ./sheet { Prefix, Row, Sheet, is_rising }
 import ./tariff { Seconds, Tariff }
 
 pub type Days = Int where 0 <= it
@@ -21,15 +23,105 @@ pub data Repricing {
   length: Seconds,
 }
 
+// A change that needs notice, and whose notice came too late. Rows don't come into it, apart from
+// their dates of announcement.
+pub spec data LateChange { last_sold: Date, effective: Date, announced: Date, length: Seconds }
+
+pub spec fn LateChange.happens(
+  self,
+  rule: NoticeRule,
+  rates: Sheet<Tariff>,
+  number: Prefix,
+  samples: Samples,
+) -> Bool {
+  tariff_on(rates, number, @last_sold) is some(before)
+    and tariff_on(rates, number, @effective) is some(after)
+    and keeps_its_price(rates, number, @last_sold, @effective)
+    and samples.has(@length)
+    and (after.charge(@length) > before.charge(@length)
+      or rule.covers_cuts and after.charge(@length) < before.charge(@length))
+    and rule.announces(rates, number, @effective, @announced)
+    and time.epoch_day(@effective) < time.epoch_day(@announced) + rule.days
+}
+
+// Whether the number has no other price after `from` and before `until`. It may be off sale.
+spec fn keeps_its_price(rates: Sheet<Tariff>, number: Prefix, from: Date, until: Date) -> Bool {
+  from < until and every date: Date {
+    if from < date < until {
+      tariff_on(rates, number, date) is none
+        or tariff_on(rates, number, date) == tariff_on(rates, number, from)
+    }
+  }
+}
+
+// Whether the number's price on `date` rests on a row that was announced on `announced`: the one
+// that sets it, or the removal of a longer prefix.
+spec fn NoticeRule.announces(
+  self,
+  rates: Sheet<Tariff>,
+  number: Prefix,
+  date: Date,
+  announced: Date,
+) -> Bool {
+  rates.lookup(number, date) is some(deciding) and any size in deciding.prefix.size..=number.size {
+    @is_announced(rates.latest(number[..size], date), announced)
+  }
+}
+
+spec fn NoticeRule.is_announced(self, latest: Row<Tariff>?, on: Date) -> Bool {
+  latest is some(row)
+    and (row.announced == on or row.announced is none and @sent == on and row.effective >= on)
+}
+
+// Whether all that the repricing says is true of the number.
+pub spec fn Repricing.is_real(
+  self,
+  rule: NoticeRule,
+  rates: Sheet<Tariff>,
+  number: Prefix,
+  samples: Samples,
+) -> Bool {
+  @after.applies(rates, number, @effective) and any last_sold: Date {
+    @before.applies(rates, number, last_sold)
+      and LateChange {
+        last_sold,
+        effective: @effective,
+        announced: @announced,
+        length: @length,
+      }.happens(rule, rates, number, samples)
+  }
+}
+
+pub spec fn Repricing.reports(self, change: LateChange) -> Bool {
+  @effective == change.effective and @announced >= change.announced
+}
+
 pub fn NoticeRule.early_repricings(
   self,
   rates: Sheet<Tariff>,
   number: Prefix,
   samples: Samples,
 ) -> List<Repricing> {
+  claim every early in result { early.is_real(self, rates, number, samples) }
+  claim every change: LateChange {
+    if change.happens(self, rates, number, samples) {
+      any early in result { early.reports(change) }
+    }
+  }
+
   // The last price outlives a gap, or blocking a prefix for a day would hide a rise.
   var found = List<Repricing>(), last_price: Price? = none
-  for effective in rates.change_dates(number) {
+  dates = rates.change_dates(number)
+  for at, effective in dates {
+    invariant at == dates.size or is_last_price(last_price, rates, number, dates[at])
+    invariant every early in found { early.is_real(self, rates, number, samples) }
+    invariant every change: LateChange {
+      if change.happens(self, rates, number, samples) and dates[..at].has(change.effective) {
+        any early in found { early.reports(change) }
+      }
+    }
+
+    proof last_price_moves_on(last_price, rates, number, dates, at)
     after = price(rates, number, effective) else continue
     if last_price is some(before)
         and @late_announcement(rates, number, effective, after) is some(announced)
@@ -40,6 +132,7 @@ pub fn NoticeRule.early_repricings(
     last_price = after
   }
 
+  proof prices_change_with_rows(self, rates, number, dates, samples)
   found
 }
 
@@ -70,13 +163,38 @@ fn NoticeRule.late_announcement(
   effective: Date,
   after: Price,
 ) -> Date? {
+  proved require after.applies(rates, number, effective)
+
+  claim if result is some(date) {
+    @announces(rates, number, effective, date)
+      and time.epoch_day(effective) < time.epoch_day(date) + @days
+  }
+
+  claim every date: Date {
+    if @announces(rates, number, effective, date)
+        and time.epoch_day(effective) < time.epoch_day(date) + @days {
+      result is some(latest) and latest >= date
+    }
+  }
+
   var dates = List<Date>()
-  for size in after.row.prefix.size..=number.size {
+  for size in after.row.prefix.size..number.size + 1 {
+    invariant every date in dates { @announces(rates, number, effective, date) }
+    invariant every done in after.row.prefix.size..size {
+      every date: Date {
+        if @is_announced(rates.latest(number[..done], effective), date) { dates.has(date) }
+      }
+    }
+
     row = rates.latest(number[..size], effective) else continue
     if @announcement(row) is some(date) { dates.push(date) }
   }
 
   announced = try dates.max()
+  prove every date in dates { time.epoch_day(date) <= time.epoch_day(announced) } by {
+    time.epoch_day_is_monotonic(announced, date)
+  }
+
   if time.days_between(announced, effective) < @days { announced } else { none }
 }
 

@@ -1,0 +1,81 @@
+// Why comparing prices on the days that rows take effect finds every change of price.
+part of notice
+
+// Whether `last` is the price that the number last had before `date`, if it ever had one.
+spec fn is_last_price(last: Price?, rates: Sheet<Tariff>, number: Prefix, date: Date) -> Bool {
+  (every from: Date {
+    if tariff_on(rates, number, from) is some(tariff)
+        and keeps_its_price(rates, number, from, date) {
+      last?.tariff == tariff
+    }
+  })
+    and (last is none or any from: Date {
+      last is some(was)
+        and was.applies(rates, number, from)
+        and keeps_its_price(rates, number, from, date)
+    })
+}
+
+proof fn last_price_moves_on(
+  last: Price?,
+  rates: Sheet<Tariff>,
+  number: Prefix,
+  dates: [Date],
+  at: Int,
+) {
+  require is_rising(dates), rates.changes_only_on(dates, number), 0 <= at < dates.size
+  require is_last_price(last, rates, number, dates[at])
+
+  claim if at + 1 < dates.size and tariff_on(rates, number, dates[at]) is none {
+    is_last_price(last, rates, number, dates[at + 1])
+  }
+
+  claim every now: Price {
+    if at + 1 < dates.size and now.applies(rates, number, dates[at]) {
+      is_last_price(now, rates, number, dates[at + 1])
+    }
+  }
+
+  prove every day: Date {
+    if at + 1 < dates.size and dates[at] <= day < dates[at + 1] {
+      rates.lookup(number, day) == rates.lookup(number, dates[at])
+    }
+  } by {
+    sheet.holds_until_next_change(rates, number, dates, dates[at], day)
+  }
+}
+
+proof fn prices_change_with_rows(
+  rule: NoticeRule,
+  rates: Sheet<Tariff>,
+  number: Prefix,
+  dates: [Date],
+  samples: Samples,
+) {
+  require is_rising(dates), rates.changes_only_on(dates, number)
+
+  claim every change: LateChange {
+    if change.happens(rule, rates, number, samples) { dates.has(change.effective) }
+  } by {
+    price_changes_with_a_row(rates, number, dates, change.last_sold, change.effective)
+  }
+}
+
+proof fn price_changes_with_a_row(
+  rates: Sheet<Tariff>,
+  number: Prefix,
+  dates: [Date],
+  from: Date,
+  to: Date,
+) {
+  require is_rising(dates), rates.changes_only_on(dates, number)
+  require keeps_its_price(rates, number, from, to), tariff_on(rates, number, to) is not none
+
+  claim dates.has(to) or tariff_on(rates, number, to) == tariff_on(rates, number, from)
+
+  if dates.last_where(date => from < date <= to) is some(last) {
+    sheet.holds_until_next_change(rates, number, dates, last, to)
+  } else {
+    sheet.holds_until_next_change(rates, number, dates, from, to)
+  }
+}
