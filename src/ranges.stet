@@ -1,11 +1,31 @@
 // Walks the combined prefixes of several sheets, and finds the range of numbers that each problem
 // covers. No sheet tells apart the numbers that have the same longest listed prefix, so one
 // question for each listed prefix covers every number.
+part proofs/ranges
+
 import ./sheet { Prefix }
 
 // The numbers that start with `prefix`, and with none of `except`. There's always at least one:
 // every number that starts with `example` is in the range.
 pub data Range { prefix: Prefix, except: List<Prefix>, example: Prefix }
+
+pub spec fn Range.covers(self, number: Prefix) -> Bool { is_within(number, @prefix, @except) }
+
+spec fn is_within(number: Prefix, prefix: Prefix, except: [Prefix]) -> Bool {
+  number.starts_with(prefix) and every left_out in except { not number.starts_with(left_out) }
+}
+
+// Whether `prefix` is the longest listed prefix of the number.
+pub spec fn is_longest(listed: [Prefix], prefix: Prefix, number: Prefix) -> Bool {
+  listed.has(prefix)
+    and number.starts_with(prefix)
+    and every other in listed { not number.starts_with(other) or other.size <= prefix.size }
+}
+
+// Whether the number is long enough that no listed prefix goes on from it.
+pub spec fn is_whole(listed: [Prefix], number: Prefix) -> Bool {
+  every prefix in listed { not prefix.starts_with(number) or prefix == number }
+}
 
 // A range that's still being walked. It has no example while longer prefixes take all its numbers.
 data Draft<P> { problem: P, prefix: Prefix, except: List<Prefix> = [], example: Prefix? = none }
@@ -19,25 +39,82 @@ pub fn walk<P: Copy + Equal + Owned>(
   take prefixes: List<Prefix>,
   problems_at: fn(Prefix) -> List<P>,
 ) -> List<(Range, P)> {
+  // An example's numbers are in its range, and the range's numbers all have its problem.
+  claim every (range, _) in result {
+    every number: Prefix {
+      if number.starts_with(range.example) { range.covers(number) }
+    }
+  }
+
+  claim every (range, problem) in result {
+    every number: Prefix {
+      if range.covers(number) {
+        any prefix in old prefixes {
+          is_longest(old prefixes, prefix, number) and problems_at(prefix).has(problem)
+        }
+      }
+    }
+  }
+
+  // No number's problem is left out.
+  claim every prefix in old prefixes {
+    every number: Prefix {
+      if is_longest(old prefixes, prefix, number) and is_whole(old prefixes, number) {
+        every problem in problems_at(prefix) {
+          any (range, its) in result { its == problem and range.covers(number) }
+        }
+      }
+    }
+  }
+
   prefixes.sort()
   prefixes.dedup()
+  prove is_ascending(prefixes)
+  prove have_the_same_members(prefixes, old prefixes)
 
   var drafts = List<Draft<P>>(), ancestors = List<Ancestor>()
+  spec var answers = List<List<P>>()
   for at, prefix in prefixes {
+    invariant answers.size == at
+      and every done in 0..at { problems_at(prefixes[done]) == answers[done] }
+    invariant are_right(drafts, prefixes, answers)
+    invariant is_path(ancestors, drafts, prefixes, at)
+
     while ancestors.last() is some(last) and not prefix.starts_with(last.prefix) {
+      invariant is_path(ancestors, drafts, prefixes, at)
+
+      proof path_can_shorten(ancestors, drafts, prefixes, at)
       _ = ancestors.pop()
     }
 
+    proof parent_has_the_drafts(ancestors, drafts, prefixes, answers)
+    spec before = drafts
     inherited: [Size] = if ancestors.last() is some(parent) { parent.drafts } else { [] }
-    own = visit(edit drafts, inherited, prefix, problems_at(prefix))
-    if own.any(index => drafts[index].example is none) {
-      example = undivided_prefix(prefix, prefixes[at + 1..])
-      for index in own {
-        if drafts[index].example is none { drafts[index].example = example }
-      }
-    }
+    problems = problems_at(prefix)
+    spec answer = problems
+    own = visit(edit drafts, inherited, prefix, problems)
+    spec visited = drafts
+    give_example(edit drafts, own, prefix, later: prefixes[at + 1..])
 
+    proof drafts_stay_right(before, visited, drafts, own, prefixes, answers, answer)
+    proof path_can_grow(ancestors, before, visited, drafts, own, prefixes, at, answer)
     ancestors.push(Ancestor { prefix, drafts: own })
+    spec answers = answers + [answer]
+  }
+
+  found = finish(drafts)
+  proof ranges_are_right(found, drafts, old prefixes, prefixes, answers)
+  found
+}
+
+// A draft with no example has no numbers.
+fn finish<P: Copy + Equal>(drafts: [Draft<P>]) -> List<(Range, P)> {
+  claim every (range, problem) in result {
+    any draft in drafts { draft.is_finished_as(range, problem) }
+  }
+
+  claim every draft in drafts {
+    draft.example is none or any (range, problem) in result { draft.is_finished_as(range, problem) }
   }
 
   drafts.filter_map(draft => {
@@ -55,8 +132,24 @@ fn visit<P: Equal>(
   prefix: Prefix,
   take problems: List<P>,
 ) -> List<Size> {
+  proved require are_covering(inherited, drafts, prefix)
+
+  claim is_visit(old drafts, drafts, result, prefix, old problems)
+
   var own = List<Size>()
-  for problem in take problems {
+  for at, problem in take problems {
+    invariant drafts.size >= (old drafts).size
+      and every index in 0..(old drafts).size { drafts[index] == (old drafts)[index] }
+    invariant every index in (old drafts).size..drafts.size {
+      drafts[index].is_new(prefix) and own.has(index)
+    }
+
+    invariant every index in own {
+      index < drafts.size and (index >= (old drafts).size or inherited.has(index))
+    }
+
+    invariant have_problems(own, drafts, (old problems)[..at])
+
     if inherited.first_where(index => drafts[index].problem == problem) is some(index) {
       own.push(index)
     } else {
@@ -65,26 +158,94 @@ fn visit<P: Equal>(
     }
   }
 
-  for index in inherited {
+  spec joined = drafts
+  for at, index in inherited {
+    invariant drafts.size == joined.size and every each in 0..drafts.size {
+      if inherited[..at].has(each) and not own.has(each) {
+        drafts[each].leaves_out(joined[each], prefix)
+      } else {
+        drafts[each] == joined[each]
+      }
+    }
+
     if not own.has(index) { drafts[index].except.push(prefix) }
   }
 
   own
 }
 
+// Gives an example from the prefix's own numbers, if it has any, to each of its drafts that has
+// none.
+fn give_example<P: Equal>(
+  edit drafts: List<Draft<P>>,
+  own: [Size],
+  prefix: Prefix,
+  later: [Prefix],
+) {
+  proved require is_ascending(later), every listed in later { prefix < listed }
+  proved require every index in own { index < drafts.size }
+
+  claim are_given_examples(old drafts, drafts, own, prefix, later)
+
+  if own.all(index => drafts[index].example is not none) { return }
+  example = undivided_prefix(prefix, later)
+  for at, index in own {
+    invariant drafts.size == (old drafts).size and every each in 0..drafts.size {
+      drafts[each].is_but_for_example((old drafts)[each])
+        and drafts[each].example
+          == if own[..at].has(each) and (old drafts)[each].example is none {
+            example
+          } else {
+            (old drafts)[each].example
+          }
+    }
+
+    if drafts[index].example is none { drafts[index].example = example }
+  }
+}
+
 // Returns the shortest extension of `prefix` that shares no number with a longer listed prefix, or
 // none if those take all of its numbers. `later` is the listed prefixes that sort after it.
 fn undivided_prefix(prefix: Prefix, later: [Prefix]) -> Prefix? {
+  proved require is_ascending(later), every listed in later { prefix < listed }
+
+  claim if result is some(example) { is_undivided(example, prefix, later) }
+  claim if result is none { not has_own_numbers(prefix, later) }
+
   var candidates = Deque<Prefix>()
   candidates.push_back(prefix)
   while candidates.pop_front() is some(candidate) {
-    next = later.get(later.partition_point(listed => listed < candidate)) else return candidate
+    invariant every waiting in candidates.items() { is_candidate(waiting, prefix, later) }
+    invariant every number: Prefix {
+      if is_undivided(number, prefix, later) {
+        any waiting in candidates.items() { number.starts_with(waiting) }
+      }
+    }
+
+    at = later.partition_point(listed => listed < candidate)
+    proof extensions_come_next(later, candidate, at)
+    next = later.get(at) else return candidate
     if not next.starts_with(candidate) { return candidate }
     if next == candidate { continue }
 
-    // 0 comes last, since real numbers seldom go on with it.
-    for digit in "1234567890".chars { candidates.push_back("{candidate}{digit}") }
+    spec waiting = candidates.items()
+    for position, digit in next_digits {
+      invariant candidates.items().size == waiting.size + position
+      invariant every i in 0..waiting.size { candidates.items()[i] == waiting[i] }
+      invariant every i in 0..position {
+        is_one_longer(candidates.items()[waiting.size + i], candidate, next_digits[i])
+      }
+
+      var longer: Text = candidate
+      longer.push(digit)
+      candidates.push_back(longer)
+    }
+
+    proof every_digit_is_tried(waiting, candidates.items(), candidate, prefix, later)
   }
 
   none
 }
+
+// 0 comes last, since real numbers seldom go on with it.
+const next_digits: [u8; 10] = ['1', '2', '3', '4', '5', '6', '7', '8', '9', '0']
