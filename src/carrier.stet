@@ -175,3 +175,25 @@ pub fn Carrier.change_dates(self, number: Prefix) -> List<Date> {
   dates.dedup()
   dates
 }
+
+pub spec fn Carrier.lists(self, prefix: Prefix) -> Bool {
+  @customer.lists(prefix)
+    or @routes.lists(prefix)
+    or any _, rates in @suppliers { rates.lists(prefix) }
+}
+
+// Every sheet's prefixes, with repeats.
+pub fn Carrier.prefixes(self) -> List<Prefix> {
+  claim every prefix: Prefix { result.has(prefix) == @lists(prefix) }
+
+  var prefixes = @customer.prefixes() + @routes.prefixes()
+  for _, rates in @suppliers { prefixes.append(rates.prefixes()) }
+  prefixes
+}
+
+// Whether the number is long enough that no sheet has a prefix that goes on from it.
+pub spec fn Carrier.is_whole(self, number: Prefix) -> Bool {
+  every prefix: Prefix {
+    if @lists(prefix) and prefix.starts_with(number) { prefix == number }
+  }
+}

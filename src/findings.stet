@@ -4,7 +4,7 @@ part proofs/findings
 import time { Date }
 import ./carrier { Carrier, Loss, NoRoute }
 import ./notice { NoticeRule, Repricing }
-import ./ranges { Range }
+import ./ranges { Range, is_longest }
 import ./samples { Samples }
 import ./sheet { Conflict, Prefix, Route, Sheet, is_rising }
 import ./tariff { Seconds, Tariff }
@@ -75,13 +75,45 @@ spec fn Problem.is_real(self, carrier: Carrier, number: Prefix, date: Date) -> B
 
 pub data Finding { range: Range, spell: Spell }
 
+// Whether each number that starts with the example is in the range, and the spell holds on the
+// example's date.
+spec fn Finding.has_example(self, today: Date) -> Bool {
+  @example_date(today) >= today
+    and @spell.holds_on(@example_date(today))
+    and @range.holds_its_example()
+}
+
+spec fn Finding.is_real_on_routes(self, carrier: Carrier) -> Bool {
+  every number: Prefix {
+    every date: Date {
+      if @range.covers(number) and @spell.holds_on(date) {
+        @spell.problem.is_real(carrier, number, date)
+      }
+    }
+  }
+}
+
+spec fn Finding.reports(self, harm: Harm, number: Prefix, date: Date) -> Bool {
+  @range.covers(number) and @spell.holds_on(date) and @spell.problem.reports(harm)
+}
+
+spec fn has_every_harm(found: [Finding], carrier: Carrier, settings: Settings) -> Bool {
+  every number: Prefix {
+    every date: Date {
+      every harm: Harm {
+        if carrier.is_whole(number)
+            and date >= settings.today
+            and harm.befalls(carrier, number, date, settings.samples) {
+          any finding in found { finding.reports(harm, number, date) }
+        }
+      }
+    }
+  }
+}
+
 // Returns the findings with the earliest first, and then by prefix.
 pub fn check(carrier: Carrier, settings: Settings) -> List<Finding> {
-  var prefixes = carrier.customer.prefixes() + carrier.routes.prefixes()
-  for _, rates in carrier.suppliers { prefixes.append(rates.prefixes()) }
-
-  var findings = walk(prefixes, number => routing_spells(carrier, number, settings))
-
+  var findings = routing_findings(carrier, settings)
   findings.append(notice_findings(carrier.customer, settings.customer_notice(), settings))
   for _, rates in carrier.suppliers {
     findings.append(notice_findings(rates, settings.notice, settings))
@@ -106,6 +138,27 @@ pub fn Finding.example_date(self, today: Date) -> Date {
 
 fn walk(take prefixes: List<Prefix>, spells_at: fn(Prefix) -> List<Spell>) -> List<Finding> {
   ranges.walk(prefixes, spells_at).map(((range, spell)) => Finding { range, spell })
+}
+
+fn routing_findings(carrier: Carrier, settings: Settings) -> List<Finding> {
+  claim every finding in result {
+    finding.has_example(settings.today) and finding.is_real_on_routes(carrier)
+  }
+
+  claim has_every_harm(result, carrier, settings)
+
+  prefixes = carrier.prefixes()
+  spec listed = prefixes
+  found = walk(prefixes, number => routing_spells(carrier, number, settings))
+
+  prove every finding in found { finding.range.holds_its_example() }
+  prove every finding in found { finding.is_real_for_listed(listed, carrier, settings.today) }
+  prove every prefix in listed {
+    has_harms_of_listed(found, listed, prefix, carrier, settings)
+  }
+
+  proof routes_are_checked_everywhere(found, listed, carrier, settings)
+  found
 }
 
 // A repricing is a problem from its effective date until its notice has been served.

@@ -11,6 +11,12 @@ pub data Range { prefix: Prefix, except: List<Prefix>, example: Prefix }
 
 pub spec fn Range.covers(self, number: Prefix) -> Bool { is_within(number, @prefix, @except) }
 
+pub spec fn Range.holds_its_example(self) -> Bool {
+  every number: Prefix {
+    if number.starts_with(@example) { @covers(number) }
+  }
+}
+
 spec fn is_within(number: Prefix, prefix: Prefix, except: [Prefix]) -> Bool {
   number.starts_with(prefix) and every left_out in except { not number.starts_with(left_out) }
 }
@@ -27,6 +33,44 @@ pub spec fn is_whole(listed: [Prefix], number: Prefix) -> Bool {
   every prefix in listed { not prefix.starts_with(number) or prefix == number }
 }
 
+spec fn Range.is_listed_in(self, listed: [Prefix]) -> Bool {
+  every number: Prefix {
+    if @covers(number) {
+      any prefix in listed { is_longest(listed, prefix, number) }
+    }
+  }
+}
+
+// Whether the ranges give the prefix's own numbers no problems but these.
+spec fn has_only<P: Equal>(
+  found: [(Range, P)],
+  listed: [Prefix],
+  prefix: Prefix,
+  problems: [P],
+) -> Bool {
+  every (range, problem) in found {
+    every number: Prefix {
+      if range.covers(number) and is_longest(listed, prefix, number) { problems.has(problem) }
+    }
+  }
+}
+
+// Whether the ranges give each of the prefix's own numbers all of these problems.
+spec fn has_all<P: Equal>(
+  found: [(Range, P)],
+  listed: [Prefix],
+  prefix: Prefix,
+  problems: [P],
+) -> Bool {
+  every number: Prefix {
+    if is_longest(listed, prefix, number) and is_whole(listed, number) {
+      every problem in problems {
+        any (range, its) in found { its == problem and range.covers(number) }
+      }
+    }
+  }
+}
+
 // A range that's still being walked. It has no example while longer prefixes take all its numbers.
 data Draft<P> { problem: P, prefix: Prefix, except: List<Prefix> = [], example: Prefix? = none }
 
@@ -40,31 +84,17 @@ pub fn walk<P: Copy + Equal + Owned>(
   problems_at: fn(Prefix) -> List<P>,
 ) -> List<(Range, P)> {
   // An example's numbers are in its range, and the range's numbers all have its problem.
-  claim every (range, _) in result {
-    every number: Prefix {
-      if number.starts_with(range.example) { range.covers(number) }
-    }
-  }
-
-  claim every (range, problem) in result {
-    every number: Prefix {
-      if range.covers(number) {
-        any prefix in old prefixes {
-          is_longest(old prefixes, prefix, number) and problems_at(prefix).has(problem)
-        }
-      }
-    }
+  claim every (range, _) in result { range.holds_its_example() }
+  claim every (range, _) in result { range.is_listed_in(old prefixes) }
+  claim every prefix in old prefixes {
+    answer(problems_at, prefix) is some(problems)
+      and has_only(result, old prefixes, prefix, problems)
   }
 
   // No number's problem is left out.
   claim every prefix in old prefixes {
-    every number: Prefix {
-      if is_longest(old prefixes, prefix, number) and is_whole(old prefixes, number) {
-        every problem in problems_at(prefix) {
-          any (range, its) in result { its == problem and range.covers(number) }
-        }
-      }
-    }
+    answer(problems_at, prefix) is some(problems)
+      and has_all(result, old prefixes, prefix, problems)
   }
 
   prefixes.sort()
@@ -76,7 +106,8 @@ pub fn walk<P: Copy + Equal + Owned>(
   spec var answers = List<List<P>>()
   for at, prefix in prefixes {
     invariant answers.size == at
-      and every done in 0..at { problems_at(prefixes[done]) == answers[done] }
+      and every done in 0..at { answer(problems_at, prefixes[done]) == answers[done] }
+
     invariant are_right(drafts, prefixes, answers)
     invariant is_path(ancestors, drafts, prefixes, at)
 
@@ -91,21 +122,24 @@ pub fn walk<P: Copy + Equal + Owned>(
     spec before = drafts
     inherited: [Size] = if ancestors.last() is some(parent) { parent.drafts } else { [] }
     problems = problems_at(prefix)
-    spec answer = problems
+    spec given = problems
     own = visit(edit drafts, inherited, prefix, problems)
     spec visited = drafts
     give_example(edit drafts, own, prefix, later: prefixes[at + 1..])
 
-    proof drafts_stay_right(before, visited, drafts, own, prefixes, answers, answer)
-    proof path_can_grow(ancestors, before, visited, drafts, own, prefixes, at, answer)
+    proof drafts_stay_right(before, visited, drafts, own, prefixes, answers, given)
+    proof path_can_grow(ancestors, before, visited, drafts, own, prefixes, at, given)
     ancestors.push(Ancestor { prefix, drafts: own })
-    spec answers = answers + [answer]
+    spec answers = answers + [given]
   }
 
   found = finish(drafts)
   proof ranges_are_right(found, drafts, old prefixes, prefixes, answers)
   found
 }
+
+// This is for claims, in which it's none if the call wouldn't return.
+fn answer<P>(problems_at: fn(Prefix) -> List<P>, prefix: Prefix) -> List<P>? { problems_at(prefix) }
 
 // A draft with no example has no numbers.
 fn finish<P: Copy + Equal>(drafts: [Draft<P>]) -> List<(Range, P)> {

@@ -23,7 +23,7 @@ pub data Row<T> {
 
 pub type Sheet<T> { pub readonly name: Text, histories: Map<Prefix, List<Row<T>>> }
   claim every prefix, rows in @histories {
-    every row in rows { row.prefix == prefix }
+    rows.size > 0 and every row in rows { row.prefix == prefix }
   }
   claim every _, rows in @histories {
     every i in 0..rows.size {
@@ -38,7 +38,20 @@ pub fn Sheet.history(self, prefix: Str) -> [Row<T>] {
   if @histories.get(prefix) is some(rows) { rows } else { [] }
 }
 
-pub fn Sheet.prefixes(self) -> List<Prefix> { @histories.keys() }
+pub spec fn Sheet.lists<T>(self, prefix: Prefix) -> Bool { not @history(prefix).is_empty() }
+
+pub fn Sheet.prefixes(self) -> List<Prefix> {
+  claim every prefix: Prefix { result.has(prefix) == @lists(prefix) }
+
+  @histories.keys()
+}
+
+// Whether the number is long enough that none of the sheet's prefixes goes on from it.
+pub spec fn Sheet.is_whole<T>(self, number: Prefix) -> Bool {
+  every prefix: Prefix {
+    if @lists(prefix) and prefix.starts_with(number) { prefix == number }
+  }
+}
 
 pub fn Sheet.add<T: Copy + Equal>(edit self, take row: Row<T>) {
   // The sheet gains that row, which overrides any for the same day, and loses none.
@@ -90,6 +103,21 @@ pub fn Sheet.lookup<T: Equal>(self, number: Prefix, date: Date) -> read Row<T>? 
   }
 
   none
+}
+
+// Whether the sheet lists no prefix of the number that's longer than this one.
+pub spec fn Sheet.stops_at<T>(self, prefix: Prefix, number: Prefix) -> Bool {
+  number.starts_with(prefix)
+    and every size in prefix.size + 1..=number.size { not @lists(number[..size]) }
+}
+
+// A prefix stands for all the numbers that no longer one matches.
+pub proof fn prefix_decides<T: Equal>(sheet: Sheet<T>, prefix: Prefix, number: Prefix, date: Date) {
+  require sheet.stops_at(prefix, number)
+
+  claim sheet.lookup(number, date) == sheet.lookup(prefix, date)
+
+  prove every size in 0..=prefix.size { number[..size] == prefix[..size] }
 }
 
 // Every date on which a row that matches the number takes effect, in order.

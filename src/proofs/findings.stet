@@ -1,4 +1,4 @@
-// Why the dates that are asked about stand for all the others.
+// Why the prefixes and dates that are asked about stand for all the others.
 part of findings
 
 // Whether it has a day that's today or later.
@@ -111,15 +111,7 @@ proof fn alike_have_the_same_problems(
 ) {
   require are_alike(carrier, number, date, other, other_date)
 
-  claim every problem: Problem {
-    if problem.is_real(carrier, number, date) { problem.is_real(carrier, other, other_date) }
-  }
-
-  claim every harm: Harm {
-    if harm.befalls(carrier, other, other_date, samples) {
-      harm.befalls(carrier, number, date, samples)
-    }
-  }
+  claim keeps_problems(carrier, number, date, other, other_date, samples)
 
   prove every supplier: Text {
     carrier.cost(supplier, number, date) == carrier.cost(supplier, other, other_date)
@@ -145,4 +137,132 @@ proof fn stand_until_next_change(
     alike_until_next_change(carrier, number, dates, dates[at], day)
     alike_have_the_same_problems(carrier, number, dates[at], number, day, samples)
   }
+}
+
+// From the listed prefixes to every number
+
+spec fn Finding.is_real_for_listed(self, listed: [Prefix], carrier: Carrier, today: Date) -> Bool {
+  every number: Prefix {
+    if @range.covers(number) {
+      any prefix in listed {
+        is_longest(listed, prefix, number)
+          and @spell.is_current(today)
+          and @spell.is_real(carrier, prefix)
+      }
+    }
+  }
+}
+
+spec fn has_harms_of_listed(
+  found: [Finding],
+  listed: [Prefix],
+  prefix: Prefix,
+  carrier: Carrier,
+  settings: Settings,
+) -> Bool {
+  every number: Prefix {
+    every date: Date {
+      every harm: Harm {
+        if is_longest(listed, prefix, number)
+            and ranges.is_whole(listed, number)
+            and date >= settings.today
+            and harm.befalls(carrier, prefix, date, settings.samples) {
+          any finding in found { finding.reports(harm, number, date) }
+        }
+      }
+    }
+  }
+}
+
+proof fn longest_is_alike(
+  carrier: Carrier,
+  listed: [Prefix],
+  prefix: Prefix,
+  number: Prefix,
+  date: Date,
+) {
+  require every each: Prefix { listed.has(each) == carrier.lists(each) }
+  require is_longest(listed, prefix, number)
+
+  claim are_alike(carrier, prefix, date, number, date)
+
+  prove every size in prefix.size + 1..=number.size { not carrier.lists(number[..size]) }
+
+  sheet.prefix_decides(carrier.customer, prefix, number, date)
+  sheet.prefix_decides(carrier.routes, prefix, number, date)
+  prove every _, rates in carrier.suppliers {
+    rates.lookup(number, date) == rates.lookup(prefix, date)
+  } by {
+    sheet.prefix_decides(rates, prefix, number, date)
+  }
+}
+
+proof fn routes_are_checked_everywhere(
+  found: [Finding],
+  listed: [Prefix],
+  carrier: Carrier,
+  settings: Settings,
+) {
+  require every each: Prefix { listed.has(each) == carrier.lists(each) }
+  require every finding in found {
+    finding.range.holds_its_example()
+      and finding.is_real_for_listed(listed, carrier, settings.today)
+  }
+
+  require every prefix in listed {
+    has_harms_of_listed(found, listed, prefix, carrier, settings)
+  }
+
+  claim every finding in found { finding.has_example(settings.today) } by {
+    prove finding.range.covers(finding.range.example)
+  }
+
+  claim every finding in found { finding.is_real_on_routes(carrier) }
+  claim has_every_harm(found, carrier, settings)
+
+  prove every prefix in listed {
+    every number: Prefix {
+      every date: Date {
+        if is_longest(listed, prefix, number) {
+          keeps_problems(carrier, prefix, date, number, date, settings.samples)
+        }
+      }
+    }
+  } by {
+    longest_is_alike(carrier, listed, prefix, number, date)
+    alike_have_the_same_problems(carrier, prefix, date, number, date, settings.samples)
+  }
+
+  prove every number: Prefix {
+    every date: Date {
+      if carrier.customer.lookup(number, date) is not none {
+        any prefix in listed { is_longest(listed, prefix, number) }
+      }
+    }
+  } by {
+    if carrier.customer.lookup(number, date) is some(row) {
+      prove carrier.lists(row.prefix) and listed.has(row.prefix)
+    }
+
+    ranges.there_is_a_longest(listed, number)
+  }
+}
+
+// Whether what's found for one number and date is real for the other, and is all that it has.
+spec fn keeps_problems(
+  carrier: Carrier,
+  number: Prefix,
+  date: Date,
+  other: Prefix,
+  other_date: Date,
+  samples: Samples,
+) -> Bool {
+  (every problem: Problem {
+    if problem.is_real(carrier, number, date) { problem.is_real(carrier, other, other_date) }
+  })
+    and every harm: Harm {
+      if harm.befalls(carrier, other, other_date, samples) {
+        harm.befalls(carrier, number, date, samples)
+      }
+    }
 }

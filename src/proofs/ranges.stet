@@ -447,8 +447,16 @@ proof fn listed_stand_for_all<P: Equal>(
   claim every draft in drafts {
     every number: Prefix {
       if draft.covers(number) {
-        any at, prefix in prefixes {
-          is_longest(prefixes, prefix, number) and answers[at].has(draft.problem)
+        any prefix in prefixes { is_longest(prefixes, prefix, number) }
+      }
+    }
+  }
+
+  claim every at, prefix in prefixes {
+    every draft in drafts {
+      every number: Prefix {
+        if draft.covers(number) and is_longest(prefixes, prefix, number) {
+          answers[at].has(draft.problem)
         }
       }
     }
@@ -519,25 +527,9 @@ proof fn ranges_are_right<P: Equal>(
     draft.example is none or any (range, problem) in found { draft.is_finished_as(range, problem) }
   }
 
-  claim every (range, problem) in found {
-    every number: Prefix {
-      if range.covers(number) {
-        any at, prefix in prefixes {
-          is_longest(given, prefix, number) and answers[at].has(problem)
-        }
-      }
-    }
-  }
-
-  claim every at, prefix in prefixes {
-    every number: Prefix {
-      if is_longest(given, prefix, number) and is_whole(given, number) {
-        every problem in answers[at] {
-          any (range, its) in found { its == problem and range.covers(number) }
-        }
-      }
-    }
-  }
+  claim every (range, _) in found { range.holds_its_example() and range.is_listed_in(given) }
+  claim every at, prefix in prefixes { has_only(found, given, prefix, answers[at]) }
+  claim every at, prefix in prefixes { has_all(found, given, prefix, answers[at]) }
 
   listed_stand_for_all(drafts, prefixes, answers)
   prove every prefix: Prefix {
