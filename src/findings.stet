@@ -3,7 +3,7 @@ part proofs/findings
 
 import time { Date }
 import ./carrier { Carrier, Loss, NoRoute }
-import ./notice { NoticeRule, Repricing }
+import ./notice { LateChange, NoticeRule, Repricing }
 import ./ranges { Range, is_longest }
 import ./samples { Samples }
 import ./sheet { Conflict, Prefix, Route, Sheet, is_rising }
@@ -111,6 +111,53 @@ spec fn has_every_harm(found: [Finding], carrier: Carrier, settings: Settings) -
   }
 }
 
+spec fn Spell.is_real_notice(
+  self,
+  rates: Sheet<Tariff>,
+  rule: NoticeRule,
+  number: Prefix,
+  samples: Samples,
+) -> Bool {
+  opaque
+  @problem is :short_notice(early)
+    and @begins == early.effective
+    and early.is_real(rule, rates, number, samples)
+}
+
+spec fn Finding.is_real_notice(
+  self,
+  rates: Sheet<Tariff>,
+  rule: NoticeRule,
+  samples: Samples,
+) -> Bool {
+  every number: Prefix {
+    if @range.covers(number) { @spell.is_real_notice(rates, rule, number, samples) }
+  }
+}
+
+spec fn Spell.reports_change(self, change: LateChange, rates: Sheet<Tariff>) -> Bool {
+  @problem is :short_notice(early) and early.after.sheet == rates.name and early.reports(change)
+}
+
+spec fn has_every_late_change(
+  found: [Finding],
+  rates: Sheet<Tariff>,
+  rule: NoticeRule,
+  settings: Settings,
+) -> Bool {
+  every number: Prefix {
+    every change: LateChange {
+      if rates.is_whole(number)
+          and change.happens(rule, rates, number, settings.samples)
+          and change.is_unserved(rule, settings.today) {
+        any finding in found {
+          finding.range.covers(number) and finding.spell.reports_change(change, rates)
+        }
+      }
+    }
+  }
+}
+
 // Returns the findings with the earliest first, and then by prefix.
 pub fn check(carrier: Carrier, settings: Settings) -> List<Finding> {
   var findings = routing_findings(carrier, settings)
@@ -137,6 +184,15 @@ pub fn Finding.example_date(self, today: Date) -> Date {
 }
 
 fn walk(take prefixes: List<Prefix>, spells_at: fn(Prefix) -> List<Spell>) -> List<Finding> {
+  claim every finding in result {
+    finding.range.holds_its_example() and finding.range.is_listed_in(old prefixes)
+  }
+
+  claim every prefix in old prefixes {
+    ranges.ask(spells_at, prefix) returns _
+      and give_just(result, old prefixes, prefix, ranges.ask(spells_at, prefix))
+  }
+
   ranges.walk(prefixes, spells_at).map(((range, spell)) => Finding { range, spell })
 }
 
@@ -151,27 +207,41 @@ fn routing_findings(carrier: Carrier, settings: Settings) -> List<Finding> {
   spec listed = prefixes
   found = walk(prefixes, number => routing_spells(carrier, number, settings))
 
-  prove every finding in found { finding.range.holds_its_example() }
-  prove every finding in found { finding.is_real_for_listed(listed, carrier, settings.today) }
-  prove every prefix in listed {
-    has_harms_of_listed(found, listed, prefix, carrier, settings)
-  }
-
   proof routes_are_checked_everywhere(found, listed, carrier, settings)
   found
 }
 
-// A repricing is a problem from its effective date until its notice has been served.
 fn notice_findings(rates: Sheet<Tariff>, rule: NoticeRule, settings: Settings) -> List<Finding> {
-  walk(rates.prefixes(), number => {
-    rule.early_repricings(rates, number, settings.samples)
-      .map(early => Spell {
-        problem: :short_notice(early),
-        begins: early.effective,
-        ends: rule.served_on(early.announced),
-      })
-      .filter(spell => not is_over(spell.ends, settings.today))
-  })
+  claim every finding in result {
+    finding.has_example(settings.today) and finding.is_real_notice(rates, rule, settings.samples)
+  }
+
+  claim has_every_late_change(result, rates, rule, settings)
+
+  prefixes = rates.prefixes()
+  spec listed = prefixes
+  found = walk(prefixes, number => notice_spells(rates, rule, number, settings))
+
+  proof notice_is_checked_everywhere(found, listed, rates, rule, settings)
+  found
+}
+
+// A repricing is a problem from its effective date until its notice has been served.
+fn notice_spells(
+  rates: Sheet<Tariff>,
+  rule: NoticeRule,
+  number: Prefix,
+  settings: Settings,
+) -> List<Spell> {
+  claim are_notice_spells(result, rates, rule, number, settings)
+
+  rule.early_repricings(rates, number, settings.samples)
+    .map(early => Spell {
+      problem: :short_notice(early),
+      begins: early.effective,
+      ends: rule.served_on(early.announced),
+    })
+    .filter(spell => not is_over(spell.ends, settings.today))
 }
 
 // A conflict is a fault in its sheet, so it's reported even if no call depends on it.
@@ -199,15 +269,7 @@ fn is_over(ends: Date?, today: Date) -> Bool { ends is some(end) and end <= toda
 // Goes back in time from the last change, so that history is only priced for as long as it takes
 // to find when today's problems began.
 fn routing_spells(carrier: Carrier, number: Prefix, settings: Settings) -> List<Spell> {
-  claim every spell in result {
-    spell.is_current(settings.today) and spell.is_real(carrier, number)
-  }
-
-  claim every date: Date {
-    if date >= settings.today {
-      leaves_nothing_out(result, carrier, number, date, settings.samples)
-    }
-  }
+  claim are_routing_spells(result, carrier, number, settings)
 
   dates = carrier.change_dates(number)
   var spells = List<Spell>(), next_change: Date? = none

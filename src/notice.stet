@@ -34,6 +34,7 @@ pub spec fn LateChange.happens(
   number: Prefix,
   samples: Samples,
 ) -> Bool {
+  opaque
   tariff_on(rates, number, @last_sold) is some(before)
     and tariff_on(rates, number, @effective) is some(after)
     and keeps_its_price(rates, number, @last_sold, @effective)
@@ -42,6 +43,10 @@ pub spec fn LateChange.happens(
       or rule.covers_cuts and after.charge(@length) < before.charge(@length))
     and rule.announces(rates, number, @effective, @announced)
     and time.epoch_day(@effective) < time.epoch_day(@announced) + rule.days
+}
+
+pub spec fn LateChange.is_unserved(self, rule: NoticeRule, today: Date) -> Bool {
+  time.epoch_day(today) < time.epoch_day(@announced) + rule.days
 }
 
 // Whether the number has no other price after `from` and before `until`. It may be off sale.
@@ -81,6 +86,7 @@ pub spec fn Repricing.is_real(
   number: Prefix,
   samples: Samples,
 ) -> Bool {
+  opaque
   @after.applies(rates, number, @effective) and any last_sold: Date {
     @before.applies(rates, number, last_sold)
       and LateChange {
@@ -152,7 +158,16 @@ pub fn NoticeRule.count_early_starts(self, rates: Sheet<Tariff>, today: Date) ->
 }
 
 // The first day on which a change may take effect, or none if that's past the calendar's end.
-pub fn NoticeRule.served_on(self, announced: Date) -> Date? { announced.plus_days(@days) }
+pub fn NoticeRule.served_on(self, announced: Date) -> Date? {
+  claim every date: Date {
+    (result is some(served) and served <= date)
+      == (time.epoch_day(announced) + @days <= time.epoch_day(date))
+  } by {
+    if result is some(served) { time.epoch_day_is_monotonic(date, served) }
+  }
+
+  announced.plus_days(@days)
+}
 
 // Returns when a number's price was announced, if that was too late for `effective`. A price is
 // only known once its row is, and the removal of each longer prefix too.

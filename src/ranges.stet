@@ -33,7 +33,7 @@ pub spec fn is_whole(listed: [Prefix], number: Prefix) -> Bool {
   every prefix in listed { not prefix.starts_with(number) or prefix == number }
 }
 
-spec fn Range.is_listed_in(self, listed: [Prefix]) -> Bool {
+pub spec fn Range.is_listed_in(self, listed: [Prefix]) -> Bool {
   every number: Prefix {
     if @covers(number) {
       any prefix in listed { is_longest(listed, prefix, number) }
@@ -48,6 +48,7 @@ spec fn has_only<P: Equal>(
   prefix: Prefix,
   problems: [P],
 ) -> Bool {
+  opaque
   every (range, problem) in found {
     every number: Prefix {
       if range.covers(number) and is_longest(listed, prefix, number) { problems.has(problem) }
@@ -62,6 +63,7 @@ spec fn has_all<P: Equal>(
   prefix: Prefix,
   problems: [P],
 ) -> Bool {
+  opaque
   every number: Prefix {
     if is_longest(listed, prefix, number) and is_whole(listed, number) {
       every problem in problems {
@@ -83,18 +85,18 @@ pub fn walk<P: Copy + Equal + Owned>(
   take prefixes: List<Prefix>,
   problems_at: fn(Prefix) -> List<P>,
 ) -> List<(Range, P)> {
+  claim every prefix in old prefixes { ask(problems_at, prefix) returns _ }
+
   // An example's numbers are in its range, and the range's numbers all have its problem.
   claim every (range, _) in result { range.holds_its_example() }
   claim every (range, _) in result { range.is_listed_in(old prefixes) }
   claim every prefix in old prefixes {
-    answer(problems_at, prefix) is some(problems)
-      and has_only(result, old prefixes, prefix, problems)
+    has_only(result, old prefixes, prefix, ask(problems_at, prefix))
   }
 
   // No number's problem is left out.
   claim every prefix in old prefixes {
-    answer(problems_at, prefix) is some(problems)
-      and has_all(result, old prefixes, prefix, problems)
+    has_all(result, old prefixes, prefix, ask(problems_at, prefix))
   }
 
   prefixes.sort()
@@ -105,8 +107,10 @@ pub fn walk<P: Copy + Equal + Owned>(
   var drafts = List<Draft<P>>(), ancestors = List<Ancestor>()
   spec var answers = List<List<P>>()
   for at, prefix in prefixes {
-    invariant answers.size == at
-      and every done in 0..at { answer(problems_at, prefixes[done]) == answers[done] }
+    invariant answers.size == at and every done in 0..at {
+      ask(problems_at, prefixes[done]) returns _
+        and ask(problems_at, prefixes[done]) == answers[done]
+    }
 
     invariant are_right(drafts, prefixes, answers)
     invariant is_path(ancestors, drafts, prefixes, at)
@@ -121,7 +125,7 @@ pub fn walk<P: Copy + Equal + Owned>(
     proof parent_has_the_drafts(ancestors, drafts, prefixes, answers)
     spec before = drafts
     inherited: [Size] = if ancestors.last() is some(parent) { parent.drafts } else { [] }
-    problems = problems_at(prefix)
+    problems = ask(problems_at, prefix)
     spec given = problems
     own = visit(edit drafts, inherited, prefix, problems)
     spec visited = drafts
@@ -138,8 +142,8 @@ pub fn walk<P: Copy + Equal + Owned>(
   found
 }
 
-// This is for claims, in which it's none if the call wouldn't return.
-fn answer<P>(problems_at: fn(Prefix) -> List<P>, prefix: Prefix) -> List<P>? { problems_at(prefix) }
+// `walk` asks through this, so that its claims can say that each call has returned.
+pub fn ask<P>(problems_at: fn(Prefix) -> List<P>, prefix: Prefix) -> List<P> { problems_at(prefix) }
 
 // A draft with no example has no numbers.
 fn finish<P: Copy + Equal>(drafts: [Draft<P>]) -> List<(Range, P)> {

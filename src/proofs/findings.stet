@@ -141,37 +141,36 @@ proof fn stand_until_next_change(
 
 // From the listed prefixes to every number
 
-spec fn Finding.is_real_for_listed(self, listed: [Prefix], carrier: Carrier, today: Date) -> Bool {
+// Whether the findings give the prefix's own numbers just these spells.
+spec fn give_just(found: [Finding], listed: [Prefix], prefix: Prefix, spells: [Spell]) -> Bool {
+  opaque
   every number: Prefix {
-    if @range.covers(number) {
-      any prefix in listed {
-        is_longest(listed, prefix, number)
-          and @spell.is_current(today)
-          and @spell.is_real(carrier, prefix)
-      }
+    if is_longest(listed, prefix, number) {
+      (every finding in found {
+        if finding.range.covers(number) { spells.has(finding.spell) }
+      })
+        and (not ranges.is_whole(listed, number) or every spell in spells {
+          any finding in found { finding.spell == spell and finding.range.covers(number) }
+        })
     }
   }
 }
 
-spec fn has_harms_of_listed(
-  found: [Finding],
-  listed: [Prefix],
-  prefix: Prefix,
+spec fn are_routing_spells(
+  spells: [Spell],
   carrier: Carrier,
+  number: Prefix,
   settings: Settings,
 ) -> Bool {
-  every number: Prefix {
-    every date: Date {
-      every harm: Harm {
-        if is_longest(listed, prefix, number)
-            and ranges.is_whole(listed, number)
-            and date >= settings.today
-            and harm.befalls(carrier, prefix, date, settings.samples) {
-          any finding in found { finding.reports(harm, number, date) }
-        }
+  opaque
+  (every spell in spells {
+    spell.is_current(settings.today) and spell.is_real(carrier, number)
+  })
+    and every date: Date {
+      if date >= settings.today {
+        leaves_nothing_out(spells, carrier, number, date, settings.samples)
       }
     }
-  }
 }
 
 proof fn longest_is_alike(
@@ -205,12 +204,14 @@ proof fn routes_are_checked_everywhere(
 ) {
   require every each: Prefix { listed.has(each) == carrier.lists(each) }
   require every finding in found {
-    finding.range.holds_its_example()
-      and finding.is_real_for_listed(listed, carrier, settings.today)
+    finding.range.holds_its_example() and finding.range.is_listed_in(listed)
   }
 
   require every prefix in listed {
-    has_harms_of_listed(found, listed, prefix, carrier, settings)
+    any spells: List<Spell> {
+      give_just(found, listed, prefix, spells)
+        and are_routing_spells(spells, carrier, prefix, settings)
+    }
   }
 
   claim every finding in found { finding.has_example(settings.today) } by {
@@ -246,6 +247,25 @@ proof fn routes_are_checked_everywhere(
 
     ranges.there_is_a_longest(listed, number)
   }
+
+  prove every number: Prefix {
+    if carrier.is_whole(number) { ranges.is_whole(listed, number) }
+  }
+
+  prove every number: Prefix {
+    every date: Date {
+      every harm: Harm {
+        if harm.befalls(carrier, number, date, settings.samples) {
+          any prefix in listed {
+            is_longest(listed, prefix, number)
+              and harm.befalls(carrier, prefix, date, settings.samples)
+          }
+        }
+      }
+    }
+  } by {
+    prove carrier.customer.lookup(number, date) is not none
+  }
 }
 
 // Whether what's found for one number and date is real for the other, and is all that it has.
@@ -264,5 +284,109 @@ spec fn keeps_problems(
       if harm.befalls(carrier, other, other_date, samples) {
         harm.befalls(carrier, number, date, samples)
       }
+    }
+}
+
+// The same for notice
+
+spec fn are_notice_spells(
+  spells: [Spell],
+  rates: Sheet<Tariff>,
+  rule: NoticeRule,
+  number: Prefix,
+  settings: Settings,
+) -> Bool {
+  opaque
+  (every spell in spells {
+    spell.is_current(settings.today) and spell.is_real_notice(rates, rule, number, settings.samples)
+  })
+    and every change: LateChange {
+      if change.happens(rule, rates, number, settings.samples)
+          and change.is_unserved(rule, settings.today) {
+        any spell in spells { spell.reports_change(change, rates) }
+      }
+    }
+}
+
+proof fn notice_is_checked_everywhere(
+  found: [Finding],
+  listed: [Prefix],
+  rates: Sheet<Tariff>,
+  rule: NoticeRule,
+  settings: Settings,
+) {
+  require every each: Prefix { listed.has(each) == rates.lists(each) }
+  require every finding in found {
+    finding.range.holds_its_example() and finding.range.is_listed_in(listed)
+  }
+
+  require every prefix in listed {
+    any spells: List<Spell> {
+      give_just(found, listed, prefix, spells)
+        and are_notice_spells(spells, rates, rule, prefix, settings)
+    }
+  }
+
+  claim every finding in found { finding.has_example(settings.today) } by {
+    prove finding.range.covers(finding.range.example)
+  }
+
+  claim every finding in found { finding.is_real_notice(rates, rule, settings.samples) }
+  claim has_every_late_change(found, rates, rule, settings)
+
+  prove every prefix in listed {
+    every number: Prefix {
+      if is_longest(listed, prefix, number) {
+        keeps_changes(rates, rule, prefix, number, settings.samples)
+      }
+    }
+  } by {
+    notice.prefix_has_the_same_changes(rule, rates, prefix, number, settings.samples)
+  }
+
+  prove every number: Prefix {
+    every date: Date {
+      if rates.lookup(number, date) is not none {
+        any prefix in listed { is_longest(listed, prefix, number) }
+      }
+    }
+  } by {
+    if rates.lookup(number, date) is some(row) {
+      prove rates.lists(row.prefix) and listed.has(row.prefix)
+    }
+
+    ranges.there_is_a_longest(listed, number)
+  }
+
+  prove every number: Prefix {
+    if rates.is_whole(number) { ranges.is_whole(listed, number) }
+  }
+
+  prove every number: Prefix {
+    every change: LateChange {
+      if change.happens(rule, rates, number, settings.samples) {
+        any prefix in listed {
+          is_longest(listed, prefix, number)
+            and change.happens(rule, rates, prefix, settings.samples)
+        }
+      }
+    }
+  } by {
+    prove rates.lookup(number, change.effective) is not none
+  }
+}
+
+spec fn keeps_changes(
+  rates: Sheet<Tariff>,
+  rule: NoticeRule,
+  prefix: Prefix,
+  number: Prefix,
+  samples: Samples,
+) -> Bool {
+  (every change: LateChange {
+    change.happens(rule, rates, number, samples) == change.happens(rule, rates, prefix, samples)
+  })
+    and every early: Repricing {
+      if early.is_real(rule, rates, prefix, samples) { early.is_real(rule, rates, number, samples) }
     }
 }

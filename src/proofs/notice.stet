@@ -79,3 +79,34 @@ proof fn price_changes_with_a_row(
     sheet.holds_until_next_change(rates, number, dates, from, to)
   }
 }
+
+// A prefix stands for all the numbers that no longer one matches.
+pub proof fn prefix_has_the_same_changes(
+  rule: NoticeRule,
+  rates: Sheet<Tariff>,
+  prefix: Prefix,
+  number: Prefix,
+  samples: Samples,
+) {
+  require rates.stops_at(prefix, number)
+
+  claim every change: LateChange {
+    change.happens(rule, rates, number, samples) == change.happens(rule, rates, prefix, samples)
+  }
+
+  claim every early: Repricing {
+    if early.is_real(rule, rates, prefix, samples) { early.is_real(rule, rates, number, samples) }
+  }
+
+  prove every date: Date { rates.lookup(number, date) == rates.lookup(prefix, date) } by {
+    sheet.prefix_decides(rates, prefix, number, date)
+  }
+
+  prove every size in 0..=prefix.size { number[..size] == prefix[..size] }
+  prove every date: Date {
+    every announced: Date {
+      rule.announces(rates, number, date, announced)
+        == rule.announces(rates, prefix, date, announced)
+    }
+  }
+}

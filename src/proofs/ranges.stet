@@ -209,6 +209,7 @@ proof fn others_are_left_alone<P: Equal>(
 
 // `answers` has the problems of each prefix that's been visited.
 spec fn are_right<P: Equal>(drafts: [Draft<P>], prefixes: [Prefix], answers: [List<P>]) -> Bool {
+  opaque
   answers.size <= prefixes.size
     and (every draft in drafts { draft.is_made_of(prefixes[..answers.size]) })
     and (every draft in drafts { draft.has_good_example(prefixes[answers.size..]) })
@@ -330,6 +331,7 @@ proof fn longest_decides<P>(draft: Draft<P>, listed: [Prefix], prefix: Prefix, n
 // Whether the ancestors are visited prefixes, in order and with their drafts, and include all
 // those that the prefix at `at` starts with.
 spec fn is_path<P>(ancestors: [Ancestor], drafts: [Draft<P>], prefixes: [Prefix], at: Int) -> Bool {
+  opaque
   0 <= at <= prefixes.size
     and (every ancestor in ancestors {
       prefixes[..at].has(ancestor.prefix) and are_covering(ancestor.drafts, drafts, ancestor.prefix)
