@@ -49,22 +49,44 @@ pub data Finding { range: Range, spell: Spell }
 
 // Returns the findings with the earliest first, and then by prefix.
 pub fn check(carrier: Carrier, settings: Settings) -> List<Finding> {
-  var findings = routing_findings(carrier, settings)
-  findings.append(notice_findings(carrier.customer, settings.customer_notice(), settings))
-  for _, rates in carrier.suppliers {
-    findings.append(notice_findings(rates, settings.notice, settings))
+  // Rule 3, and the same for the other kinds: all that's found is real, and its example shows it.
+  claim every finding in result { finding.is_right(carrier, settings) }
+
+  // Rules 4 and 5.
+  claim has_every_harm(result, carrier, settings)
+
+  // Rule 6.
+  claim has_every_late_change(result, carrier.customer, customer_rule(settings), settings)
+  claim every _, rates in carrier.suppliers {
+    has_every_late_change(result, rates, settings.notice, settings)
   }
 
-  findings.append(
-    conflict_findings(carrier).filter(finding => not is_over(finding.spell.ends, settings.today))
-  )
+  // Rule 7, with `settled_conflicts`.
+  claim has_every_conflict(result, carrier, settings.today, are_settled: false)
+
+  on_routes = routing_findings(carrier, settings)
+  too_soon = short_notice_findings(carrier, settings)
+  conflicts = conflict_findings(carrier, settings.today, are_over: false)
+  spec parts = (on_routes, too_soon, conflicts)
+
+  var findings = on_routes
+  findings.append(too_soon)
+  findings.append(conflicts)
   findings.sort_by(finding => (finding.spell.begins, finding.range.prefix[..]))
+  prove has_all_of(findings, parts.0)
+    and has_all_of(findings, parts.1)
+    and has_all_of(findings, parts.2)
+  proof more_findings_lose_nothing(findings, parts.0, carrier, settings)
+  proof more_findings_lose_nothing(findings, parts.1, carrier, settings)
+  proof more_findings_lose_nothing(findings, parts.2, carrier, settings)
   findings
 }
 
 // The conflicts that `check` leaves out, since a later row has replaced them.
 pub fn settled_conflicts(carrier: Carrier, today: Date) -> List<Finding> {
-  conflict_findings(carrier).filter(finding => is_over(finding.spell.ends, today))
+  claim has_every_conflict(result, carrier, today, are_settled: true)
+
+  conflict_findings(carrier, today, are_over: true)
 }
 
 // The first day of the problem that isn't already past.
@@ -98,6 +120,30 @@ fn routing_findings(carrier: Carrier, settings: Settings) -> List<Finding> {
 
   proof routes_are_checked_everywhere(found, listed, carrier, settings)
   found
+}
+
+fn short_notice_findings(carrier: Carrier, settings: Settings) -> List<Finding> {
+  claim every finding in result { finding.is_right(carrier, settings) }
+  claim has_every_late_change(result, carrier.customer, customer_rule(settings), settings)
+  claim every _, rates in carrier.suppliers {
+    has_every_late_change(result, rates, settings.notice, settings)
+  }
+
+  var findings = notice_findings(carrier.customer, settings.customer_notice(), settings)
+  for _, rates in carrier.suppliers {
+    invariant every finding in findings { finding.is_right(carrier, settings) }
+    invariant has_every_late_change(findings, carrier.customer, customer_rule(settings), settings)
+    invariant every name, done in carrier.suppliers {
+      _rest.has(name) or has_every_late_change(findings, done, settings.notice, settings)
+    }
+
+    more = notice_findings(rates, settings.notice, settings)
+    proof more_findings_lose_nothing(findings + more, findings, carrier, settings)
+    proof more_findings_lose_nothing(findings + more, more, carrier, settings)
+    findings.append(more)
+  }
+
+  findings
 }
 
 fn notice_findings(rates: Sheet<Tariff>, rule: NoticeRule, settings: Settings) -> List<Finding> {
@@ -134,23 +180,52 @@ fn notice_spells(
 }
 
 // A conflict is a fault in its sheet, so it's reported even if no call depends on it.
-fn conflict_findings(carrier: Carrier) -> List<Finding> {
-  var in_rates = carrier.customer.conflicts()
-  for _, rates in carrier.suppliers { in_rates.append(rates.conflicts()) }
+fn conflict_findings(carrier: Carrier, today: Date, are_over: Bool) -> List<Finding> {
+  claim every finding in result {
+    finding.is_real_conflict(carrier) and (are_over or finding.has_example(today))
+  }
 
-  var findings = in_rates.map(each => conflict_finding(each, :rate_conflict(each)))
-  findings.append(
-    carrier.routes.conflicts().map(each => conflict_finding(each, :route_conflict(each)))
-  )
+  claim has_every_conflict(result, carrier, today, are_settled: are_over)
+
+  var findings = conflicts_on(carrier.customer, today, are_over, each => :rate_conflict(each))
+  for _, rates in carrier.suppliers {
+    invariant every finding in findings {
+      finding.is_real_conflict(carrier) and (are_over or finding.has_example(today))
+    }
+
+    invariant has_conflicts_of(findings, carrier.customer, today, are_over)
+    invariant every name, done in carrier.suppliers {
+      _rest.has(name) or has_conflicts_of(findings, done, today, are_over)
+    }
+
+    findings.append(conflicts_on(rates, today, are_over, each => :rate_conflict(each)))
+  }
+
+  findings.append(conflicts_on(carrier.routes, today, are_over, each => :route_conflict(each)))
   findings
 }
 
-fn conflict_finding<T>(conflict: Conflict<T>, take problem: Problem) -> Finding {
-  row = conflict.rows[0]
-  Finding {
-    range: Range { prefix: row.prefix, except: [], example: row.prefix },
-    spell: Spell { problem, begins: row.effective, ends: conflict.ends },
+fn conflicts_on<T: Copy + Equal>(
+  rows: Sheet<T>,
+  today: Date,
+  are_over: Bool,
+  problem_of: fn(Conflict<T>) -> Problem,
+) -> List<Finding> {
+  claim every finding in result {
+    (are_over or finding.has_example(today)) and any conflict: Conflict<T> {
+      finding.spell.problem == problem_of(conflict) and finding.shows(conflict, rows)
+    }
   }
+
+  claim has_conflicts_of(result, rows, today, are_over)
+
+  rows.conflicts().filter(conflict => is_over(conflict.ends, today) == are_over).map(conflict => {
+    row = conflict.rows[0]
+    Finding {
+      range: Range { prefix: row.prefix, except: [], example: row.prefix },
+      spell: Spell { problem: problem_of(conflict), begins: row.effective, ends: conflict.ends },
+    }
+  })
 }
 
 fn is_over(ends: Date?, today: Date) -> Bool { ends is some(end) and end <= today }

@@ -38,6 +38,7 @@ spec fn Finding.has_example(self, today: Date) -> Bool {
 }
 
 spec fn Finding.is_real_on_routes(self, carrier: Carrier) -> Bool {
+  opaque
   every number: Prefix {
     every date: Date {
       if @range.covers(number) and @spell.holds_on(date) {
@@ -52,6 +53,7 @@ spec fn Finding.reports(self, harm: Harm, number: Prefix, date: Date) -> Bool {
 }
 
 spec fn has_every_harm(found: [Finding], carrier: Carrier, settings: Settings) -> Bool {
+  opaque
   every number: Prefix {
     every date: Date {
       every harm: Harm {
@@ -84,6 +86,7 @@ spec fn Finding.is_real_notice(
   rule: NoticeRule,
   samples: Samples,
 ) -> Bool {
+  opaque
   every number: Prefix {
     if @range.covers(number) { @spell.is_real_notice(rates, rule, number, samples) }
   }
@@ -99,6 +102,7 @@ spec fn has_every_late_change(
   rule: NoticeRule,
   settings: Settings,
 ) -> Bool {
+  opaque
   every number: Prefix {
     every change: LateChange {
       if rates.is_whole(number)
@@ -110,4 +114,77 @@ spec fn has_every_late_change(
       }
     }
   }
+}
+
+// A customer's row with no date of announcement is announced on the day of the check.
+spec fn customer_rule(settings: Settings) -> NoticeRule {
+  NoticeRule {
+    days: settings.notice.days,
+    covers_cuts: settings.notice.covers_cuts,
+    sent: settings.today,
+  }
+}
+
+// Whether the conflict is on the sheet, and the finding has its prefix and dates.
+spec fn Finding.shows<T: Equal>(self, conflict: Conflict<T>, rows: Sheet<T>) -> Bool {
+  opaque
+  conflict.sheet == rows.name
+    and conflict.is_in(rows.history(@range.prefix))
+    and conflict.rows.first()?.effective == @spell.begins
+    and conflict.ends == @spell.ends
+}
+
+spec fn Finding.is_real_conflict(self, carrier: Carrier) -> Bool {
+  match @spell.problem {
+    :rate_conflict(conflict) => @shows(conflict, carrier.customer)
+      or any _, rates in carrier.suppliers { @shows(conflict, rates) }
+    :route_conflict(conflict) => @shows(conflict, carrier.routes)
+    else => false
+  }
+}
+
+spec fn Finding.is_conflict_at(self, sheet_name: Text, prefix: Text, date: Date) -> Bool {
+  @range.prefix == prefix
+    and @spell.begins == date
+    and (@spell.problem is :rate_conflict(rates) and rates.sheet == sheet_name
+      or @spell.problem is :route_conflict(routes) and routes.sheet == sheet_name)
+}
+
+// A row is settled once a later one for its prefix has taken effect.
+spec fn has_conflicts_of<T: Equal>(
+  found: [Finding],
+  rows: Sheet<T>,
+  today: Date,
+  are_settled: Bool,
+) -> Bool {
+  every prefix: Text {
+    every one in rows.history(prefix) {
+      if (any other in rows.history(prefix) { one.contradicts(other) })
+          and are_settled
+            == any later in rows.history(prefix) { one.effective < later.effective <= today } {
+        any finding in found { finding.is_conflict_at(rows.name, prefix, one.effective) }
+      }
+    }
+  }
+}
+
+spec fn has_every_conflict(
+  found: [Finding],
+  carrier: Carrier,
+  today: Date,
+  are_settled: Bool,
+) -> Bool {
+  has_conflicts_of(found, carrier.customer, today, are_settled)
+    and has_conflicts_of(found, carrier.routes, today, are_settled)
+    and every _, rates in carrier.suppliers { has_conflicts_of(found, rates, today, are_settled) }
+}
+
+spec fn Finding.is_right(self, carrier: Carrier, settings: Settings) -> Bool {
+  @has_example(settings.today)
+    and (@is_real_on_routes(carrier)
+      or @is_real_notice(carrier.customer, customer_rule(settings), settings.samples)
+      or (any _, rates in carrier.suppliers {
+        @is_real_notice(rates, settings.notice, settings.samples)
+      })
+      or @is_real_conflict(carrier))
 }

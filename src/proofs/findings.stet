@@ -390,3 +390,33 @@ spec fn keeps_changes(
       if early.is_real(rule, rates, prefix, samples) { early.is_real(rule, rates, number, samples) }
     }
 }
+
+// Putting the kinds together
+
+spec fn has_all_of(found: [Finding], some_of: [Finding]) -> Bool {
+  every finding in some_of { found.has(finding) }
+}
+
+proof fn more_findings_lose_nothing(
+  more: [Finding],
+  fewer: [Finding],
+  carrier: Carrier,
+  settings: Settings,
+) {
+  require has_all_of(more, fewer)
+
+  claim if has_every_harm(fewer, carrier, settings) { has_every_harm(more, carrier, settings) }
+  claim if has_every_late_change(fewer, carrier.customer, customer_rule(settings), settings) {
+    has_every_late_change(more, carrier.customer, customer_rule(settings), settings)
+  }
+
+  claim every _, rates in carrier.suppliers {
+    if has_every_late_change(fewer, rates, settings.notice, settings) {
+      has_every_late_change(more, rates, settings.notice, settings)
+    }
+  }
+
+  claim if has_every_conflict(fewer, carrier, settings.today, false) {
+    has_every_conflict(more, carrier, settings.today, false)
+  }
+}
