@@ -9,6 +9,8 @@ pub data Samples { lengths: List<Lengths> }
 
 // A minute comes first, since it shows a difference in rates most plainly.
 pub fn Samples.standard() -> Samples {
+  claim every length: Seconds { result.has(length) == (length <= 3600) }
+
   Samples {
     lengths: [Lengths { shortest: 60, longest: 60 }, Lengths { shortest: 1, longest: 3600 }],
   }

@@ -25,6 +25,14 @@ test "a list of lengths that makes no sense is refused" {
   expect Samples.read(each("", "0", "5,", "-5", "9-3", "1-2-3", "1.5", "4294967296")) is none
 }
 
+test "a list of lengths is read whole, and in order" {
+  expect Samples.read("60, 5-9,7")?.lengths == [
+    Lengths { shortest: 60, longest: 60 },
+    Lengths { shortest: 5, longest: 9 },
+    Lengths { shortest: 7, longest: 7 },
+  ]
+}
+
 type Small = Int where 1 <= it <= 12
 data SmallTariff { units: Small, first: Small, next: Small }
 

@@ -26,3 +26,23 @@ test "a charge is written exactly" {
 test "the longest call at the highest rate is still exact" {
   expect by_the_second(92233720368.54775807, 0xffff_ffff) == "6602346874651466125.9370386775"
 }
+
+test "a charge's text reads back as that very charge" (whole: u32, sixtieths: u8, places: Places) {
+  per_unit: i128 = 60 * 100_000_000
+  charge = i128(whole) * i128(10.pow(places)) + i128(sixtieths)
+  text = charge_text(charge)
+  (units, some(fraction)) = text.trim_suffix("...").cut('.') else panic("it has a point")
+  digits = i128("{units}{fraction}".to_u64() else panic("the rest is digits"))
+  scale = i128(10.pow(fraction.size))
+
+  // A digit that repeats forever adds that many ninths of the last place.
+  ninths = if text.ends_with("...") { digits % 10 } else { 0 }
+  expect (9 * digits + ninths) * per_unit == 9 * charge * scale
+  expect fraction.size >= 4
+
+  // The CSV has the same number, cut off after 13 places.
+  padding = if ninths == 0 { "0" } else { fraction.last_bytes(1) }
+  expect charge_digits(charge) == "{units}.{fraction}{padding.repeat(13 - fraction.size)}"
+}
+
+type Places = Int where 0 <= it <= 6
