@@ -130,7 +130,14 @@ pub fn Sheet.change_dates(self, number: Prefix) -> List<Date> {
       every row in @history(number[..shorter]) { dates.has(row.effective) }
     }
 
-    dates.append(@history(number[..size]).map(row => row.effective))
+    history = @history(number[..size])
+    spec before = dates
+    for at, row in history {
+      invariant every date in before { dates.has(date) }
+      invariant every done in history[..at] { dates.has(done.effective) }
+
+      dates.push(row.effective)
+    }
   }
 
   dates.sort()
@@ -207,7 +214,10 @@ pub fn Sheet.conflicts<T: Copy + Equal>(self) -> List<Conflict<T>> {
   }
 
   var found = List<Conflict<T>>()
-  for _, history in @histories { found.append(conflicts_in(@name, history)) }
+  for _, history in @histories {
+    if history.size > 1 { found.append(conflicts_in(@name, history)) }
+  }
+
   found
 }
 
