@@ -73,9 +73,6 @@ pub fn check(carrier: Carrier, settings: Settings) -> List<Finding> {
   findings.append(too_soon)
   findings.append(conflicts)
   findings.sort_by(finding => (finding.spell.begins, finding.range.prefix[..]))
-  prove has_all_of(findings, parts.0)
-    and has_all_of(findings, parts.1)
-    and has_all_of(findings, parts.2)
   proof more_findings_lose_nothing(findings, parts.0, carrier, settings)
   proof more_findings_lose_nothing(findings, parts.1, carrier, settings)
   proof more_findings_lose_nothing(findings, parts.2, carrier, settings)
@@ -131,14 +128,7 @@ fn short_notice_findings(carrier: Carrier, settings: Settings) -> List<Finding> 
 
   var findings = notice_findings(carrier.customer, settings.customer_notice(), settings)
   for _, rates in carrier.suppliers {
-    invariant every finding in findings { finding.is_right(carrier, settings) }
-    invariant has_every_late_change(findings, carrier.customer, customer_rule(settings), settings)
-    invariant every name, done in carrier.suppliers {
-      _rest.has(name) or has_every_late_change(findings, done, settings.notice, settings)
-    }
-
     more = notice_findings(rates, settings.notice, settings)
-    proof more_findings_lose_nothing(findings + more, findings, carrier, settings)
     proof more_findings_lose_nothing(findings + more, more, carrier, settings)
     findings.append(more)
   }
@@ -284,8 +274,6 @@ fn add_earlier(
 
   for at, problem in take problems {
     invariant every spell in spells { spell.is_current(today) }
-    invariant every spell in spells { spell.comes_from(old spells, old problems, begins, ends) }
-    invariant every was in old spells { has_spell(spells, was.problem, was.begins, was.ends) }
     invariant is_over(ends, today)
       or every done in (old problems)[..at] { has_spell(spells, done, begins, ends) }
 

@@ -120,7 +120,6 @@ pub fn NoticeRule.early_repricings(
   dates = rates.change_dates(number)
   for at, effective in dates {
     invariant at == dates.size or is_last_price(last_price, rates, number, dates[at])
-    invariant every early in found { early.is_real(self, rates, number, samples) }
     invariant every change: LateChange {
       if change.happens(self, rates, number, samples) and dates[..at].has(change.effective) {
         any early in found { early.reports(change) }
@@ -206,9 +205,6 @@ fn NoticeRule.late_announcement(
   }
 
   announced = try dates.max()
-  prove every date in dates { time.epoch_day(date) <= time.epoch_day(announced) } by {
-    time.epoch_day_is_monotonic(announced, date)
-  }
 
   if time.days_between(announced, effective) < @days { announced } else { none }
 }

@@ -102,7 +102,6 @@ pub fn walk<P: Copy + Equal + Owned>(
   prefixes.sort()
   prefixes.dedup()
   prove is_ascending(prefixes)
-  prove have_the_same_members(prefixes, old prefixes)
 
   var drafts = List<Draft<P>>(), ancestors = List<Ancestor>()
   spec var answers = List<List<P>>()
@@ -112,13 +111,12 @@ pub fn walk<P: Copy + Equal + Owned>(
         and ask(problems_at, prefixes[done]) == answers[done]
     }
 
+    // Each visited prefix is covered by drafts of just its problems, and those that the next one
+    // can inherit are on the stack.
     invariant are_right(drafts, prefixes, answers)
     invariant is_path(ancestors, drafts, prefixes, at)
 
     while ancestors.last() is some(last) and not prefix.starts_with(last.prefix) {
-      invariant is_path(ancestors, drafts, prefixes, at)
-
-      proof path_can_shorten(ancestors, drafts, prefixes, at)
       _ = ancestors.pop()
     }
 
@@ -176,8 +174,6 @@ fn visit<P: Equal>(
 
   var own = List<Size>()
   for at, problem in take problems {
-    invariant drafts.size >= (old drafts).size
-      and every index in 0..(old drafts).size { drafts[index] == (old drafts)[index] }
     invariant every index in (old drafts).size..drafts.size {
       drafts[index].is_new(prefix) and own.has(index)
     }
@@ -227,17 +223,7 @@ fn give_example<P: Equal>(
 
   if own.all(index => drafts[index].example is not none) { return }
   example = undivided_prefix(prefix, later)
-  for at, index in own {
-    invariant drafts.size == (old drafts).size and every each in 0..drafts.size {
-      drafts[each].is_but_for_example((old drafts)[each])
-        and drafts[each].example
-          == if own[..at].has(each) and (old drafts)[each].example is none {
-            example
-          } else {
-            (old drafts)[each].example
-          }
-    }
-
+  for index in own {
     if drafts[index].example is none { drafts[index].example = example }
   }
 }
@@ -269,7 +255,8 @@ fn undivided_prefix(prefix: Prefix, later: [Prefix]) -> Prefix? {
     spec waiting = candidates.items()
     for position, digit in next_digits {
       invariant candidates.items().size == waiting.size + position
-      invariant every i in 0..waiting.size { candidates.items()[i] == waiting[i] }
+
+      // No digit is skipped, so no number slips between the candidates.
       invariant every i in 0..position {
         is_one_longer(candidates.items()[waiting.size + i], candidate, next_digits[i])
       }

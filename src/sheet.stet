@@ -131,9 +131,7 @@ pub fn Sheet.change_dates(self, number: Prefix) -> List<Date> {
     }
 
     history = @history(number[..size])
-    spec before = dates
     for at, row in history {
-      invariant every date in before { dates.has(date) }
       invariant every done in history[..at] { dates.has(done.effective) }
 
       dates.push(row.effective)
@@ -239,12 +237,11 @@ fn conflicts_in<T: Copy + Equal>(sheet: Str, history: [Row<T>]) -> List<Conflict
 
   var found = List<Conflict<T>>(), from = 0
   while history.get(from) is some(first) {
-    invariant 0 <= from <= history.size
     invariant every i in 0..from {
       every j in from..history.size { history[i].effective < history[j].effective }
     }
 
-    invariant every conflict in found { conflict.sheet == sheet and conflict.is_in(history) }
+    // Every contradiction on an earlier day has been found.
     invariant every i in 0..from {
       every j in 0..from {
         if history[i].contradicts(history[j]) {

@@ -185,8 +185,6 @@ proof fn longest_is_alike(
 
   claim are_alike(carrier, prefix, date, number, date)
 
-  prove every size in prefix.size + 1..=number.size { not carrier.lists(number[..size]) }
-
   sheet.prefix_decides(carrier.customer, prefix, number, date)
   sheet.prefix_decides(carrier.routes, prefix, number, date)
   prove every _, rates in carrier.suppliers {
@@ -241,10 +239,6 @@ proof fn routes_are_checked_everywhere(
       }
     }
   } by {
-    if carrier.customer.lookup(number, date) is some(row) {
-      prove carrier.lists(row.prefix) and listed.has(row.prefix)
-    }
-
     ranges.there_is_a_longest(listed, number)
   }
 
@@ -263,8 +257,6 @@ proof fn routes_are_checked_everywhere(
         }
       }
     }
-  } by {
-    prove carrier.customer.lookup(number, date) is not none
   }
 }
 
@@ -342,6 +334,18 @@ proof fn notice_is_checked_everywhere(
     }
   } by {
     notice.prefix_has_the_same_changes(rule, rates, prefix, number, settings.samples)
+  }
+
+  // A number in a range has a longest listed prefix, for which the finding is real.
+  prove every finding in found {
+    every number: Prefix {
+      if finding.range.covers(number) {
+        any prefix in listed {
+          keeps_changes(rates, rule, prefix, number, settings.samples)
+            and finding.spell.is_real_notice(rates, rule, prefix, settings.samples)
+        }
+      }
+    }
   }
 
   prove every number: Prefix {

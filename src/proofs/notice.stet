@@ -102,7 +102,6 @@ pub proof fn prefix_has_the_same_changes(
     sheet.prefix_decides(rates, prefix, number, date)
   }
 
-  prove every size in 0..=prefix.size { number[..size] == prefix[..size] }
   prove every date: Date {
     every announced: Date {
       rule.announces(rates, number, date, announced)

@@ -13,19 +13,6 @@ proof fn extensions_are_adjacent(prefix: Prefix, between: Prefix, number: Prefix
 
   claim prefix <= number
   claim if prefix <= between <= number { between.starts_with(prefix) }
-
-  less_past(prefix, number, prefix.size)
-  if between.size >= prefix.size {
-    if between[..prefix.size] != prefix {
-      less_before(prefix, between, prefix.size)
-      less_before(between, number, prefix.size)
-    }
-  } else if between == prefix[..between.size] {
-    less_past(between, prefix, between.size)
-  } else {
-    less_before(prefix, between, between.size)
-    less_before(between, number, between.size)
-  }
 }
 
 proof fn prefixes_sort_first() {
@@ -33,8 +20,6 @@ proof fn prefixes_sort_first() {
     every number: Prefix {
       if number.starts_with(prefix) { prefix <= number }
     }
-  } by {
-    extensions_are_adjacent(prefix, prefix, number)
   }
 }
 
@@ -102,16 +87,6 @@ proof fn every_digit_is_tried(
     if is_undivided(number, prefix, later) and number.starts_with(candidate) {
       any each in now { number.starts_with(each) }
     }
-  } by {
-    prove number.size > candidate.size
-    spec digit = number.bytes[candidate.size]
-    spec at = if digit == '0' { 9 } else { digit - '1' }
-    prove next_digits[at] == digit
-    prove number.starts_with(now[waiting.size + at])
-  }
-
-  prove every i in waiting.size..now.size {
-    is_one_longer(now[i], candidate, next_digits[i - waiting.size])
   }
 }
 
@@ -275,55 +250,14 @@ proof fn drafts_stay_right<P: Equal>(
   spec prefix = prefixes[at]
   spec later = prefixes[at + 1..]
   others_are_left_alone(before, visited, after, own, prefix, later, problems)
-  prove every done in 0..at { not prefixes[done].starts_with(prefix) } by { prefixes_sort_first() }
-  prove every index in 0..before.size {
-    after[index].problem == before[index].problem
-      and (before[index].example is none or after[index].example is not none)
-  }
+  prove every done in 0..at { not prefixes[done].starts_with(prefix) }
 
   prove every draft in after { draft.is_made_of(prefixes[..at + 1]) }
   prove every index, draft in after { draft.has_good_example(later) } by {
     if draft.example == visited[index].example {
       if index < before.size { prove before[index].has_good_example(prefixes[at..]) }
-    } else {
-      example_is_covered(draft, prefixes, at)
     }
   }
-
-  prove are_sound(after, prefixes, answers + [problems])
-  prove every done, earlier in answers {
-    every problem in earlier {
-      if is_drafted(before, prefixes[done], problem) { is_drafted(after, prefixes[done], problem) }
-    }
-  }
-
-  prove if has_own_numbers(prefix, later) {
-    every problem in problems { is_drafted(after, prefix, problem) }
-  }
-
-  prove are_complete(after, prefixes, answers + [problems])
-}
-
-proof fn example_is_covered<P>(draft: Draft<P>, prefixes: [Prefix], at: Int) {
-  require is_ascending(prefixes),
-    0 <= at < prefixes.size,
-    draft.is_made_of(prefixes[..at + 1]),
-    draft.covers(prefixes[at])
-
-  claim every number: Prefix {
-    if number.starts_with(prefixes[at]) { draft.covers(number) }
-  } by {
-    prove is_longest(prefixes[..at + 1], prefixes[at], number) by { prefixes_sort_first() }
-    longest_decides(draft, prefixes[..at + 1], prefixes[at], number)
-  }
-}
-
-proof fn longest_decides<P>(draft: Draft<P>, listed: [Prefix], prefix: Prefix, number: Prefix) {
-  require draft.is_made_of(listed), is_longest(listed, prefix, number)
-
-  claim draft.covers(number) == draft.covers(prefix)
-
-  prove every other in listed { number.starts_with(other) == prefix.starts_with(other) }
 }
 
 // The ancestors
@@ -344,18 +278,6 @@ spec fn is_path<P>(ancestors: [Ancestor], drafts: [Draft<P>], prefixes: [Prefix]
         any ancestor in ancestors { ancestor.prefix == prefixes[done] }
       }
     })
-}
-
-proof fn path_can_shorten<P>(
-  ancestors: [Ancestor],
-  drafts: [Draft<P>],
-  prefixes: [Prefix],
-  at: Int,
-) {
-  require is_path(ancestors, drafts, prefixes, at), at < prefixes.size
-  require ancestors.last() is some(last) and not prefixes[at].starts_with(last.prefix)
-
-  claim is_path(ancestors[..ancestors.size - 1], drafts, prefixes, at)
 }
 
 proof fn parent_has_the_drafts<P: Equal>(
@@ -383,9 +305,6 @@ proof fn parent_has_the_drafts<P: Equal>(
     }
 
     prove is_longest(prefixes[..at], parent.prefix, prefixes[at]) by { prefixes_sort_first() }
-    prove every draft in drafts { draft.covers(prefixes[at]) == draft.covers(parent.prefix) } by {
-      longest_decides(draft, prefixes[..at], parent.prefix, prefixes[at])
-    }
   }
 }
 
@@ -418,13 +337,6 @@ proof fn path_can_grow<P: Equal>(
   }
 
   prove every ancestor in ancestors { are_covering(ancestor.drafts, after, ancestor.prefix) }
-  prove every done in 0..at {
-    if at + 1 < prefixes.size and prefixes[at + 1].starts_with(prefixes[done]) {
-      prefixes[at].starts_with(prefixes[done])
-    }
-  } by {
-    extensions_are_adjacent(prefixes[done], prefixes[at], prefixes[at + 1])
-  }
 }
 
 // From the listed prefixes to every number
@@ -489,10 +401,6 @@ proof fn listed_stand_for_all<P: Equal>(
       }
     }
   } by {
-    prove every draft in drafts { draft.covers(number) == draft.covers(prefix) } by {
-      longest_decides(draft, prefixes, prefix, number)
-    }
-
     prove if is_whole(prefixes, number) { is_undivided(number, prefix, prefixes[at + 1..]) } by {
       prefixes_sort_first()
     }
@@ -539,6 +447,4 @@ proof fn ranges_are_right<P: Equal>(
       is_longest(given, prefix, number) == is_longest(prefixes, prefix, number)
     }
   }
-
-  prove every number: Prefix { is_whole(given, number) == is_whole(prefixes, number) }
 }
