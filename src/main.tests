@@ -80,6 +80,16 @@ test "a sheet with no earlier prices passes with a warning" with scenarios {
   })
 }
 
+test "the warning of no earlier price lasts until the notice has been served" with scenarios {
+  with_tool(() => {
+    write_file("customer.csv", dated_header + "44,0.03,60,2027-01-03,2027-01-02")
+    expect check_sheets().stderr.contains("notice wasn't checked for 1 prefix")
+
+    write_file("customer.csv", dated_header + "44,0.03,60,2027-01-03,2027-01-01")
+    expect check_sheets().stderr == ""
+  })
+}
+
 test "a settled conflict, which could hide a rise, passes with a warning" with scenarios {
   with_tool(() => {
     rows = "44,0.01,60,2026-01-01\n44,0.03,60,2026-01-01\n44,0.02,60,2027-01-08"

@@ -60,6 +60,20 @@ test "one bad cell refuses the sheet, whatever its column and whatever the row o
     == if is_read { ["3"] } else { [] }
 }
 
+test "a row is only skipped if all of it is blank" {
+  var cells: List<Text> = ["44", "0.01", "60", "2027-01-01"]
+  column = each(0..4)
+  if each(true, false) {
+    cells[column] = ""
+  } else {
+    for at in 0..4 {
+      if at != column { cells[at] = "" }
+    }
+  }
+
+  expect mistakes_in(header + cells.join(",")).size == 1
+}
+
 test "a column that's there twice is refused, however it's spelled" {
   expect mistakes_in("prefix,rate,increment,effective, Rate\n44,1,60,2027-01-01,2")
     == ["1: two columns have the same name"]
