@@ -21,7 +21,7 @@ that ends in `...` repeats its last digit forever. The exit code is 0 for no pro
 
 | Option | What it sets |
 |-|-|
-| `--date 2027-01-08` | The day of the check, on which the sheet is sent. It's today in UTC if not given. Problems that are over by then are left out. |
+| `--date 2027-01-08` | The day of the check, on which the sheet is sent. It's today in UTC if not given. Problems that are over by then are left out, with a warning if any are conflicts. |
 | `--lengths 30,60-180` | The calls to price, in seconds. The first that shows a problem is its example. The default, `60,1-3600`, is every length up to an hour. |
 | `--notice-days 7` | The notice that a rise needs. |
 | `--cuts-need-notice` | Cuts need that notice too. |
@@ -47,19 +47,43 @@ or suppliers, `blocked` offers those numbers nothing, and `removed` hands them b
 prefix. [NOTES.md](NOTES.md) has the finer rules, and the questions that the spec left open.
 
 ## What's proved, and what's tested
-Proved, for every input:
+Proved, for any sheets once they've been read, any day of the check and any sample calls:
 - A call is billed for the shortest length that its increment allows and that covers it. Its charge
   is exactly that length times the rate, and can't overflow.
 - Looking up a number on a date gives the latest row of the longest matching prefix that's in force.
-- For any one number and date, each loss that's found is a sample call that costs more than it earns
-  with a supplier on the route, and every supplier with which a sample call loses is found.
-- For any one number and date on which it's sold, it's found to have no route just when no supplier
-  on its route offers it.
+- Every loss and missing route that's found is real, for each number in its range on each of its
+  days. The rows that it names are the ones that apply, and a supplier is called a fallback just
+  when an earlier one on the route carries the number.
+- Each number that starts with a finding's example is in its range, and the example's date is one of
+  its days.
+- For every number and every date from the day of the check on, each supplier on the route with
+  which a sample call loses is found, and so is a number that's sold with nobody to carry it.
+- Every short notice that's found is a real change of price for each number in its range, announced
+  too late. None is missed while its notice is still unserved, whatever rows bring it about, on the
+  customer's sheet or a supplier's. With `--cuts-need-notice`, that includes cuts. A row with no
+  `announced` date is taken to have had its notice, unless it's a customer's and isn't yet past.
+- Every conflict that's found is real, and has all the rows for its prefix and day. No two rows
+  contradict each other without either a finding or, once they're settled, a place in the list that
+  the warning counts.
+
+The last five are claims on `check` and `settled_conflicts` in
+[src/findings.stet](src/findings.stet), in the terms of [src/rules.stet](src/rules.stet). Where the
+proofs stop:
+- They begin with the rows that were read and end with the list of findings, before it's printed.
+- "Every number" is one that's dialed in full, so that no sheet has a longer prefix that starts with
+  it.
+- They're about a check that finishes, and don't rule out a crash or running out of memory.
+
+Checked at run time: that each supplier on a route has a sheet. Reading the routes refuses one that
+doesn't, and the check would stop if it met one.
 
 Only tested:
-- Choosing the prefixes and dates to ask about, gathering the answers into ranges with their dates
-  and examples, and finding rises with short notice. These are compared with a plain checker on
-  generated sheets.
-- Reading the files, conflicts, notice of cuts, and writing the report and its amounts.
+- The report and the CSV. The command is run on generated sheets, and a plain checker prices each
+  printed number afresh, and has to give that very row and paragraph.
+- That a finding begins on its problem's first day and isn't split or repeated, the day that a short
+  notice ends, and that the call shown is the first sample that would do. The plain checker covers
+  these too. The order of findings and the joining of prefixes into ranges have their own tests.
+- Reading the files and options, refusing bad rows, writing amounts, the warnings and the exit
+  codes.
 - Size: five sheets of 160,000 rows take about 4 seconds and 270 MB. Findings are held in memory,
   and a million of them take about 1.5 GB.
