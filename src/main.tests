@@ -189,6 +189,16 @@ test "input that can't be used gives 2, and no report" with scenarios {
   })
 }
 
+test "ditto marks can't hide an expensive pocket" with scenarios {
+  with_tool(() => {
+    rows = "44,0.01,60,2026-01-01,UK\n447,0.01,60,2026-01-01,\"\n4470,0.35,60,2026-01-01,\"\n"
+    write_file("in/alpha.csv", "prefix,rate,increment,effective,destination\n" + rows)
+    expect check_sheets() == refusal(
+      "in/alpha.csv:3: a quote runs on past this line, and takes in what could be another row"
+    )
+  })
+}
+
 test "a reader that goes away ends the tool with 141" with scenarios {
   with_tool(() => {
     process = start_command(sheets)
