@@ -104,3 +104,40 @@ test "a damaged sheet is read or refused, with no panic" (position: u16, new_byt
   if new_byte is some(byte) { bytes[at] = byte } else { bytes.truncate(at) }
   _ = mistakes_in(bytes.utf8_lossy())
 }
+
+// What a person might type in a cell of free text, and whether it's a whole cell of CSV.
+table Typed | text: Str                 | is_sound: Bool {
+  plain     | "UK"                      | true
+  quoted    | `"UK, ""a"";b|c,d,e,f,g"` | true
+  two_lines | "\"UK,\nmobile\""         | true
+  ditto     | `"`                       | false
+  unclosed  | `"UK`                     | false
+  unopened  | `UK"`                     | false
+}
+
+type Column = Int where 0 <= it <= 4
+
+test "no row is lost or given another's rate, whatever is typed beside it" (
+  typed: [(Typed, Typed); 3],
+  note_at: Column,
+) {
+  var names: List<Text> = ["prefix", "rate", "increment", "effective", "destination"]
+  names.insert(note_at, "note")
+  var text = names.join(",")
+  for at, (note, destination) in typed {
+    var cells: List<Text> = ["4{at}", "{at}", "60", "2027-01-01", destination.text]
+    cells.insert(note_at, note.text)
+    text.add("\n{cells.join(",")}")
+  }
+
+  sheet = rate_sheet("rates.csv", text) catch _ {
+    expect not typed.all(((note, destination)) => note.is_sound and destination.is_sound)
+    return
+  }
+
+  for at in 0..typed.size {
+    expect sheet.history("4{at}") is [row]
+      and row.terms is :offered(tariff)
+      and "{tariff}" == "{at}.0000/min 60/60"
+  }
+}
