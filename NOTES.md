@@ -47,6 +47,8 @@
 - A bad row, an unknown column, or a route that names a supplier with no sheet stops the check.
   Increments and call lengths run from 1 to 4,294,967,295 seconds.
 - A row whose cells are all blank is skipped. The increment of a blocked or removed row isn't read.
+- A quoted cell may run over several lines, unless that takes in as many separators as a row has.
+  Then the sheet is refused, since stray quotes such as ditto marks could be hiding a row.
 - Cells may be separated by commas, semicolons, tabs or bars. Bytes that aren't UTF-8 are shown as
   U+FFFD in a destination.
 - The report shows the first ten exceptions to a range, and the CSV has them all.

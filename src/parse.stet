@@ -46,16 +46,20 @@ fn read_sheet<T: Copy + Equal + Owned>(
   columns: Columns,
   read_terms: fn(csv.Reader) -> Terms<T> fails BadCell,
 ) -> Sheet<T> {
+  separator = csv.guess_separator(text)
   var sheet = Sheet<T>.new(name), mistakes = List<Mistake>()
   {
-    var reader = csv.named_reader(text, csv.guess_separator(text))
+    var reader = csv.named_reader(text, separator)
     reader.rename_columns(column => column.trim().lower_ascii())
     mistakes = header_mistakes(reader, columns)
     if not mistakes.is_empty() { fail Refused { mistakes } }
 
     while reader.next() {
       if reader.row.all(each => each.is_blank()) { continue }
-      sheet.add(read_row(reader, read_terms(reader))) catch BadCell { message } {
+      {
+        refuse_hidden_row(reader.row, separator)
+        sheet.add(read_row(reader, read_terms(reader)))
+      } catch BadCell { message } {
         mistakes.push(Mistake { line: reader.line, message })
       }
     }
@@ -77,6 +81,18 @@ fn header_mistakes(reader: csv.Reader, columns: Columns) -> List<Mistake> {
     .map(name => "the column \"{name}\" isn't one of {known.join(", ")}")
 
   (missing + unknown).map(message => Mistake { line: reader.line, message })
+}
+
+// Two stray quotes, such as ditto marks, make one cell of all that lies between them. If that
+// joins two rows into one, it takes in a whole row's separators.
+fn refuse_hidden_row(cells: [Text], separator: csv.Separator) {
+  taken_in =
+    cells.filter(each => each.has('\n')).sum(each => each.bytes.count(byte => byte == separator))
+  if taken_in >= cells.size - 1 {
+    fail BadCell {
+      message: "a quote runs on past this line, and takes in what could be another row",
+    }
+  }
 }
 
 // An optional column that the sheet leaves out reads as blank.

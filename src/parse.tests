@@ -141,3 +141,9 @@ test "no row is lost or given another's rate, whatever is typed beside it" (
       and "{tariff}" == "{at}.0000/min 60/60"
   }
 }
+
+test "a note may run over several lines, until it has a row's worth of separators" {
+  start = "prefix,rate,increment,effective,note\n44,1,60,2027-01-01,"
+  expect mistakes_in(start + "\"a,b\nc,d,e\"").is_empty()
+  expect mistakes_in(start + "\"a,b\nc,d,e,f\"").size == 1
+}
