@@ -147,3 +147,8 @@ test "a note may run over several lines, until it has a row's worth of separator
   expect mistakes_in(start + "\"a,b\nc,d,e\"").is_empty()
   expect mistakes_in(start + "\"a,b\nc,d,e,f\"").size == 1
 }
+
+test "commas in a semicolon sheet's notes aren't taken for its separator" {
+  row = "\n44;1;60;2027-01-01;\"UK,\nmobile, all\""
+  expect mistakes_in("prefix;rate;increment;effective;note" + row.repeat(3)) == []
+}
