@@ -121,13 +121,14 @@ test "no row is lost or given another's rate, whatever is typed beside it" (
   typed: [(Typed, Typed); 3],
   note_at: Column,
 ) {
+  separator = each(",", ";", "\t", "|")
   var names: List<Text> = ["prefix", "rate", "increment", "effective", "destination"]
   names.insert(note_at, "note")
-  var text = names.join(",")
+  var text = names.join(separator)
   for at, (note, destination) in typed {
     var cells: List<Text> = ["4{at}", "{at}", "60", "2027-01-01", destination.text]
     cells.insert(note_at, note.text)
-    text.add("\n{cells.join(",")}")
+    text.add("\n{cells.join(separator)}")
   }
 
   sheet = rate_sheet("rates.csv", text) catch _ {
@@ -151,4 +152,9 @@ test "a note may run over several lines, until it has a row's worth of separator
 test "commas in a semicolon sheet's notes aren't taken for its separator" {
   row = "\n44;1;60;2027-01-01;\"UK,\nmobile, all\""
   expect mistakes_in("prefix;rate;increment;effective;note" + row.repeat(3)) == []
+}
+
+test "cells may be lined up with spaces or tabs" {
+  separator = each(",", ";", "|") + each(" ", "\t", "\t\t")
+  expect mistakes_in((header + "44,1,60,2027-01-01").replace(",", separator)) == []
 }
