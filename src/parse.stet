@@ -23,6 +23,8 @@ const route_columns = Columns {
   optional: ["destination", "note"],
 }
 
+const separators: List<csv.Separator> = [',', ';', '|', '\t']
+
 pub fn rate_sheet(name: Str, text: Str) -> Sheet<Tariff> {
   read_sheet(name, text, rate_columns, reader => {
     keyword<Tariff>(cell(reader, "rate")) else :offered(read_tariff(reader))
@@ -46,11 +48,11 @@ fn read_sheet<T: Copy + Equal + Owned>(
   columns: Columns,
   read_terms: fn(csv.Reader) -> Terms<T> fails BadCell,
 ) -> Sheet<T> {
-  separator = csv.guess_separator(text)
+  separator = separator_of(text, columns)
   var sheet = Sheet<T>.new(name), mistakes = List<Mistake>()
   {
     var reader = csv.named_reader(text, separator)
-    reader.rename_columns(column => column.trim().lower_ascii())
+    reader.rename_columns(column_name)
     mistakes = header_mistakes(reader, columns)
     if not mistakes.is_empty() { fail Refused { mistakes } }
 
@@ -70,6 +72,17 @@ fn read_sheet<T: Copy + Equal + Owned>(
   if not mistakes.is_empty() { fail Refused { mistakes } }
   sheet
 }
+
+// Only the header decides, since a note can be full of any separator.
+fn separator_of(text: Str, columns: Columns) -> csv.Separator {
+  separators.max_by(separator => {
+    var reader = csv.reader(text, separator)
+    _ = reader.next() catch _ { return 0 }  // The header isn't CSV with this separator.
+    reader.row.count(heading => columns.required.has(column_name(heading)))
+  }) else panic("there are separators")
+}
+
+fn column_name(heading: Str) -> Text { heading.trim().lower_ascii() }
 
 fn header_mistakes(reader: csv.Reader, columns: Columns) -> List<Mistake> {
   known = columns.required + columns.optional
