@@ -158,3 +158,12 @@ test "cells may be lined up with spaces or tabs" {
   separator = each(",", ";", "|") + each(" ", "\t", "\t\t")
   expect mistakes_in((header + "44,1,60,2027-01-01").replace(",", separator)) == []
 }
+
+test "a blank row is skipped, however many cells it has and even above the header" {
+  expect mistakes_in(header + "44,1,60,2027-01-01\n \n") == []
+  expect mistakes_in(",,,\n" + header) == []
+}
+
+test "a row with too few cells doesn't hide the bad rows after it" {
+  expect mistakes_in(header + "1,1\n44,x,60,2027-01-01").size == 2
+}
