@@ -167,3 +167,31 @@ test "a blank row is skipped, however many cells it has and even above the heade
 test "a row with too few cells doesn't hide the bad rows after it" {
   expect mistakes_in(header + "1,1\n44,x,60,2027-01-01").size == 2
 }
+
+table Line    | text: Str              | is_bad: Bool {
+  sound       | "44;1;60;2027-01-01"   | false
+  empty       | ""                     | false
+  spaces      | " \t"                  | false
+  few_blanks  | ";"                    | false
+  many_blanks | "; ;;;;"               | false
+  bad_cell    | "44;x;60;2027-01-01"   | true
+  too_short   | "44;1;60"              | true
+  too_long    | "44;1;60;2027-01-01;1" | true
+}
+
+test "just the bad lines are named, and each sound one is read" (lines: List<Line>) {
+  above = each(Line.empty, Line.spaces, Line.few_blanks, Line.many_blanks)
+  text = "{above.text}\n{header.replace(",", ";")}{lines.map(line => line.text).join("\n")}"
+  var bad = List<Size>(), sound = List<Size>()
+  for at, line in lines {
+    if line.is_bad { bad.push(at + 3) }
+    if line is :sound { sound.push(at + 3) }
+  }
+
+  sheet = rate_sheet("rates.csv", text) catch refused {
+    expect refused.mistakes.map(mistake => mistake.line) == bad
+    return
+  }
+
+  expect bad.is_empty() and sheet.history("44").map(row => row.line) == sound
+}
