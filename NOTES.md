@@ -46,6 +46,7 @@
   gives a `--date` that shows them. It doesn't change the exit code.
 - A bad row, an unknown column, or a route that names a supplier with no sheet stops the check.
   Increments and call lengths run from 1 to 4,294,967,295 seconds.
+- A refusal names every bad row of the first bad file, but stops at a quote that's out of place.
 - A row whose cells are all blank is skipped. The increment of a blocked or removed row isn't read.
 - A quoted cell may run over several lines, unless that takes in as many separators as a row has.
   Then the sheet is refused, since stray quotes such as ditto marks could be hiding a row.

@@ -8,7 +8,10 @@ import ./tariff { Increment, Money, Rate, Tariff, parse_seconds }
 pub data Mistake { line: Size, message: Text }
 pub data Refused { mistakes: List<Mistake> }
 
-type BadCell { message: Text }
+type BadRow { message: Text }
+
+// The cells of one row, beneath the names of their columns.
+type Cells { names: [Text], row: [Text], line: Size }
 
 // Any other column is refused, because one such as an end date or a fee would change the answer.
 data Columns { required: List<Text>, optional: List<Text> }
@@ -26,14 +29,14 @@ const route_columns = Columns {
 const separators: List<csv.Separator> = [',', ';', '|', '\t']
 
 pub fn rate_sheet(name: Str, text: Str) -> Sheet<Tariff> {
-  read_sheet(name, text, rate_columns, reader => {
-    keyword<Tariff>(cell(reader, "rate")) else :offered(read_tariff(reader))
+  read_sheet(name, text, rate_columns, cells => {
+    keyword<Tariff>(cell(cells, "rate")) else :offered(read_tariff(cells))
   })
 }
 
 pub fn route_sheet(name: Str, text: Str, suppliers: [Text]) -> Sheet<Route> {
-  read_sheet(name, text, route_columns, reader => {
-    keyword<Route>(cell(reader, "suppliers")) else :offered(read_route(reader, suppliers))
+  read_sheet(name, text, route_columns, cells => {
+    keyword<Route>(cell(cells, "suppliers")) else :offered(read_route(cells, suppliers))
   })
 }
 
@@ -46,22 +49,22 @@ fn read_sheet<T: Copy + Equal + Owned>(
   name: Str,
   text: Str,
   columns: Columns,
-  read_terms: fn(csv.Reader) -> Terms<T> fails BadCell,
+  read_terms: fn(Cells) -> Terms<T> fails BadRow,
 ) -> Sheet<T> {
   separator = separator_of(text, columns)
   var sheet = Sheet<T>.new(name), mistakes = List<Mistake>()
   {
-    var reader = csv.named_reader(text, separator)
-    reader.rename_columns(column_name)
-    mistakes = header_mistakes(reader, columns)
+    var reader = csv.reader(text, separator)
+    names = read_header(edit reader)
+    mistakes = header_faults(names, columns).map(message => Mistake { line: reader.line, message })
     if not mistakes.is_empty() { fail Refused { mistakes } }
 
-    while reader.next() {
-      if reader.row.all(each => each.is_blank()) { continue }
+    while next_row(edit reader) {
+      cells = Cells { names, row: reader.row, line: reader.line }
       {
-        refuse_hidden_row(reader.row, separator)
-        sheet.add(read_row(reader, read_terms(reader)))
-      } catch BadCell { message } {
+        require_one_row(cells, separator)
+        sheet.add(read_row(cells, read_terms(cells)))
+      } catch BadRow { message } {
         mistakes.push(Mistake { line: reader.line, message })
       }
     }
@@ -77,58 +80,81 @@ fn read_sheet<T: Copy + Equal + Owned>(
 fn separator_of(text: Str, columns: Columns) -> csv.Separator {
   separators.max_by(separator => {
     var reader = csv.reader(text, separator)
-    _ = reader.next() catch _ { return 0 }  // The header isn't CSV with this separator.
-    reader.row.count(heading => columns.required.has(column_name(heading)))
+    names = read_header(edit reader) catch _ { return 0 }  // It isn't CSV with this separator.
+    names.count(name => columns.required.has(name))
   }) else panic("there are separators")
 }
 
-fn column_name(heading: Str) -> Text { heading.trim().lower_ascii() }
+// Moves on to the next row that isn't blank, and says whether there is one.
+fn next_row(edit reader: csv.Reader) -> Bool {
+  while reader.next() {
+    if not reader.row.all(each => each.is_blank()) { return true }
+  }
 
-fn header_mistakes(reader: csv.Reader, columns: Columns) -> List<Mistake> {
+  false
+}
+
+fn read_header(edit reader: csv.Reader) -> List<Text> {
+  if next_row(edit reader) { reader.row.map(name => name.trim().lower_ascii()) } else { [] }
+}
+
+fn header_faults(names: [Text], columns: Columns) -> List<Text> {
   known = columns.required + columns.optional
+  if known.any(name => names.count(each => each == name) > 1) {
+    return ["two columns have the same name"]
+  }
+
   missing = columns.required
-    .filter(name => not reader.names.has(name))
+    .filter(name => not names.has(name))
     .map(name => "there's no column called {name}")
-  unknown = reader.names
+  unknown = names
     .filter(name => not known.has(name))
     .map(name => "the column \"{name}\" isn't one of {known.join(", ")}")
 
-  (missing + unknown).map(message => Mistake { line: reader.line, message })
+  missing + unknown
 }
 
-// Two stray quotes, such as ditto marks, make one cell of all that lies between them. If that
-// joins two rows into one, it takes in a whole row's separators.
-fn refuse_hidden_row(cells: [Text], separator: csv.Separator) {
-  taken_in =
-    cells.filter(each => each.has('\n')).sum(each => each.bytes.count(byte => byte == separator))
-  if taken_in >= cells.size - 1 {
-    fail BadCell {
+fn require_one_row(cells: Cells, separator: csv.Separator) {
+  if cells.row.size != cells.names.size {
+    fail BadRow { message: "a row has a different number of cells than the header" }
+  }
+
+  // Two stray quotes, such as ditto marks, make one cell of all that lies between them. If that
+  // joins two rows into one, it takes in a whole row's separators.
+  taken_in = cells.row
+    .filter(each => each.has('\n'))
+    .sum(each => each.bytes.count(byte => byte == separator))
+  if taken_in >= cells.names.size - 1 {
+    fail BadRow {
       message: "a quote runs on past this line, and takes in what could be another row",
     }
   }
 }
 
 // An optional column that the sheet leaves out reads as blank.
-fn cell(reader: csv.Reader, column: Str) -> Str { (reader.get(column) else "").trim() }
-
-fn bad_cell(reader: csv.Reader, column: Str, expected: Str) -> BadCell {
-  BadCell { message: "{column} is \"{cell(reader, column)}\", but has to be {expected}" }
+fn cell(cells: Cells, column: Str) -> Str {
+  at = cells.names.find_where(name => name == column) else return ""
+  cells.row[at].trim()
 }
 
-fn read_row<T>(reader: csv.Reader, take terms: Terms<T>) -> Row<T> {
+fn bad_cell(cells: Cells, column: Str, expected: Str) -> BadRow {
+  BadRow { message: "{column} is \"{cell(cells, column)}\", but has to be {expected}" }
+}
+
+fn read_row<T>(cells: Cells, take terms: Terms<T>) -> Row<T> {
   Row {
-    prefix: parse_prefix(cell(reader, "prefix"))
-      else fail bad_cell(reader, "prefix", "digits, or * for every number"),
-    effective: read_date(reader, "effective"),
+    prefix: parse_prefix(cell(cells, "prefix"))
+      else fail bad_cell(cells, "prefix", "digits, or * for every number"),
+    effective: read_date(cells, "effective"),
     terms,
-    announced: if cell(reader, "announced") == "" { none } else { read_date(reader, "announced") },
-    destination: cell(reader, "destination"),
-    line: reader.line,
+    announced: if cell(cells, "announced") == "" { none } else { read_date(cells, "announced") },
+    destination: cell(cells, "destination"),
+    line: cells.line,
   }
 }
 
-fn read_date(reader: csv.Reader, column: Str) -> Date {
-  Date.parse(cell(reader, column)) else fail bad_cell(reader, column, "a date such as 2027-01-31")
+fn read_date(cells: Cells, column: Str) -> Date {
+  Date.parse(cell(cells, column)) else fail bad_cell(cells, column, "a date such as 2027-01-31")
 }
 
 fn keyword<T>(text: Str) -> Terms<T>? {
@@ -137,24 +163,24 @@ fn keyword<T>(text: Str) -> Terms<T>? {
   none
 }
 
-fn read_tariff(reader: csv.Reader) -> Tariff {
+fn read_tariff(cells: Cells) -> Tariff {
   Tariff {
-    per_minute: parse_rate(cell(reader, "rate"))
-      else fail bad_cell(reader, "rate", "a price with up to 8 decimals, blocked or removed"),
-    increment: parse_increment(cell(reader, "increment"))
-      else fail bad_cell(reader, "increment", "seconds from 1 up, such as 60/60 or 30/6"),
+    per_minute: parse_rate(cell(cells, "rate"))
+      else fail bad_cell(cells, "rate", "a price with up to 8 decimals, blocked or removed"),
+    increment: parse_increment(cell(cells, "increment"))
+      else fail bad_cell(cells, "increment", "seconds from 1 up, such as 60/60 or 30/6"),
   }
 }
 
-fn read_route(reader: csv.Reader, suppliers: [Text]) -> Route {
+fn read_route(cells: Cells, suppliers: [Text]) -> Route {
   var route = List<Text>()
-  for part in cell(reader, "suppliers").split('>') {
+  for part in cell(cells, "suppliers").split('>') {
     name = part.trim()
     if not suppliers.has(name) {
-      fail BadCell { message: "\"{name}\" isn't one of the suppliers: {suppliers.join(", ")}" }
+      fail BadRow { message: "\"{name}\" isn't one of the suppliers: {suppliers.join(", ")}" }
     }
 
-    if route.has(name) { fail BadCell { message: "{name} is on the route twice" } }
+    if route.has(name) { fail BadRow { message: "{name} is on the route twice" } }
     route.push(name)
   }
 
