@@ -149,6 +149,16 @@ test "a backdated rise comes before its notice, with an example that does rise" 
   })
 }
 
+test "a backdated rise is found even if no notice is needed" with scenarios {
+  with_tool(() => {
+    rows = "44,0.02,60,2026-01-01,\n44,0.05,60,2026-12-01,2027-01-08"
+    write_file("customer.csv", dated_header + rows)
+    result = check_sheets("--notice-days 0")
+    expect result.exit_code == 1
+    expect result.stdout.starts_with("Short notice from 2026-12-01 through 2027-01-08: 44\n")
+  })
+}
+
 test "a supplier is a fallback if an earlier one on the route carries the number" with scenarios {
   with_tool(() => {
     write_file("beta.csv", header + "44,0.03,60,2027-01-01")
