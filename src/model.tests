@@ -150,7 +150,7 @@ fn World.repricings(self, rows: [Line<Offer>], number: Str) -> List<Spell> {
       cut = if @cuts_need_notice { first_dearer(was, offer) } else { none }
       if (first_dearer(offer, was) else cut) is some(length) {
         problem: Problem = :repricing(Repricing { before, after, announced, length })
-        found.push(Spell { problem, begins: day, ends: served })
+        found.push(Spell { problem, begins: day, ends: max(served, announced + 1) })
       }
     }
 

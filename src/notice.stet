@@ -45,8 +45,9 @@ pub spec fn LateChange.happens(
     and time.epoch_day(@effective) < time.epoch_day(@announced) + rule.days
 }
 
-pub spec fn LateChange.is_unserved(self, rule: NoticeRule, today: Date) -> Bool {
-  time.epoch_day(today) < time.epoch_day(@announced) + rule.days
+// A change that's only now being announced can still be put right, whatever the notice period.
+pub spec fn LateChange.is_open(self, rule: NoticeRule, today: Date) -> Bool {
+  today <= @announced or time.epoch_day(today) < time.epoch_day(@announced) + rule.days
 }
 
 // Whether the number has no other price after `from` and before `until`. It may be off sale.

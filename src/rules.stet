@@ -107,7 +107,7 @@ spec fn has_every_late_change(
     every change: LateChange {
       if rates.is_whole(number)
           and change.happens(rule, rates, number, settings.samples)
-          and change.is_unserved(rule, settings.today) {
+          and change.is_open(rule, settings.today) {
         any finding in found {
           finding.range.covers(number) and finding.spell.reports_change(change, rates)
         }

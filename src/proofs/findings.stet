@@ -294,7 +294,7 @@ spec fn are_notice_spells(
   })
     and every change: LateChange {
       if change.happens(rule, rates, number, settings.samples)
-          and change.is_unserved(rule, settings.today) {
+          and change.is_open(rule, settings.today) {
         any spell in spells { spell.reports_change(change, rates) }
       }
     }
