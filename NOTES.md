@@ -35,7 +35,8 @@
 - A rise is any change that makes a sample call to a number dearer than at its last price, even if
   the number was blocked in between. A first price and a withdrawal need no notice.
 - Notice counts calendar days, from the latest announcement of the row that sets the new price and
-  of the removal of any longer prefix. Short notice is reported until the period has been served.
+  of the removal of any longer prefix. Short notice is reported until the period has been served,
+  and at least on the day that it's announced.
 - A customer row with no `announced` date that takes effect on or after the day of the check is
   announced on that day. A supplier's row is checked for notice only if it has that date.
 - If prefixes go on sale within the notice period and the sheet has no earlier price for them, a

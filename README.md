@@ -59,9 +59,10 @@ Proved, for any sheets once they've been read, any day of the check and any samp
 - For every number and every date from the day of the check on, each supplier on the route with
   which a sample call loses is found, and so is a number that's sold with nobody to carry it.
 - Every short notice that's found is a real change of price for each number in its range, announced
-  too late. None is missed while its notice is still unserved, whatever rows bring it about, on the
-  customer's sheet or a supplier's. With `--cuts-need-notice`, that includes cuts. A row with no
-  `announced` date is taken to have had its notice, unless it's a customer's and isn't yet past.
+  too late. None is missed on the day that it's announced or while its notice is still unserved,
+  whatever rows bring it about, on the customer's sheet or a supplier's. With `--cuts-need-notice`,
+  that includes cuts. A row with no `announced` date is taken to have had its notice, unless it's a
+  customer's and isn't yet past.
 - Every conflict that's found is real, and has all the rows for its prefix and day. No two rows
   contradict each other without either a finding or, once they're settled, a place in the list that
   the warning counts.

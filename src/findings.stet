@@ -151,7 +151,7 @@ fn notice_findings(rates: Sheet<Tariff>, rule: NoticeRule, settings: Settings) -
   found
 }
 
-// A repricing is a problem from its effective date until its notice has been served.
+// A repricing is a problem from its effective date until its notice has been given and served.
 fn notice_spells(
   rates: Sheet<Tariff>,
   rule: NoticeRule,
@@ -164,7 +164,7 @@ fn notice_spells(
     .map(early => Spell {
       problem: :short_notice(early),
       begins: early.effective,
-      ends: rule.served_on(early.announced),
+      ends: rule.closes_on(early.announced),
     })
     .filter(spell => not is_over(spell.ends, settings.today))
 }

@@ -157,16 +157,17 @@ pub fn NoticeRule.count_early_starts(self, rates: Sheet<Tariff>, today: Date) ->
   })
 }
 
-// The first day on which a change may take effect, or none if that's past the calendar's end.
-pub fn NoticeRule.served_on(self, announced: Date) -> Date? {
+// The day on which a late change stops being reported, or none if that's past the calendar's end.
+pub fn NoticeRule.closes_on(self, announced: Date) -> Date? {
   claim every date: Date {
-    (result is some(served) and served <= date)
-      == (time.epoch_day(announced) + @days <= time.epoch_day(date))
+    (result is some(closes) and closes <= date)
+      == (announced < date and time.epoch_day(announced) + @days <= time.epoch_day(date))
   } by {
-    if result is some(served) { time.epoch_day_is_monotonic(date, served) }
+    time.epoch_day_is_monotonic(date, announced)
+    if result is some(closes) { time.epoch_day_is_monotonic(date, closes) }
   }
 
-  announced.plus_days(@days)
+  announced.plus_days(max(@days, 1))
 }
 
 // Returns when a number's price was announced, if that was too late for `effective`. A price is
