@@ -90,6 +90,13 @@ test "the warning of no earlier price lasts until the notice has been served" wi
   })
 }
 
+test "a supplier's sheet with no earlier prices gets that warning too" with scenarios {
+  with_tool(() => {
+    write_file("in/alpha.csv", dated_header + "44,0.015,60,2027-01-08,2027-01-07")
+    expect check_sheets().stderr.contains("for 1 prefix with no earlier price in in/alpha.csv.")
+  })
+}
+
 test "a settled conflict, which could hide a rise, passes with a warning" with scenarios {
   with_tool(() => {
     rows = "44,0.01,60,2026-01-01\n44,0.03,60,2026-01-01\n44,0.02,60,2027-01-08"
