@@ -255,6 +255,17 @@ fn printed_for(world: World) -> List<Printed> {
   expect as_text.exit_code == exit_code and as_csv.exit_code == exit_code
   expect paragraphs.size == rows.size + 1
 
+  // Each sheet says how many of its prices had nothing to be compared with.
+  for (name, lines) in [
+    ("customer", world.customer),
+    ("alpha", world.alpha),
+    ("beta", world.beta),
+  ] {
+    warning = as_text.stderr.lines().first_where(line => line.contains("price in {name}.csv"))
+    expect (name, warning?.words().get(5)?.to_int() else 0)
+      == (name, world.unchecked_prefixes(lines))
+  }
+
   // The earliest comes first, and then they go by prefix.
   expect rows.map(row => (row[3], row[1])).is_sorted()
 

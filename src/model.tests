@@ -132,19 +132,43 @@ fn World.routing_spells(self, number: Str) -> List<Spell> {
   found
 }
 
+// When the number's price on the day became known, or long ago if no row says.
+fn World.announced(self, rows: [Line<Offer>], number: Str, day: Int, price: Line<Offer>) -> Int {
+  var announced = -99
+  for size in price.prefix.size..=number.size {
+    cause = newest(rows, number[..size], day) else continue
+    is_proposed = cause.sheet == "customer" and cause.day >= @today
+    announced = max(announced, cause.announced else if is_proposed { @today } else { -99 })
+  }
+
+  announced
+}
+
+// Counts the prefixes that a row of their own gives a first price, which would be reported as short
+// notice if it were a rise.
+pub fn World.unchecked_prefixes(self, rows: [Line<Offer>]) -> Int {
+  Set.of(rows.map(row => row.prefix)).count(prefix => {
+    for day in 1..=8 {
+      first = matching(rows, prefix, day) else continue
+      if first.offer is none { continue }
+      announced = @announced(rows, prefix, day, first)
+      served = announced + @notice_days
+      return rows.any(row => row.prefix == prefix and row.day == day)
+        and day < served
+        and (@today < served or @today <= announced)
+    }
+
+    false
+  })
+}
+
 fn World.repricings(self, rows: [Line<Offer>], number: Str) -> List<Spell> {
   var found = List<Spell>(), last: Line<Offer>? = none
   for day in 1..=8 {
     after = matching(rows, number, day) else continue
     offer = after.offer else continue
 
-    var announced = -99
-    for size in after.prefix.size..=number.size {
-      cause = newest(rows, number[..size], day) else continue
-      is_proposed = cause.sheet == "customer" and cause.day >= @today
-      announced = max(announced, cause.announced else if is_proposed { @today } else { -99 })
-    }
-
+    announced = @announced(rows, number, day, after)
     served = announced + @notice_days
     if last is some(before) and before.offer is some(was) and day < served {
       cut = if @cuts_need_notice { first_dearer(was, offer) } else { none }
