@@ -39,8 +39,9 @@
   and at least on the day that it's announced.
 - A customer row with no `announced` date that takes effect on or after the day of the check is
   announced on that day. A supplier's row is checked for notice only if it has that date.
-- If prefixes go on sale within the notice period and the sheet has no earlier price for them, a
-  warning on standard error counts them. It doesn't change the exit code.
+- If prefixes go on sale within the notice period and their sheet has no earlier price for them, a
+  warning on standard error counts them, for the customer and for each supplier. It doesn't change
+  the exit code.
 - Rows conflict if they have one prefix and effective date, and differ in rate, increment, suppliers
   or date of announcement. The other checks use the last of them in the file.
 - Conflicts that are over by the day of the check are counted in a warning on standard error, which

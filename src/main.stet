@@ -100,12 +100,12 @@ fn print_report(found: [Finding], carrier: Carrier, settings: Settings, as_csv: 
 }
 
 // A sheet of nothing but new rows would otherwise pass the check of notice in silence.
-fn warn_of_early_starts(customer: Sheet<Tariff>, settings: Settings) {
-  count = settings.customer_notice().count_early_starts(customer, settings.today)
+fn warn_of_early_starts(rates: Sheet<Tariff>, rule: NoticeRule, today: Date) {
+  count = rule.count_early_starts(rates, today)
   if count == 0 { return }
   io.print_error(
     "ratecheck: notice wasn't checked for {count.with_noun("prefix", "prefixes")} with no earlier "
-      + "price in {customer.name}. Add the rows that are in force, if there are any."
+      + "price in {rates.name}. Add the rows that are in force, if there are any."
   )
 }
 
@@ -140,7 +140,8 @@ fn main() -> u8 {
     return io.report(3, "ratecheck: the report is incomplete: {e}")
   }
 
-  warn_of_early_starts(carrier.customer, settings)
+  warn_of_early_starts(carrier.customer, settings.customer_notice(), settings.today)
+  for _, rates in carrier.suppliers { warn_of_early_starts(rates, settings.notice, settings.today) }
   warn_of_settled_conflicts(carrier, settings.today)
   if found.is_empty() { 0 } else { 1 }
 }

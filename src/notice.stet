@@ -142,15 +142,17 @@ pub fn NoticeRule.early_repricings(
   found
 }
 
-// Counts the prefixes that go on sale too soon for a change of price, with no earlier price to
-// compare. They're either new destinations or a sign that the sheet leaves out the rows in force.
+// Counts the prefixes whose own rows put them on sale too soon for a change of price, with no
+// earlier price to compare. They're either new destinations or a sign that the sheet leaves out the
+// rows in force.
 pub fn NoticeRule.count_early_starts(self, rates: Sheet<Tariff>, today: Date) -> Int {
   rates.prefixes().count(prefix => {
     for effective in rates.change_dates(prefix) {
       first = price(rates, prefix, effective) else continue
-      if first.row.prefix != prefix { return false }
+      if rates.latest(prefix, effective)?.effective != effective { return false }
       announced = @late_announcement(rates, prefix, effective, first) else return false
-      return time.days_between(announced, today) < @days
+      closes = @closes_on(announced) else return true
+      return today < closes
     }
 
     false
