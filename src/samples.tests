@@ -49,3 +49,10 @@ test "the search finds the call that trying every length does" (
     .first_where(length => length >= shortest and tariff.charge(length) > than.charge(length))
   expect Lengths { shortest, longest: 200 }.dearer_call(tariff, than) == dearer
 }
+
+test "a prefix that's sold at cost is cleared at once, for calls of any length" {
+  every_length = Lengths { shortest: 1, longest: 0xffff_ffff }
+  for _ in 0..1000 {
+    expect every_length.dearer_call(priced(0.02, 6, 6), than: priced(0.02, 60, 60)) is none
+  }
+}
