@@ -48,6 +48,9 @@ test "the search finds the call that trying every length does" (
     .filled_by(200, at => at + 1)
     .first_where(length => length >= shortest and tariff.charge(length) > than.charge(length))
   expect Lengths { shortest, longest: 200 }.dearer_call(tariff, than) == dearer
+
+  // Steps this small have met in every way by then, so longer calls add no answer and no time.
+  expect Lengths { shortest, longest: 0xffff_ffff }.dearer_call(tariff, than) == dearer
 }
 
 test "a prefix that's sold at cost is cleared at once, for calls of any length" {
