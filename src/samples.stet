@@ -1,6 +1,6 @@
 // The call lengths that are tried, and the search among them for a call that one tariff charges
 // more for than another does.
-import ./tariff { Seconds, Tariff, parse_seconds }
+import ./tariff { Seconds, Tariff, parse_seconds, whole_steps_are_billed_exactly }
 
 // Every length from `shortest` to `longest`.
 pub data Lengths { shortest: Seconds, longest: Seconds } where shortest <= longest
@@ -49,8 +49,9 @@ fn Lengths.dearer_call(self, tariff: Tariff, than: Tariff) -> Seconds? {
     }
   }
 
+  last = @last_to_try(tariff, than)
   var length: Int = @shortest
-  while length <= @longest and not stays_cheaper(tariff, than, length) {
+  while length <= last and not stays_cheaper(tariff, than, length) {
     // No shorter call was dearer, even among those that were stepped over.
     invariant every tried: Seconds {
       if @shortest <= tried < length { tariff.charge(tried) <= than.charge(tried) }
@@ -61,6 +62,57 @@ fn Lengths.dearer_call(self, tariff: Tariff, than: Tariff) -> Seconds? {
   }
 
   none
+}
+
+spec fn is_never_dearer(tariff: Tariff, than: Tariff, shortest: Int, longest: Int) -> Bool {
+  every length: Seconds {
+    if shortest <= length <= longest { tariff.charge(length) <= than.charge(length) }
+  }
+}
+
+// Once both first steps are past, the two increments fall into a pattern that repeats. A rate
+// that's no higher can't gain from one round of it to the next, so one round is enough to try.
+fn Lengths.last_to_try(self, tariff: Tariff, than: Tariff) -> Seconds {
+  claim result <= @longest
+  claim if is_never_dearer(tariff, than, @shortest, result) {
+    every length: Seconds {
+      if @shortest <= length <= @longest { tariff.charge(length) <= than.charge(length) }
+    }
+  }
+
+  if tariff.per_minute > than.per_minute { return @longest }
+  start = max(@shortest, max(tariff.increment.first, than.increment.first))
+  end = i128(start) + i128(tariff.increment.next) * i128(than.increment.next)
+  if end >= i128(@longest) { return @longest }
+
+  prove if is_never_dearer(tariff, than, start, Int(end)) {
+    every length: Seconds {
+      if length >= start { tariff.charge(length) <= than.charge(length) }
+    }
+  } by {
+    prove every length: Seconds {
+      if length >= start { tariff.charge(length) <= than.charge(length) }
+    } by {
+      one_round_decides(tariff, than, start, length)
+    }
+  }
+
+  Int(end)
+}
+
+proof fn one_round_decides(tariff: Tariff, than: Tariff, start: Seconds, length: Seconds) {
+  require tariff.per_minute <= than.per_minute, start <= length
+  require start >= tariff.increment.first, start >= than.increment.first
+  require is_never_dearer(tariff, than, start, start + tariff.increment.next * than.increment.next)
+
+  claim tariff.charge(length) <= than.charge(length)
+
+  round = tariff.increment.next * than.increment.next
+  if length > start + round {
+    one_round_decides(tariff, than, start, length - round)
+    whole_steps_are_billed_exactly(tariff.increment, length - round, than.increment.next)
+    whole_steps_are_billed_exactly(than.increment, length - round, tariff.increment.next)
+  }
 }
 
 // Whether it's plain that `tariff` charges no more than `than` for any call from this length up.

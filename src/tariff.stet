@@ -45,6 +45,13 @@ pub proof fn longer_calls_cost_no_less(tariff: Tariff, shorter: Seconds, longer:
   claim tariff.charge(shorter) <= tariff.charge(longer)
 }
 
+pub proof fn whole_steps_are_billed_exactly(increment: Increment, length: Seconds, steps: Seconds) {
+  require length >= increment.first, length + steps * increment.next <= 0xffff_ffff
+
+  claim increment.billed_seconds(length + steps * increment.next)
+    == increment.billed_seconds(length) + steps * increment.next
+}
+
 pub Increment is Shown {
   fn text(self) -> Text { "{@first}/{@next}" }
 }
