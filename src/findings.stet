@@ -81,6 +81,7 @@ pub fn check(carrier: Carrier, settings: Settings) -> List<Finding> {
 
 // The conflicts that `check` leaves out, since a later row has replaced them.
 pub fn settled_conflicts(carrier: Carrier, today: Date) -> List<Finding> {
+  claim every finding in result { finding.is_real_conflict(carrier) }
   claim has_every_conflict(result, carrier, today, are_settled: true)
 
   conflict_findings(carrier, today, are_over: true)
