@@ -6,6 +6,17 @@
 - **Where does the old price come from?** The spec has one customer sheet, so it has to hold the
   rows that are in force as well as the proposed ones. A row with no `announced` date that took
   effect before the day of the check is taken as history, so a backdated rise needs that date.
+  Without it, a rise from yesterday passes with no warning, and so does one from "today" if it's
+  already tomorrow in UTC. A separate file of the rows in force would close that gap.
+- **When was a supplier's undated row announced?** Here it's taken to have had its notice, so a rise
+  from tomorrow on a sheet with no `announced` column passes with no warning. Counting from the day
+  of the check would catch it, but would also blame suppliers whose notice came weeks ago.
+- **Does a row that changes nothing restart the notice?** Here it does: `447,removed`, sent today
+  for a prefix that has no price of its own, makes a rise of 44 that was announced in good time
+  short for 447. Ignoring it would miss a rise when the sheet leaves out 447's old row.
+- **Should a sheet that may be incomplete fail?** A customer sheet with only a header gets "No
+  problems.", and a file that's cut off inside its last rate is read with the digits that are left.
+  Asking for a row and a final line break would catch those, but refuse some sound files.
 - **What is a configured route?** Here it's a sheet of prefixes, each with its suppliers in order.
   A call can fall back on any of them, so a loss on a fallback is reported too.
 - **Is a conflict still a problem once a later row has replaced it?** It can hide a rise: after rows

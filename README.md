@@ -25,7 +25,7 @@ that ends in `...` repeats its last digit forever. The exit code is 0 for no pro
 | `--lengths 30,60-180` | The calls to price, in seconds. The first that shows a problem is its example. The default, `60,1-3600`, is every length up to an hour. |
 | `--notice-days 7` | The notice that a rise needs. |
 | `--cuts-need-notice` | Cuts need that notice too. |
-| `--csv` | Prints a row for each finding, as in [example/report.csv](example/report.csv). `charge` is what the call earns, or its new price, and `compared_with` is its cost, or its old price. Both are cut off after 13 places. |
+| `--csv` | Prints a row for each finding, as in [example/report.csv](example/report.csv). `charge` is what the call earns, or its new price, and `compared_with` is its cost, or its old price. Both are cut off after 13 places. `date` is the finding's first day that isn't past, while a short notice's new price is the one on `from`. |
 
 ## The sheets
 Each is a CSV file with a header row, and all prices are in one currency. The first file is the
@@ -87,4 +87,5 @@ Only tested:
 - Reading the files and options, refusing bad rows, writing amounts, the warnings and the exit
   codes.
 - Size: five sheets of 160,000 rows take about 4 seconds and 270 MB. Findings are held in memory,
-  and a million of them take about 1.5 GB.
+  and a million of them take about 1.5 GB. Each change to a short prefix is tried on every longer
+  one beneath it, so 100 changes above 160,000 prefixes take about 7 seconds.
