@@ -164,9 +164,6 @@ pub fn NoticeRule.closes_on(self, announced: Date) -> Date? {
   claim every date: Date {
     (result is some(closes) and closes <= date)
       == (announced < date and time.epoch_day(announced) + @days <= time.epoch_day(date))
-  } by {
-    time.epoch_day_is_monotonic(date, announced)
-    if result is some(closes) { time.epoch_day_is_monotonic(date, closes) }
   }
 
   announced.plus_days(max(@days, 1))

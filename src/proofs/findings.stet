@@ -355,10 +355,6 @@ proof fn notice_is_checked_everywhere(
       }
     }
   } by {
-    if rates.lookup(number, date) is some(row) {
-      prove rates.lists(row.prefix) and listed.has(row.prefix)
-    }
-
     ranges.there_is_a_longest(listed, number)
   }
 
@@ -375,8 +371,6 @@ proof fn notice_is_checked_everywhere(
         }
       }
     }
-  } by {
-    prove rates.lookup(number, change.effective) is not none
   }
 }
 
