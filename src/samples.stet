@@ -75,9 +75,7 @@ spec fn is_never_dearer(tariff: Tariff, than: Tariff, shortest: Int, longest: In
 fn Lengths.last_to_try(self, tariff: Tariff, than: Tariff) -> Seconds {
   claim result <= @longest
   claim if is_never_dearer(tariff, than, @shortest, result) {
-    every length: Seconds {
-      if @shortest <= length <= @longest { tariff.charge(length) <= than.charge(length) }
-    }
+    is_never_dearer(tariff, than, @shortest, @longest)
   }
 
   if tariff.per_minute > than.per_minute { return @longest }
@@ -85,16 +83,12 @@ fn Lengths.last_to_try(self, tariff: Tariff, than: Tariff) -> Seconds {
   end = i128(start) + i128(tariff.increment.next) * i128(than.increment.next)
   if end >= i128(@longest) { return @longest }
 
-  prove if is_never_dearer(tariff, than, start, Int(end)) {
-    every length: Seconds {
-      if length >= start { tariff.charge(length) <= than.charge(length) }
+  prove every length: Seconds {
+    if length >= start and is_never_dearer(tariff, than, start, Int(end)) {
+      tariff.charge(length) <= than.charge(length)
     }
   } by {
-    prove every length: Seconds {
-      if length >= start { tariff.charge(length) <= than.charge(length) }
-    } by {
-      one_round_decides(tariff, than, start, length)
-    }
+    one_round_decides(tariff, than, start, length)
   }
 
   Int(end)
