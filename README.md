@@ -86,6 +86,7 @@ Only tested:
   these too. The order of findings and the joining of prefixes into ranges have their own tests.
 - Reading the files and options, refusing bad rows, writing amounts, the warnings and the exit
   codes.
-- Size: five sheets of 160,000 rows take about 4 seconds and 270 MB. Findings are held in memory,
-  and a million of them take about 1.5 GB. Each change to a short prefix is tried on every longer
-  one beneath it, so 100 changes above 160,000 prefixes take about 7 seconds.
+- Size: five sheets of 160,000 rows take 4 to 9 seconds, depending on the machine, and 270 MB.
+  Findings are held in memory, and a million of them take about 1.5 GB. Each change to a short
+  prefix is tried on every longer one beneath it, so 100 changes above 160,000 prefixes take about
+  7 seconds.
