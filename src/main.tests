@@ -9,6 +9,9 @@ const header = "prefix,rate,increment,effective\n"
 const dated_header = "prefix,rate,increment,effective,announced\n"
 const sheets = "customer.csv in/alpha.csv --routes routes.csv"
 
+const no_problems =
+  "Checked from 2027-01-08 on, with calls of 60,1-3600 s and 7 days of notice.\n" + "No problems.\n"
+
 // Runs a scene on a machine whose sheets have no problems.
 fn with_tool(scene: fn()) {
   scenarios.run(
@@ -33,10 +36,7 @@ fn refusal(message: Str) -> CommandResult {
 
 test "sound sheets pass" with scenarios {
   with_tool(() => {
-    expect check_sheets() == CommandResult {
-      stdout: "Checked from 2027-01-08 on, with calls of 60,1-3600 s and 7 days of notice.\n"
-        + "No problems.\n",
-    }
+    expect check_sheets() == CommandResult { stdout: no_problems }
   })
 }
 
@@ -94,6 +94,108 @@ test "a supplier's sheet with no earlier prices gets that warning too" with scen
   with_tool(() => {
     write_file("in/alpha.csv", dated_header + "44,0.015,60,2027-01-08,2027-01-07")
     expect check_sheets().stderr.contains("for 1 prefix with no earlier price in in/alpha.csv.")
+  })
+}
+
+fn undated_warning(sheet: Str, rows: Str, line: Int) -> Text {
+  "ratecheck: {sheet} has {rows} whose notice couldn't be checked, starting at line {line}. "
+    + "Fill in the announced column.\n"
+}
+
+// Checks sheets with these rows, of which the first is line 2, and with every number routed.
+fn check_rows(
+  customer: [Str] = ["44,0.90,60/60,2026-01-01,"],
+  alpha: [Str] = ["*,0.001,1/1,2026-01-01,"],
+  options: Str = "",
+) -> CommandResult {
+  write_file("customer.csv", dated_header + customer.join("\n"))
+  write_file("in/alpha.csv", dated_header + alpha.join("\n"))
+  write_file("routes.csv", "prefix,suppliers,effective\n*,alpha,2026-01-01")
+  check_sheets(options)
+}
+
+test "a customer's undated rise from yesterday passes with a warning" with scenarios {
+  with_tool(() => {
+    expect check_rows(customer: ["44,0.05,1/1,2026-01-01,", "44,0.09,1/1,2027-01-07,"])
+      == CommandResult {
+        stdout: no_problems,
+        stderr: undated_warning("customer.csv", "1 undated row", line: 3),
+      }
+  })
+}
+
+test "a supplier's undated rises count within the notice period, on either side" with scenarios {
+  with_tool(() => {
+    result = check_rows(alpha: [
+      "44,0.01,1/1,2026-01-01,",
+      "44,0.06,1/1,2027-01-15,",
+      "44,0.02,1/1,2027-01-01,",
+      "44,0.05,1/1,2027-01-14,",
+      "44,0.03,1/1,2027-01-02,",
+      "44,0.025,1/1,2027-01-09,",
+      "44,0.04,1/1,2027-01-11,2026-12-01",
+    ])
+    expect result == CommandResult {
+      stdout: no_problems,
+      stderr: undated_warning("in/alpha.csv", "2 undated rows", line: 5),
+    }
+
+    expect check_sheets("--notice-days 0").stderr == ""
+  })
+}
+
+test "an undated rise can't hide in a removal, an increment or a new prefix" with scenarios {
+  with_tool(() => {
+    result = check_rows(alpha: [
+      "44,0.05,1/1,2026-01-01,2025-12-01",
+      "447,0.02,1/1,2026-01-01,",
+      "448,0.02,1/1,2026-01-01,",
+      "442,0.05,1/1,2027-01-09,",
+      "447,removed,,2027-01-09,",
+      "448,0.02,60/60,2027-01-09,",
+      "449,0.30,1/1,2027-01-08,",
+    ])
+    expect result == CommandResult {
+      stdout: no_problems,
+      stderr: undated_warning("in/alpha.csv", "3 undated rows", line: 6),
+    }
+  })
+}
+
+test "an undated cut counts only if cuts need notice" with scenarios {
+  with_tool(() => {
+    result = check_rows(
+      customer: ["44,0.05,1/1,2026-01-01,", "44,0.04,1/1,2027-01-05,", "44,0.03,1/1,2027-01-06,"],
+      options: "--notice-days 3 --cuts-need-notice",
+    )
+    expect result == CommandResult {
+      stdout: no_problems.replace("7 days", "3 days"),
+      stderr: undated_warning("customer.csv", "1 undated row", line: 4),
+    }
+
+    expect check_sheets("--notice-days 3").stderr == ""
+  })
+}
+
+test "an undated row counts once, and not if it's reported as short notice" with scenarios {
+  with_tool(() => {
+    result = check_rows(
+      customer: [
+        "33,0.02,1/1,2026-01-01,",
+        "33,0.03,1/1,2027-01-08,",
+        "44,0.05,1/1,2026-01-01,",
+        "447,0.20,1/1,2026-01-01,",
+        "447,removed,,2026-06-01,",
+        "44,0.09,1/1,2027-01-07,",
+      ],
+      options: "--csv",
+    )
+    expect result.exit_code == 1
+    expect result.stdout.lines()[1..] == [
+      "short_notice,33,,2027-01-08,2027-01-14,33,2027-01-08,,60,0.0300000000000,0.0200000000000,"
+        + "customer.csv:3 customer.csv:2",
+    ]
+    expect result.stderr == undated_warning("customer.csv", "1 undated row", line: 7)
   })
 }
 
