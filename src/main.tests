@@ -340,16 +340,20 @@ fn Printed.range_text(self) -> Text {
   text
 }
 
-// Runs the command on a world's sheets, for the report and for the CSV, and reads both back.
-fn printed_for(world: World) -> List<Printed> {
+// Writes a world's sheets, and returns the command that checks them.
+fn set_up(world: World) -> Text {
   write_file("customer.csv", dated_header + rate_rows(world.customer))
   write_file("alpha.csv", dated_header + rate_rows(world.alpha))
   write_file("beta.csv", dated_header + rate_rows(world.beta))
   write_file("routes.csv", "prefix,suppliers,effective\n" + route_rows(world.routes))
-  command = "customer.csv alpha.csv beta.csv --routes routes.csv --date {date_text(world.today)} "
+  "customer.csv alpha.csv beta.csv --routes routes.csv --date {date_text(world.today)} "
     + "--lengths 1-{model.longest_call} --notice-days {world.notice_days}"
     + if world.cuts_need_notice { " --cuts-need-notice" } else { "" }
+}
 
+// Runs the command on a world's sheets, for the report and for the CSV, and reads both back.
+fn printed_for(world: World) -> List<Printed> {
+  command = set_up(world)
   (as_text, as_csv) = (run_command(command), run_command("{command} --csv"))
   paragraphs = as_text.stdout.split_text("\n\n").list()
   rows = copy csv.rows(as_csv.stdout, ',')[1..]
@@ -404,5 +408,22 @@ test "all that's printed is borne out by a plain checker" (draw: Draw) with scen
       expected = world.spells(number).map(spell => wording.cells(spell, world.today))
       expect (number, shown.sorted()) == (number, expected.sorted())
     }
+  })
+}
+
+test "each sheet warns of just the undated rows that a plain checker finds" (draw: Draw)
+    with scenarios {
+  set_time_limit(120s)
+  world = draw.world()
+  expected = [world.customer, world.alpha, world.beta].filter_map(rows => {
+    lines = worlds.numbers_of_every_kind().flat_map(number => world.undated_lines(rows, number))
+    count = Set.of(lines).size
+    noun = if count == 1 { "row" } else { "rows" }
+    undated_warning("{rows[0].sheet}.csv", "{count} undated {noun}", try lines.min())
+  })
+
+  with_tool(() => {
+    warnings = run_command(set_up(world)).stderr.lines().filter(line => line.contains("undated"))
+    expect warnings.map(line => "{line}\n") == expected
   })
 }

@@ -184,6 +184,29 @@ fn World.repricings(self, rows: [Line<Offer>], number: Str) -> List<Spell> {
   found
 }
 
+// The lines of the undated rows that reprice the number close to today, with no finding to show it.
+pub fn World.undated_lines(self, rows: [Line<Offer>], number: Str) -> List<Int> {
+  reported = @repricings(rows, number).filter(spell => (spell.ends else 99) > @today)
+  var lines = List<Int>(), last: Offer? = none
+  for day in 1..=8 {
+    after = matching(rows, number, day) else continue
+    offer = after.offer else continue
+    was = replace(edit last, offer) else continue
+
+    needs_notice = first_dearer(offer, was) is not none
+      or @cuts_need_notice and first_dearer(was, offer) is not none
+    is_close = @today - @notice_days < day < @today + @notice_days
+    if not needs_notice or not is_close or reported.any(spell => spell.begins == day) { continue }
+
+    for size in after.prefix.size..=number.size {
+      cause = newest(rows, number[..size], day) else continue
+      if cause.day == day and cause.announced is none { lines.push(cause.line) }
+    }
+  }
+
+  lines
+}
+
 fn conflicts<T: Copy + Equal>(
   rows: [Line<T>],
   number: Str,

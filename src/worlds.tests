@@ -35,6 +35,11 @@ pub fn numbers_to_try(examples: [Text]) -> Set<Text> {
   numbers
 }
 
+// Any other number matches just the same rows as one of these, in every world.
+pub fn numbers_of_every_kind() -> List<Text> {
+  Start.all.flat_map(start => List.filled_by(10, digit => "{start.digits}{digit}".pad_end(4, '0')))
+}
+
 pub fn numbers_starting(example: Str) -> List<Text> {
   ["0000", "1111", "2222"].map(rest => "{example}{rest}".first_bytes(max(example.size, 4)))
 }
