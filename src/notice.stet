@@ -116,30 +116,44 @@ pub fn NoticeRule.early_repricings(
     }
   }
 
-  // The last price outlives a gap, or blocking a prefix for a day would hide a rise.
-  var found = List<Repricing>(), last_price: Price? = none
+  var found = List<Repricing>()
   dates = rates.change_dates(number)
   for at, effective in dates {
-    invariant at == dates.size or is_last_price(last_price, rates, number, dates[at])
     invariant every change: LateChange {
       if change.happens(self, rates, number, samples) and dates[..at].has(change.effective) {
         any early in found { early.reports(change) }
       }
     }
 
-    proof last_price_moves_on(last_price, rates, number, dates, at)
     after = price(rates, number, effective) else continue
-    if last_price is some(before)
-        and @late_announcement(rates, number, effective, after) is some(announced)
+    if @late_announcement(rates, number, effective, after) is some(announced)
+        and price_before(rates, number, dates, at) is some(before)
         and @repriced_call(before.tariff, after.tariff, samples) is some(length) {
       found.push(Repricing { before, after, announced, effective, length })
     }
-
-    last_price = after
   }
 
   proof prices_change_with_rows(self, rates, number, dates, samples)
   found
+}
+
+// The price that the number last had before `dates[at]`. It outlives a gap, or blocking a prefix
+// for a day would hide a rise.
+fn price_before(rates: Sheet<Tariff>, number: Prefix, dates: [Date], at: Size) -> Price? {
+  proved require is_rising(dates), rates.changes_only_on(dates, number), at < dates.size
+
+  claim is_last_price(result, rates, number, dates[at])
+
+  for earlier in reverse 0..at {
+    invariant every day: Date {
+      if dates[earlier] <= day < dates[at] { tariff_on(rates, number, day) is none }
+    }
+
+    proof price_stands(rates, number, dates, earlier)
+    if price(rates, number, dates[earlier]) is some(last) { return last }
+  }
+
+  none
 }
 
 // Counts the prefixes whose own rows put them on sale too soon for a change of price, with no

@@ -16,28 +16,11 @@ spec fn is_last_price(last: Price?, rates: Sheet<Tariff>, number: Prefix, date: 
     })
 }
 
-proof fn last_price_moves_on(
-  last: Price?,
-  rates: Sheet<Tariff>,
-  number: Prefix,
-  dates: [Date],
-  at: Int,
-) {
-  require is_rising(dates), rates.changes_only_on(dates, number), 0 <= at < dates.size
-  require is_last_price(last, rates, number, dates[at])
+proof fn price_stands(rates: Sheet<Tariff>, number: Prefix, dates: [Date], at: Size) {
+  require is_rising(dates), rates.changes_only_on(dates, number), at + 1 < dates.size
 
-  claim if at + 1 < dates.size and tariff_on(rates, number, dates[at]) is none {
-    is_last_price(last, rates, number, dates[at + 1])
-  }
-
-  claim every now: Price {
-    if at + 1 < dates.size and now.applies(rates, number, dates[at]) {
-      is_last_price(now, rates, number, dates[at + 1])
-    }
-  }
-
-  prove every day: Date {
-    if at + 1 < dates.size and dates[at] <= day < dates[at + 1] {
+  claim every day: Date {
+    if dates[at] <= day < dates[at + 1] {
       rates.lookup(number, day) == rates.lookup(number, dates[at])
     }
   } by {
