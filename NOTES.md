@@ -3,14 +3,6 @@
 ## Open questions about the spec
 - **Which repricing needs notice, and how much?** The spec gives no period and no direction. Rises
   need 7 days, which `--notice-days` changes. Cuts need none, unless `--cuts-need-notice` is given.
-- **Where does the old price come from?** The spec has one customer sheet, so it has to hold the
-  rows that are in force as well as the proposed ones. A row with no `announced` date that took
-  effect before the day of the check is taken as history, so a backdated rise needs that date.
-  Without it, a rise from yesterday passes with no warning, and so does one from "today" if it's
-  already tomorrow in UTC. A separate file of the rows in force would close that gap.
-- **When was a supplier's undated row announced?** Here it's taken to have had its notice, so a rise
-  from tomorrow on a sheet with no `announced` column passes with no warning. Counting from the day
-  of the check would catch it, but would also blame suppliers whose notice came weeks ago.
 - **Does a row that changes nothing restart the notice?** Here it does: `447,removed`, sent today
   for a prefix that has no price of its own, makes a rise of 44 that was announced in good time
   short for 447. Ignoring it would miss a rise when the sheet leaves out 447's old row.
@@ -34,6 +26,8 @@
 6. I'm told of every rise that comes with too little notice, even one that's hidden in a new
    prefix, a removed prefix or a new increment.
 7. A row that can't be read, or that contradicts another, is never passed over in silence.
+8. Every rise by an undated row, fewer than the notice period's days from the day of the check, is
+   either reported or counted in a warning.
 
 ## Other rules
 - A call that earns exactly what it costs isn't a loss. Calls of no length aren't priced.
@@ -49,7 +43,12 @@
   of the removal of any longer prefix. Short notice is reported until the period has been served,
   and at least on the day that it's announced.
 - A customer row with no `announced` date that takes effect on or after the day of the check is
-  announced on that day. A supplier's row is checked for notice only if it has that date.
+  announced on that day. An earlier one, or a supplier's undated row, gives no finding of its own.
+- An undated row is counted in its sheet's warning if, on its own effective date, it sets a number's
+  higher price or removes a longer prefix, and that number's change isn't reported as short notice.
+  It counts once, however many ranges it reprices. With `--cuts-need-notice` a cut counts too, and
+  with `--notice-days 0` no row does.
+- An old price comes from the same sheet as the new one.
 - If prefixes go on sale within the notice period and their sheet has no earlier price for them, a
   warning on standard error counts them, for the customer and for each supplier. It doesn't change
   the exit code.

@@ -46,6 +46,14 @@ On every sheet, the longest matching prefix that's in force on the date decides.
 or suppliers, `blocked` offers those numbers nothing, and `removed` hands them back to a shorter
 prefix. [NOTES.md](NOTES.md) has the finer rules, and the questions that the spec left open.
 
+A row with no `announced` date can't show that it had its notice. If one raises a price fewer than
+`--notice-days` days before or after the day of the check, and that isn't reported as short notice,
+its sheet gets a warning on standard error, which doesn't change the exit code:
+
+    ratecheck: alpha.csv has 2 undated rows whose notice couldn't be checked, starting at line 5. Fill in the announced column.
+
+An undated rise that's backdated by the whole notice period or more is taken as history.
+
 ## What's proved, and what's tested
 Proved, for any sheets once they've been read, any day of the check and any sample calls:
 - A call is billed for the shortest length that its increment allows and that covers it. Its charge
@@ -61,16 +69,19 @@ Proved, for any sheets once they've been read, any day of the check and any samp
 - Every short notice that's found is a real change of price for each number in its range, announced
   too late. None is missed on the day that it's announced or while its notice is still unserved,
   whatever rows bring it about, on the customer's sheet or a supplier's. With `--cuts-need-notice`,
-  that includes cuts. A row with no `announced` date is taken to have had its notice, unless it's a
+  that includes cuts. A row with no `announced` date gives no finding of its own, unless it's a
   customer's and isn't yet past.
+- An undated row that raises a number's price on its own first day, within the notice period of the
+  day of the check, is among the lines that the warning counts, unless that number's rise is found
+  as short notice. No other line is counted. With `--cuts-need-notice`, the same goes for cuts.
 - Every conflict that's found is real, and has all the rows for its prefix and day. No two rows
   contradict each other without either a finding or, once they're settled, a place in the list that
   the warning counts.
 
-The last five are claims on `check` and `settled_conflicts` in
+The last six are claims on `check`, `unchecked_lines` and `settled_conflicts` in
 [src/findings.stet](src/findings.stet), in the terms of [src/rules.stet](src/rules.stet). Where the
 proofs stop:
-- They begin with the rows that were read and end with the list of findings, before it's printed.
+- They begin with the rows that were read and end with findings and lines, before they're printed.
 - "Every number" is one that's dialed in full, so that no sheet has a longer prefix that starts with
   it.
 - They're about a check that finishes, and don't rule out a crash or running out of memory.
@@ -84,6 +95,8 @@ Only tested:
 - That a finding begins on its problem's first day and isn't split or repeated, the day that a short
   notice ends, and that the call shown is the first sample that would do. The plain checker covers
   these too. The order of findings and the joining of prefixes into ranges have their own tests.
+- That each rate sheet gets its warning of undated rows, with the right count and first line. The
+  plain checker covers that as well.
 - Reading the files and options, refusing bad rows, writing amounts, the warnings and the exit
   codes.
 - Size: five sheets of 160,000 rows take 4 to 9 seconds, depending on the machine, and 270 MB.

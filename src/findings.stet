@@ -87,6 +87,57 @@ pub fn settled_conflicts(carrier: Carrier, today: Date) -> List<Finding> {
   conflict_findings(carrier, today, are_over: true)
 }
 
+// The lines of a sheet's undated rows whose notice `check` can't judge. The walk leaves out a row
+// that reprices no number, since longer prefixes take them all.
+pub fn unchecked_lines(rates: Sheet<Tariff>, rule: NoticeRule, settings: Settings) -> Set<Size> {
+  // Rule 8. The claims on `check` say that the changes that are left out here are reported.
+  claim every number: Prefix {
+    every line: Size {
+      if rates.is_whole(number)
+          and rule.leaves_unchecked(line, rates, number, settings.samples, settings.today) {
+        result.has(line)
+      }
+    }
+  }
+
+  // Each row that's counted reprices all the numbers that start with some digits.
+  claim every line in result {
+    any example: Prefix { is_unchecked_beneath(example, line, rates, rule, settings) }
+  }
+
+  prefixes = rates.prefixes()
+  is_worth_walking = prefixes.any(prefix => {
+    rates.history(prefix)
+      .any(row => row.announced is none and rule.is_near(row.effective, settings.today))
+  })
+
+  if not is_worth_walking { return Set() }
+
+  spec listed = prefixes
+  found = ranges.walk(prefixes, number => {
+    rule.unchecked_lines(rates, number, settings.samples, settings.today)
+  })
+
+  proof listed_have_the_unchecked_lines(listed, rates, rule, settings)
+  prove every (range, line) in found {
+    is_unchecked_beneath(range.example, line, rates, rule, settings)
+  }
+
+  prove every prefix in listed {
+    every number: Prefix {
+      every line: Size {
+        if is_longest(listed, prefix, number)
+            and ranges.is_whole(listed, number)
+            and rule.leaves_unchecked(line, rates, prefix, settings.samples, settings.today) {
+          any (_, its) in found { its == line }
+        }
+      }
+    }
+  }
+
+  Set.of(found.map(((_, line)) => line))
+}
+
 // The first day of the problem that isn't already past.
 pub fn Finding.example_date(self, today: Date) -> Date {
   if @spell.begins > today { @spell.begins } else { today }

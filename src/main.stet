@@ -109,6 +109,16 @@ fn warn_of_early_starts(rates: Sheet<Tariff>, rule: NoticeRule, today: Date) {
   )
 }
 
+// The sheet can't say whether these rows had their notice, so they neither pass nor fail.
+fn warn_of_undated_rows(rates: Sheet<Tariff>, rule: NoticeRule, settings: Settings) {
+  lines = findings.unchecked_lines(rates, rule, settings)
+  first = lines.keys().min() else return
+  io.print_error(
+    "ratecheck: {rates.name} has {lines.size.with_noun("undated row")} whose notice couldn't be "
+      + "checked, starting at line {first}. Fill in the announced column."
+  )
+}
+
 // A rise is measured from the last of a conflict's rows, so even one that's over can hide a rise.
 fn warn_of_settled_conflicts(carrier: Carrier, today: Date) {
   settled = findings.settled_conflicts(carrier, today)
@@ -142,6 +152,8 @@ fn main() -> u8 {
 
   warn_of_early_starts(carrier.customer, settings.customer_notice(), settings.today)
   for _, rates in carrier.suppliers { warn_of_early_starts(rates, settings.notice, settings.today) }
+  warn_of_undated_rows(carrier.customer, settings.customer_notice(), settings)
+  for _, rates in carrier.suppliers { warn_of_undated_rows(rates, settings.notice, settings) }
   warn_of_settled_conflicts(carrier, settings.today)
   if found.is_empty() { 0 } else { 1 }
 }

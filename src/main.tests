@@ -199,6 +199,39 @@ test "an undated row counts once, and not if it's reported as short notice" with
   })
 }
 
+test "an undated row doesn't count if longer prefixes take all of its numbers" with scenarios {
+  with_tool(() => {
+    rise = "44,0.01,1/1,2026-01-01,\n44,0.02,1/1,2027-01-09,"
+    longer = List.filled_by(10, digit => "44{digit},0.01,1/1,2026-01-01,")
+    expect check_rows(alpha: [rise, longer.join("\n")]).stderr == ""
+    expect check_rows(alpha: [rise, longer[1..].join("\n")]).stderr
+      == undated_warning("in/alpha.csv", "1 undated row", line: 3)
+  })
+}
+
+test "an undated removal counts once the short notice beside it is over" with scenarios {
+  with_tool(() => {
+    rows = "447,0.01,1/1,2026-01-01,\n447,removed,,2027-01-05,"
+    reported = check_rows(alpha: [rows, "44,0.02,1/1,2027-01-05,2027-01-02"])
+    expect reported.stdout.starts_with("Short notice") and not reported.stderr.contains("undated")
+
+    expect check_rows(alpha: [rows, "44,0.02,1/1,2027-01-05,2027-01-01"]) == CommandResult {
+      stdout: no_problems,
+      stderr: undated_warning("in/alpha.csv", "1 undated row", line: 3),
+    }
+  })
+}
+
+test "the longest notice period takes in undated rows at both ends of the calendar" with scenarios {
+  with_tool(() => {
+    result = check_rows(
+      alpha: ["44,0.01,1/1,0001-01-01,", "44,0.02,1/1,0001-01-02,", "44,0.03,1/1,9999-12-31,"],
+      options: "--notice-days {Int.max_value()}",
+    )
+    expect result.stderr == undated_warning("in/alpha.csv", "2 undated rows", line: 3)
+  })
+}
+
 test "a settled conflict, which could hide a rise, passes with a warning" with scenarios {
   with_tool(() => {
     rows = "44,0.01,60,2026-01-01\n44,0.03,60,2026-01-01\n44,0.02,60,2027-01-08"

@@ -11,7 +11,7 @@ import ./tariff { Seconds, Tariff }
 pub type Days = Int where 0 <= it
 
 // If `sent` is given, a row that takes effect on or after it, with no date of its own, is announced
-// then. Any other row with no date is taken to have had its notice.
+// then. Any other row with no date is never late, and is left to `unchecked_lines`.
 pub data NoticeRule { days: Days, covers_cuts: Bool, sent: Date? = none }
 
 // The charge for a call of `length` changes on `effective`.
@@ -35,12 +35,8 @@ pub spec fn LateChange.happens(
   samples: Samples,
 ) -> Bool {
   opaque
-  tariff_on(rates, number, @last_sold) is some(before)
-    and tariff_on(rates, number, @effective) is some(after)
-    and keeps_its_price(rates, number, @last_sold, @effective)
-    and samples.has(@length)
-    and (after.charge(@length) > before.charge(@length)
-      or rule.covers_cuts and after.charge(@length) < before.charge(@length))
+  samples.has(@length)
+    and rule.needs_notice(rates, number, @last_sold, @effective, @length)
     and rule.announces(rates, number, @effective, @announced)
     and time.epoch_day(@effective) < time.epoch_day(@announced) + rule.days
 }
@@ -48,6 +44,22 @@ pub spec fn LateChange.happens(
 // A change that's only now being announced can still be put right, whatever the notice period.
 pub spec fn LateChange.is_open(self, rule: NoticeRule, today: Date) -> Bool {
   today <= @announced or time.epoch_day(today) < time.epoch_day(@announced) + rule.days
+}
+
+// Whether a call's charge rises from its last price on `effective`, or falls if that counts.
+spec fn NoticeRule.needs_notice(
+  self,
+  rates: Sheet<Tariff>,
+  number: Prefix,
+  last_sold: Date,
+  effective: Date,
+  length: Seconds,
+) -> Bool {
+  tariff_on(rates, number, last_sold) is some(before)
+    and tariff_on(rates, number, effective) is some(after)
+    and keeps_its_price(rates, number, last_sold, effective)
+    and (after.charge(length) > before.charge(length)
+      or @covers_cuts and after.charge(length) < before.charge(length))
 }
 
 // Whether the number has no other price after `from` and before `until`. It may be off sale.
@@ -103,6 +115,79 @@ pub spec fn Repricing.reports(self, change: LateChange) -> Bool {
   @effective == change.effective and @announced >= change.announced
 }
 
+// Whether any sample call to the number has a change on `effective` that needs notice.
+spec fn NoticeRule.reprices(
+  self,
+  rates: Sheet<Tariff>,
+  number: Prefix,
+  effective: Date,
+  samples: Samples,
+) -> Bool {
+  opaque
+  any last_sold: Date {
+    any length: Seconds {
+      samples.has(length) and @needs_notice(rates, number, last_sold, effective, length)
+    }
+  }
+}
+
+// Whether, on its first day, the row sets the number's price or removes a longer prefix.
+spec fn is_behind_price(row: Row<Tariff>, rates: Sheet<Tariff>, number: Prefix) -> Bool {
+  opaque
+  rates.lookup(number, row.effective) is some(deciding)
+    and any size in deciding.prefix.size..=number.size {
+      rates.latest(number[..size], row.effective) == row
+    }
+}
+
+// Whether it's an undated row that reprices the number within the notice period of today, and that
+// isn't short notice.
+spec fn NoticeRule.is_unchecked(
+  self,
+  row: Row<Tariff>,
+  rates: Sheet<Tariff>,
+  number: Prefix,
+  samples: Samples,
+  today: Date,
+) -> Bool {
+  row.announced is none
+    and -@days < time.epoch_day(row.effective) - time.epoch_day(today) < @days
+    and @reprices(rates, number, row.effective, samples)
+    and is_behind_price(row, rates, number)
+    and not @is_short(rates, number, row.effective, samples, today)
+}
+
+pub spec fn NoticeRule.leaves_unchecked(
+  self,
+  line: Size,
+  rates: Sheet<Tariff>,
+  number: Prefix,
+  samples: Samples,
+  today: Date,
+) -> Bool {
+  opaque
+  any row: Row<Tariff> {
+    row.line == line and @is_unchecked(row, rates, number, samples, today)
+  }
+}
+
+// Whether the number has a late change on `effective` that's still to be reported.
+spec fn NoticeRule.is_short(
+  self,
+  rates: Sheet<Tariff>,
+  number: Prefix,
+  effective: Date,
+  samples: Samples,
+  today: Date,
+) -> Bool {
+  opaque
+  any late: LateChange {
+    late.effective == effective
+      and late.happens(self, rates, number, samples)
+      and late.is_open(self, today)
+  }
+}
+
 pub fn NoticeRule.early_repricings(
   self,
   rates: Sheet<Tariff>,
@@ -137,6 +222,107 @@ pub fn NoticeRule.early_repricings(
   found
 }
 
+// The lines of the undated rows that reprice the number within the notice period of today, on
+// either side. A change that's reported as short notice is left out.
+pub fn NoticeRule.unchecked_lines(
+  self,
+  rates: Sheet<Tariff>,
+  number: Prefix,
+  samples: Samples,
+  today: Date,
+) -> List<Size> {
+  claim every line: Size {
+    result.has(line) == @leaves_unchecked(line, rates, number, samples, today)
+  }
+
+  var lines = List<Size>()
+  dates = rates.change_dates(number)
+  for at, effective in dates {
+    invariant every line in lines { @leaves_unchecked(line, rates, number, samples, today) }
+    invariant every row: Row<Tariff> {
+      if dates[..at].has(row.effective) and @is_unchecked(row, rates, number, samples, today) {
+        lines.has(row.line)
+      }
+    }
+
+    if @is_near(effective, today)
+        and @has_unreported_change(rates, number, dates, at, samples, today) {
+      lines.append(undated_rows(rates, number, effective).map(row => row.line))
+    }
+  }
+
+  prove every row: Row<Tariff> {
+    if is_behind_price(row, rates, number) { dates.has(row.effective) }
+  }
+
+  lines
+}
+
+// Whether the number has a change on `dates[at]` that needs notice, and isn't reported as short.
+fn NoticeRule.has_unreported_change(
+  self,
+  rates: Sheet<Tariff>,
+  number: Prefix,
+  dates: [Date],
+  at: Size,
+  samples: Samples,
+  today: Date,
+) -> Bool {
+  proved require is_rising(dates), rates.changes_only_on(dates, number), at < dates.size
+
+  claim result
+    == (@reprices(rates, number, dates[at], samples)
+      and not @is_short(rates, number, dates[at], samples, today))
+
+  after = price(rates, number, dates[at]) else return false
+  before = price_before(rates, number, dates, at) else return false
+  if @repriced_call(before.tariff, after.tariff, samples) is none { return false }
+  announced = @late_announcement(rates, number, dates[at], after) else return true
+
+  prove every last_sold: Date {
+    every length: Seconds {
+      if samples.has(length) and @needs_notice(rates, number, last_sold, dates[at], length) {
+        LateChange { last_sold, effective: dates[at], announced, length }.happens(
+          self, rates, number, samples,
+        )
+      }
+    }
+  }
+
+  not @is_open(announced, today)
+}
+
+// The undated rows that take effect on this day, and give the number its price.
+fn undated_rows(rates: Sheet<Tariff>, number: Prefix, effective: Date) -> List<Row<Tariff>> {
+  claim every row: Row<Tariff> {
+    result.has(row)
+      == (row.effective == effective
+        and row.announced is none
+        and is_behind_price(row, rates, number))
+  }
+
+  deciding = rates.lookup(number, effective) else return []
+  var rows = List<Row<Tariff>>()
+  for size in deciding.prefix.size..number.size + 1 {
+    invariant every row in rows {
+      row.effective == effective and row.announced is none and is_behind_price(row, rates, number)
+    }
+
+    invariant every done in deciding.prefix.size..size {
+      if rates.latest(number[..done], effective) is some(row)
+          and row.effective == effective
+          and row.announced is none {
+        rows.has(row)
+      }
+    }
+
+    row = rates.latest(number[..size], effective) else continue
+    if row.effective == effective and row.announced is none { rows.push(row) }
+  }
+
+  rows
+}
+
 // The price that the number last had before `dates[at]`. It outlives a gap, or blocking a prefix
 // for a day would hide a rise.
 fn price_before(rates: Sheet<Tariff>, number: Prefix, dates: [Date], at: Size) -> Price? {
@@ -165,8 +351,7 @@ pub fn NoticeRule.count_early_starts(self, rates: Sheet<Tariff>, today: Date) ->
       first = price(rates, prefix, effective) else continue
       if rates.latest(prefix, effective)?.effective != effective { return false }
       announced = @late_announcement(rates, prefix, effective, first) else return false
-      closes = @closes_on(announced) else return true
-      return today < closes
+      return @is_open(announced, today)
     }
 
     false
@@ -181,6 +366,16 @@ pub fn NoticeRule.closes_on(self, announced: Date) -> Date? {
   }
 
   announced.plus_days(max(@days, 1))
+}
+
+// Whether the date is within the notice period of today, on either side.
+pub fn NoticeRule.is_near(self, date: Date, today: Date) -> Bool {
+  time.days_between(today, date).abs() < @days
+}
+
+fn NoticeRule.is_open(self, announced: Date, today: Date) -> Bool {
+  closes = @closes_on(announced) else return true
+  today < closes
 }
 
 // Returns when a number's price was announced, if that was too late for `effective`. A price is

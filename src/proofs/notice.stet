@@ -92,3 +92,46 @@ pub proof fn prefix_has_the_same_changes(
     }
   }
 }
+
+pub proof fn prefix_has_the_same_unchecked_lines(
+  rule: NoticeRule,
+  rates: Sheet<Tariff>,
+  prefix: Prefix,
+  number: Prefix,
+  samples: Samples,
+  today: Date,
+) {
+  require rates.stops_at(prefix, number)
+
+  claim every line: Size {
+    rule.leaves_unchecked(line, rates, number, samples, today)
+      == rule.leaves_unchecked(line, rates, prefix, samples, today)
+  }
+
+  prefix_has_the_same_changes(rule, rates, prefix, number, samples)
+  prove every date: Date {
+    rule.is_short(rates, number, date, samples, today)
+      == rule.is_short(rates, prefix, date, samples, today)
+  }
+
+  prove every date: Date { rates.lookup(number, date) == rates.lookup(prefix, date) } by {
+    sheet.prefix_decides(rates, prefix, number, date)
+  }
+
+  prove every row: Row<Tariff> {
+    is_behind_price(row, rates, number) == is_behind_price(row, rates, prefix)
+  }
+
+  prove every from: Date {
+    every to: Date {
+      every length: Seconds {
+        rule.needs_notice(rates, number, from, to, length)
+          == rule.needs_notice(rates, prefix, from, to, length)
+      }
+    }
+  }
+
+  prove every date: Date {
+    rule.reprices(rates, number, date, samples) == rule.reprices(rates, prefix, date, samples)
+  }
+}
