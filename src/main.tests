@@ -341,6 +341,32 @@ test "input that can't be used gives 2, and no report" with scenarios {
   })
 }
 
+test "a sheet with only a header is refused, whichever sheet it is" with scenarios {
+  name = each("customer.csv", "in/alpha.csv", "routes.csv")
+  with_tool(() => {
+    write_file(
+      name,
+      if name == "routes.csv" { "prefix,suppliers,effective\n" } else { dated_header },
+    )
+    expect check_sheets() == refusal("{name}:1: the sheet has no rows")
+  })
+}
+
+test "a supplier that offers nothing has to say so, even with another on the route" with scenarios {
+  with_tool(() => {
+    write_file("customer.csv", dated_header + "44,0.90,60/60,2026-01-01,\n")
+    write_file("beta.csv", dated_header + "*,0.001,1/1,2026-01-01,\n")
+    write_file("routes.csv", "prefix,suppliers,effective\n*,alpha > beta,2026-01-01\n")
+    write_file("in/alpha.csv", "\n{dated_header},,,,\n \n")
+    expect check_sheets("beta.csv") == refusal("in/alpha.csv:2: the sheet has no rows")
+
+    for keyword in ["blocked", "removed"] {
+      write_file("in/alpha.csv", dated_header + "*,{keyword},,2026-01-01,")
+      expect check_sheets("beta.csv") == CommandResult { stdout: no_problems }
+    }
+  })
+}
+
 test "ditto marks can't hide an expensive pocket" with scenarios {
   with_tool(() => {
     rows = "44,0.01,60,2026-01-01,UK\n447,0.01,60,2026-01-01,\"\n4470,0.35,60,2026-01-01,\"\n"
