@@ -88,6 +88,10 @@ fn read_carrier(options: Options) -> Carrier {
 }
 
 fn print_report(found: [Finding], carrier: Carrier, settings: Settings, as_csv: Bool) {
+  // Rule 9.
+  proved require carrier.customer.has_rows(), carrier.routes.has_rows()
+  proved require every _, rates in carrier.suppliers { rates.has_rows() }
+
   io.with_stdout(add => {
     if as_csv { return add(spreadsheet.text(found, carrier, settings.today)) }
 

@@ -51,6 +51,8 @@ fn read_sheet<T: Copy + Equal + Owned>(
   columns: Columns,
   read_terms: fn(Cells) -> Terms<T> fails BadRow,
 ) -> Sheet<T> {
+  claim if succeeds { result.has_rows() }
+
   separator = separator_of(text, columns)
   var sheet = Sheet<T>.new(name), mistakes = List<Mistake>()
   {

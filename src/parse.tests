@@ -188,6 +188,11 @@ test "just the bad lines are named, and each sound one is read" (lines: List<Lin
     if line is :sound { sound.push(at + 3) }
   }
 
+  if bad.is_empty() and sound.is_empty() {
+    expect mistakes_in(text) == ["2: the sheet has no rows"]
+    return
+  }
+
   sheet = rate_sheet("rates.csv", text) catch refused {
     expect refused.mistakes.map(mistake => mistake.line) == bad
     return
