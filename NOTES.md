@@ -6,9 +6,6 @@
 - **Does a row that changes nothing restart the notice?** Here it does: `447,removed`, sent today
   for a prefix that has no price of its own, makes a rise of 44 that was announced in good time
   short for 447. Ignoring it would miss a rise when the sheet leaves out 447's old row.
-- **Should a sheet that may be incomplete fail?** A customer sheet with only a header gets "No
-  problems.", and a file that's cut off inside its last rate is read with the digits that are left.
-  Asking for a row and a final line break would catch those, but refuse some sound files.
 - **What is a configured route?** Here it's a sheet of prefixes, each with its suppliers in order.
   A call can fall back on any of them, so a loss on a fallback is reported too.
 - **Is a conflict still a problem once a later row has replaced it?** It can hide a rise: after rows
@@ -28,6 +25,7 @@
 7. A row that can't be read, or that contradicts another, is never passed over in silence.
 8. Every rise by an undated row, fewer than the notice period's days from the day of the check, is
    either reported or counted in a warning.
+9. A sheet with no rows never passes.
 
 ## Other rules
 - A call that earns exactly what it costs isn't a loss. Calls of no length aren't priced.
@@ -58,6 +56,9 @@
   gives a `--date` that shows them. It doesn't change the exit code.
 - A bad row, an unknown column, or a route that names a supplier with no sheet stops the check.
   Increments and call lengths run from 1 to 4,294,967,295 seconds.
+- A sheet with a sound header and only blank rows beneath it is refused at the header's line, even
+  if it's the routes. A `blocked` or `removed` row is a row, and a bad one gets just its own message.
+- A file needs no final line break.
 - A refusal names every bad row of the first bad file, but stops at a quote that's out of place.
 - A row whose cells are all blank is skipped. The increment of a blocked or removed row isn't read.
 - A quoted cell may run over several lines, unless that takes in as many separators as a row has.

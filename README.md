@@ -46,6 +46,9 @@ On every sheet, the longest matching prefix that's in force on the date decides.
 or suppliers, `blocked` offers those numbers nothing, and `removed` hands them back to a shorter
 prefix. [NOTES.md](NOTES.md) has the finer rules, and the questions that the spec left open.
 
+A sheet with no rows is refused, so a supplier that offers nothing has to say so, as by blocking `*`.
+A file that's cut off but still well formed is read as it stands.
+
 A row with no `announced` date can't show that it had its notice. If one raises a price fewer than
 `--notice-days` days before or after the day of the check, and that isn't reported as short notice,
 its sheet gets a warning on standard error, which doesn't change the exit code:
@@ -86,8 +89,10 @@ proofs stop:
   it.
 - They're about a check that finishes, and don't rule out a crash or running out of memory.
 
-Checked at run time: that each supplier on a route has a sheet. Reading the routes refuses one that
-doesn't, and the check would stop if it met one.
+Checked at run time:
+- That each sheet has a row. It's proved that no report is printed unless they all passed that check.
+- That each supplier on a route has a sheet. Reading the routes refuses one that doesn't, and the
+  check would stop if it met one.
 
 Only tested:
 - The report and the CSV. The command is run on generated sheets, and a plain checker prices each

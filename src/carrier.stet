@@ -176,6 +176,10 @@ pub fn Carrier.change_dates(self, number: Prefix) -> List<Date> {
   dates
 }
 
+pub spec fn Carrier.has_no_empty_sheet(self) -> Bool {
+  @customer.has_rows() and @routes.has_rows() and every _, rates in @suppliers { rates.has_rows() }
+}
+
 pub spec fn Carrier.lists(self, prefix: Prefix) -> Bool {
   @customer.lists(prefix)
     or @routes.lists(prefix)

@@ -12,7 +12,12 @@ pub fn rates(name: Str, rows: [Str]) -> Sheet<Tariff> {
   parse.rate_sheet(name, "prefix,rate,increment,effective,announced\n{rows.join("\n")}")
 }
 
-pub fn carrier_of(customer: [Str], routes: [Str], alpha: [Str], beta: [Str] = []) -> Carrier {
+pub fn carrier_of(
+  customer: [Str],
+  routes: [Str],
+  alpha: [Str],
+  beta: [Str] = ["*,blocked,,2020-01-01,"],
+) -> Carrier {
   routes_text = "prefix,suppliers,effective\n{routes.join("\n")}"
   Carrier {
     customer: rates("customer.csv", customer),

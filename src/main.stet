@@ -64,6 +64,8 @@ fn supplier_name(path: Str) -> Text {
 }
 
 fn read_carrier(options: Options) -> Carrier {
+  claim if succeeds { result.has_no_empty_sheet() }
+
   customer = read_rates(options.customer)
   var suppliers = Map<Text, Sheet<Tariff>>()
   for file in options.suppliers {
@@ -88,9 +90,7 @@ fn read_carrier(options: Options) -> Carrier {
 }
 
 fn print_report(found: [Finding], carrier: Carrier, settings: Settings, as_csv: Bool) {
-  // Rule 9.
-  proved require carrier.customer.has_rows(), carrier.routes.has_rows()
-  proved require every _, rates in carrier.suppliers { rates.has_rows() }
+  proved require carrier.has_no_empty_sheet()  // Rule 9.
 
   io.with_stdout(add => {
     if as_csv { return add(spreadsheet.text(found, carrier, settings.today)) }

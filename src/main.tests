@@ -332,7 +332,7 @@ test "input that can't be used gives 2, and no report" with scenarios {
         + "ratecheck: bad.csv:4: prefix is \"4x\", but has to be digits, or * for every number"
     )
 
-    write_file("removed.csv", header)
+    write_file("removed.csv", header + "44,1,60,2027-01-01")
     expect check_sheets("removed.csv")
       == refusal("removed.csv: a route can't name a supplier \"removed\"")
 

@@ -58,7 +58,8 @@ fn read_sheet<T: Copy + Equal + Owned>(
   {
     var reader = csv.reader(text, separator)
     names = read_header(edit reader)
-    mistakes = header_faults(names, columns).map(message => Mistake { line: reader.line, message })
+    header_line = reader.line
+    mistakes = header_faults(names, columns).map(message => Mistake { line: header_line, message })
     if not mistakes.is_empty() { fail Refused { mistakes } }
 
     while next_row(edit reader) {
@@ -69,6 +70,10 @@ fn read_sheet<T: Copy + Equal + Owned>(
       } catch BadRow { message } {
         mistakes.push(Mistake { line: reader.line, message })
       }
+    }
+
+    if mistakes.is_empty() and not sheet.has_rows() {
+      mistakes.push(Mistake { line: header_line, message: "the sheet has no rows" })
     }
   } catch csv.ParseError { line, kind } {
     mistakes.push(Mistake { line, message: "{kind.message()}" })

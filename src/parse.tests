@@ -161,7 +161,12 @@ test "cells may be lined up with spaces or tabs" {
 
 test "a blank row is skipped, however many cells it has and even above the header" {
   expect mistakes_in(header + "44,1,60,2027-01-01\n \n") == []
-  expect mistakes_in(",,,\n" + header) == []
+  expect mistakes_in(",,,\n" + header + "44,1,60,2027-01-01") == []
+}
+
+test "a sheet whose rows are all bad isn't also said to have none" {
+  row = each("44,x,60,2027-01-01", "44", "\"44,1,60,2027-01-01")
+  expect mistakes_in(header + row) is [mistake] and mistake.starts_with("2: ")
 }
 
 test "a row with too few cells doesn't hide the bad rows after it" {

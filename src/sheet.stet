@@ -39,7 +39,12 @@ pub fn Sheet.history(self, prefix: Str) -> [Row<T>] {
 }
 
 pub spec fn Sheet.lists<T>(self, prefix: Prefix) -> Bool { not @history(prefix).is_empty() }
-pub spec fn Sheet.has_rows<T>(self) -> Bool { any prefix: Prefix { @lists(prefix) } }
+
+pub fn Sheet.has_rows(self) -> Bool {
+  claim result == any prefix: Prefix { @lists(prefix) }
+
+  not @histories.is_empty()
+}
 
 pub fn Sheet.prefixes(self) -> List<Prefix> {
   claim every prefix: Prefix { result.has(prefix) == @lists(prefix) }
