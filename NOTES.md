@@ -1,18 +1,10 @@
 # Notes
 
 ## Open questions about the spec
-- **Which repricing needs notice, and how much?** The spec gives no period and no direction. Rises
-  need 7 days, which `--notice-days` changes. Cuts need none, unless `--cuts-need-notice` is given.
-- **Does a row that changes nothing restart the notice?** Here it does: `447,removed`, sent today
-  for a prefix that has no price of its own, makes a rise of 44 that was announced in good time
-  short for 447. Ignoring it would miss a rise when the sheet leaves out 447's old row.
-- **What is a configured route?** Here it's a sheet of prefixes, each with its suppliers in order.
-  A call can fall back on any of them, so a loss on a fallback is reported too.
-- **Is a conflict still a problem once a later row has replaced it?** It can hide a rise: after rows
-  of 0.01 and 0.03 for one day, a new price of 0.02 is taken as a cut. Here it gets a warning, and
-  isn't a finding, so that a sheet isn't failed forever by its history.
-- **Which fraction of a cent?** A sixtieth of a millionth, so that no charge is ever rounded. A
-  billing system that rounds each call to four or five places can differ by that rounding.
+- **Should an undated row count for a rise that comes after its own date?** Say that a supplier's
+  undated row gives 44 a first price tomorrow, and a cheaper 447 is removed the day after, with good
+  notice. 447 then rises to that price. Here there's no warning, since a row counts only for a rise
+  on its own effective date.
 
 ## Rules that must always hold
 1. A number is priced by the longest matching prefix that's in force on the date, on every sheet.
@@ -29,6 +21,8 @@
 
 ## Other rules
 - A call that earns exactly what it costs isn't a loss. Calls of no length aren't priced.
+- Charges are never rounded. They're exact to a sixtieth of a millionth of a cent.
+- A call can fall back on any supplier on its route, so a loss on a fallback is reported too.
 - A supplier that has no price for a number is passed over, which is no problem if another on the
   route has one.
 - Numbers are taken to be longer than any prefix, so 44 has no numbers of its own if 440 to 449 are
@@ -37,27 +31,29 @@
   begins if the problem remains. One that's under way shows the day on which it began.
 - A rise is any change that makes a sample call to a number dearer than at its last price, even if
   the number was blocked in between. A first price and a withdrawal need no notice.
+- Rises need 7 days of notice and cuts none, unless the options say otherwise. The old price comes
+  from the same sheet as the new one.
 - Notice counts calendar days, from the latest announcement of the row that sets the new price and
   of the removal of any longer prefix. Short notice is reported until the period has been served,
   and at least on the day that it's announced.
+- A `removed` row that removes nothing still restarts the notice.
 - A customer row with no `announced` date that takes effect on or after the day of the check is
   announced on that day. An earlier one, or a supplier's undated row, gives no finding of its own.
-- An undated row is counted in its sheet's warning if, on its own effective date, it sets a number's
-  higher price or removes a longer prefix, and that number's change isn't reported as short notice.
-  It counts once, however many ranges it reprices. With `--cuts-need-notice` a cut counts too, and
-  with `--notice-days 0` no row does.
-- An old price comes from the same sheet as the new one.
+- Rule 8's warning counts a row if a number's price rises on the row's own date, the row sets that
+  price or removes a longer prefix, and that number's change isn't reported as short notice. A row
+  counts once, however many ranges it reprices. With `--cuts-need-notice` a cut counts too, and with
+  `--notice-days 0` no row does.
 - If prefixes go on sale within the notice period and their sheet has no earlier price for them, a
   warning on standard error counts them, for the customer and for each supplier. It doesn't change
   the exit code.
 - Rows conflict if they have one prefix and effective date, and differ in rate, increment, suppliers
   or date of announcement. The other checks use the last of them in the file.
-- Conflicts that are over by the day of the check are counted in a warning on standard error, which
-  gives a `--date` that shows them. It doesn't change the exit code.
+- Conflicts that later rows have replaced by the day of the check are counted in a warning on
+  standard error, which gives a `--date` that shows them. It doesn't change the exit code.
 - A bad row, an unknown column, or a route that names a supplier with no sheet stops the check.
   Increments and call lengths run from 1 to 4,294,967,295 seconds.
 - A sheet with a sound header and only blank rows beneath it is refused at the header's line, even
-  if it's the routes. A `blocked` or `removed` row is a row, and a bad one gets just its own message.
+  if it's the routes. A `blocked` or `removed` row is a row. A bad one gets just its own message.
 - A file needs no final line break.
 - A refusal names every bad row of the first bad file, but stops at a quote that's out of place.
 - A row whose cells are all blank is skipped. The increment of a blocked or removed row isn't read.
