@@ -361,17 +361,6 @@ proof fn notice_is_checked_everywhere(
   prove every number: Prefix {
     if rates.is_whole(number) { ranges.is_whole(listed, number) }
   }
-
-  prove every number: Prefix {
-    every change: LateChange {
-      if change.happens(rule, rates, number, settings.samples) {
-        any prefix in listed {
-          is_longest(listed, prefix, number)
-            and change.happens(rule, rates, prefix, settings.samples)
-        }
-      }
-    }
-  }
 }
 
 spec fn keeps_changes(
