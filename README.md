@@ -44,7 +44,7 @@ other file is a supplier's, so alpha.csv is the supplier alpha.
 
 On every sheet, the longest matching prefix that's in force on the date decides. In place of a rate
 or suppliers, `blocked` offers those numbers nothing, and `removed` hands them back to a shorter
-prefix. [NOTES.md](NOTES.md) has the finer rules, and the questions that the spec left open.
+prefix. [NOTES.md](NOTES.md) has the finer rules, and a question that's still open.
 
 A sheet with no rows is refused, so a supplier that offers nothing has to say so, as by blocking `*`.
 A file that's cut off but still well formed is read as it stands.
@@ -90,7 +90,7 @@ proofs stop:
 - They're about a check that finishes, and don't rule out a crash or running out of memory.
 
 Checked at run time:
-- That each sheet has a row. It's proved that no report is printed unless they all passed that check.
+- That each sheet has a row. It's proved that no report is printed unless they all do.
 - That each supplier on a route has a sheet. Reading the routes refuses one that doesn't, and the
   check would stop if it met one.
 
@@ -104,7 +104,8 @@ Only tested:
   plain checker covers that as well.
 - Reading the files and options, refusing bad rows, writing amounts, the warnings and the exit
   codes.
-- Size: five sheets of 160,000 rows take 4 to 9 seconds, depending on the machine, and 270 MB.
+- Size: five sheets of 160,000 rows take 4 to 11 seconds, depending on the machine, and 270 MB.
   Findings are held in memory, and a million of them take about 1.5 GB. Each change to a short
   prefix is tried on every longer one beneath it, so 100 changes above 160,000 prefixes take about
-  7 seconds.
+  7 seconds. Undated rows within the notice period add about a fifth to the time, or two thirds if
+  the period takes in every row.

@@ -105,14 +105,13 @@ pub fn unchecked_lines(rates: Sheet<Tariff>, rule: NoticeRule, settings: Setting
     any example: Prefix { is_unchecked_beneath(example, line, rates, rule, settings) }
   }
 
+  if not rates.any_row(
+    row => row.announced is none and rule.is_near(row.effective, settings.today)
+  ) {
+    return Set()
+  }
+
   prefixes = rates.prefixes()
-  is_worth_walking = prefixes.any(prefix => {
-    rates.history(prefix)
-      .any(row => row.announced is none and rule.is_near(row.effective, settings.today))
-  })
-
-  if not is_worth_walking { return Set() }
-
   spec listed = prefixes
   found = ranges.walk(prefixes, number => {
     rule.unchecked_lines(rates, number, settings.samples, settings.today)

@@ -210,6 +210,10 @@ pub fn NoticeRule.early_repricings(
       }
     }
 
+    // On the first date, there's no earlier price to change.
+    prove every day: Date { day >= dates[0] or rates.lookup(number, day) is none }
+    if at == 0 { continue }
+
     after = price(rates, number, effective) else continue
     if @late_announcement(rates, number, effective, after) is some(announced)
         and price_before(rates, number, dates, at) is some(before)

@@ -46,6 +46,10 @@ pub fn Sheet.has_rows(self) -> Bool {
   not @histories.is_empty()
 }
 
+pub fn Sheet.any_row(self, is_wanted: fn(Row<T>) -> Bool) -> Bool {
+  @histories.any((_, rows) => rows.any(is_wanted))
+}
+
 pub fn Sheet.prefixes(self) -> List<Prefix> {
   claim every prefix: Prefix { result.has(prefix) == @lists(prefix) }
 
