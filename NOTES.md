@@ -1,10 +1,7 @@
 # Notes
 
 ## Open questions about the spec
-- **Should an undated row count for a rise that comes after its own date?** Say that a supplier's
-  undated row gives 44 a first price tomorrow, and a cheaper 447 is removed the day after, with good
-  notice. 447 then rises to that price. Here there's no warning, since a row counts only for a rise
-  on its own effective date.
+None.
 
 ## Rules that must always hold
 1. A number is priced by the longest matching prefix that's in force on the date, on every sheet.
@@ -15,9 +12,13 @@
 6. I'm told of every rise that comes with too little notice, even one that's hidden in a new
    prefix, a removed prefix or a new increment.
 7. A row that can't be read, or that contradicts another, is never passed over in silence.
-8. Every rise by an undated row, fewer than the notice period's days from the day of the check, is
-   either reported or counted in a warning.
+8. Every rise by an undated row on its own date, fewer than the notice period's days from the day of
+   the check, is either reported or counted in a warning.
 9. A sheet with no rows never passes.
+10. From its start on, a repriced sheet sells nothing without a route or for less than cost plus
+    markup on a sample call, and no change of its prices has short notice.
+11. On a repriced sheet, every price before the start is as it was. So is each later one that has a
+    route and already earns enough. Nothing that I didn't sell goes on sale.
 
 ## Other rules
 - A call that earns exactly what it costs isn't a loss. Calls of no length aren't priced.
@@ -43,6 +44,8 @@
   price or removes a longer prefix, and that number's change isn't reported as short notice. A row
   counts once, however many ranges it reprices. With `--cuts-need-notice` a cut counts too, and with
   `--notice-days 0` no row does.
+- An undated row counts only for a rise on its own date, and not for a later one to its price, as
+  when a cheaper, longer prefix is removed the next day with good notice.
 - If prefixes go on sale within the notice period and their sheet has no earlier price for them, a
   warning on standard error counts them, for the customer and for each supplier. It doesn't change
   the exit code.
@@ -62,3 +65,30 @@
 - Cells may be separated by commas, semicolons, tabs or bars. Bytes that aren't UTF-8 are shown as
   U+FFFD in a destination.
 - The report shows the first ten exceptions to a range, and the CSV has them all.
+
+## Other rules of `--reprice`
+- Each number and day is priced from the sheets that were given, so a price comes back down, and a
+  number goes back on sale, when its cost or its route allows.
+- A price that falls short takes the longest first period and the longest step among its own and
+  those of the suppliers with which it fell short. Its rate stays if that's now enough with every
+  supplier, and else becomes the lowest four-decimal rate that is.
+- New rows are worked out for all the sheets' prefixes, routes included, in text order with `*`
+  first, and for each one's days from the start. A prefix with no numbers of its own is skipped.
+- A row is added only where the sheet so far would treat the prefix's own numbers wrongly, and it
+  replaces any given rows for that prefix and day. It's `removed` if that would do and the given
+  sheet has no price or block in force for that very prefix. Otherwise it's the price, or `blocked`.
+- A new row's note is `repriced`. Its destination is that of the given row that decides its numbers
+  that day, if any.
+- The day of the check is the `announced` date of each new row, of each given row that was announced
+  later, and of each undated one that isn't yet past.
+- Rows are sorted by prefix, then by effective date, and then in the order given. Prefixes have no
+  `+`. Rates have four decimals, or more where needed. Increments are written as `60/60`, and are
+  blank for `blocked` and `removed`.
+- Destinations and notes are written as they were read: without spaces around them, with U+FFFD for
+  bytes that aren't UTF-8, and with no mark before a cell that a spreadsheet would run as a formula.
+- If a row's cells of several lines hold so many commas that the check would refuse the new sheet,
+  their line breaks become spaces. Only a sheet with another separator can have such a row.
+- A conflict that the check reports, on any sheet, stops the repricing, and each one's first row is
+  named in the report's order. One that's settled doesn't, and its rows are kept.
+- A start after 9999-12-31, or a rate above 92233720368.5477, doesn't fit on a sheet and is refused.
+- A refusal comes without the warnings about the given sheets.

@@ -44,7 +44,7 @@ other file is a supplier's, so alpha.csv is the supplier alpha.
 
 On every sheet, the longest matching prefix that's in force on the date decides. In place of a rate
 or suppliers, `blocked` offers those numbers nothing, and `removed` hands them back to a shorter
-prefix. [NOTES.md](NOTES.md) has the finer rules, and a question that's still open.
+prefix. [NOTES.md](NOTES.md) has the finer rules.
 
 A sheet with no rows is refused, so a supplier that offers nothing has to say so, as by blocking `*`.
 A file that's cut off but still well formed is read as it stands.
