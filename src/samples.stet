@@ -1,6 +1,6 @@
 // The call lengths that are tried, and the search among them for a call that one tariff charges
-// more for than another does.
-import ./tariff { Seconds, Tariff, parse_seconds, whole_steps_are_billed_exactly }
+// more for than another does, or that one increment rounds up the most beside another.
+import ./tariff { Increment, Seconds, Tariff, parse_seconds, whole_steps_are_billed_exactly }
 
 // Every length from `shortest` to `longest`.
 pub data Lengths { shortest: Seconds, longest: Seconds } where shortest <= longest
@@ -124,6 +124,47 @@ fn stays_cheaper(tariff: Tariff, than: Tariff, length: Seconds) -> Bool {
   // The margin on the seconds that were spoken covers the most that rounding can add.
   most_billed = max(tariff.increment.first, length + tariff.increment.next - 1)
   i128(tariff.per_minute.units) * i128(most_billed) <= i128(than.per_minute.units) * i128(length)
+}
+
+// Returns a sample for which `bought` bills the most for each second that `sold` does. Whatever the
+// rates, no other call earns less for what it costs.
+pub fn Samples.worst_call(self, bought: Increment, sold: Increment) -> Seconds? {
+  var worst = (try @lengths.first()).shortest
+  if bought == sold { return worst }
+
+  for lengths in @lengths {
+    worst = worse_of(worst, lengths.worst_call(bought, sold), bought, sold)
+  }
+
+  worst
+}
+
+// Once both first steps are past, each round of the two increments adds the same to both bills.
+// That only brings a ratio nearer to 1, and a call that fills its last step is at 1 or above. So
+// one round is enough to try.
+fn Lengths.worst_call(self, bought: Increment, sold: Increment) -> Seconds {
+  start = max(@shortest, max(bought.first, sold.first))
+  end = min(i128(start) + i128(bought.next) * i128(sold.next), i128(@longest))
+  Lengths { shortest: @shortest, longest: Int(end) }.worst_step(bought, sold)
+}
+
+// Only the last second of a step that's sold has to be tried, and only if it reaches a new step
+// that's bought.
+fn Lengths.worst_step(self, bought: Increment, sold: Increment) -> Seconds {
+  var worst = @shortest, length: Int = @shortest
+  while length <= @longest {
+    last = min(sold.billed_seconds(length), @longest)
+    worst = worse_of(worst, last, bought, sold)
+    length = bought.billed_seconds(last) + 1
+  }
+
+  worst
+}
+
+fn worse_of(one: Seconds, other: Seconds, bought: Increment, sold: Increment) -> Seconds {
+  is_other_worse = i128(bought.billed_seconds(other)) * i128(sold.billed_seconds(one))
+    > i128(bought.billed_seconds(one)) * i128(sold.billed_seconds(other))
+  if is_other_worse { other } else { one }
 }
 
 Lengths is Shown {

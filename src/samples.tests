@@ -1,4 +1,4 @@
-import ./tariff { Increment, Money, Rate }
+import ./tariff { Money, Rate }
 
 fn priced(per_minute: Rate, first: Seconds, next: Seconds) -> Tariff {
   Tariff { per_minute, increment: Increment { first, next } }
@@ -57,5 +57,37 @@ test "a prefix that's sold at cost is cleared at once, for calls of any length" 
   every_length = Lengths { shortest: 1, longest: 0xffff_ffff }
   for _ in 0..1000 {
     expect every_length.dearer_call(priced(0.02, 6, 6), than: priced(0.02, 60, 60)) is none
+  }
+}
+
+fn steps(first: Seconds, next: Seconds) -> Increment { Increment { first, next } }
+
+test "no call is rounded up more than the worst one" (
+  bought_steps: (Small, Small),
+  sold_steps: (Small, Small),
+  shortest: Small,
+  more: u8,
+  lone: Small,
+) {
+  (bought, sold) = (steps(bought_steps.0, bought_steps.1), steps(sold_steps.0, sold_steps.1))
+  longest = shortest + 2 * Int(more)
+  samples = Samples.read("{lone},{shortest}-{longest}") else panic("those are lengths")
+  tried = List.filled_by(longest - shortest + 1, at => shortest + at) + [lone]
+
+  worst = samples.worst_call(bought, sold) else panic("there are samples")
+  expect tried.has(worst)
+  for length in tried {
+    expect bought.billed_seconds(length) * sold.billed_seconds(worst)
+      <= bought.billed_seconds(worst) * sold.billed_seconds(length)
+  }
+}
+
+test "the worst call is found at once, among calls of any length" {
+  every_length = Samples { lengths: [Lengths { shortest: 1, longest: 0xffff_ffff }] }
+  for _ in 0..1000 {
+    expect every_length.worst_call(bought: steps(60, 60), sold: steps(1, 1)) == 1
+    expect every_length.worst_call(bought: steps(2, 2), sold: steps(3, 2)) == 3
+    expect every_length.worst_call(bought: steps(1, 1), sold: steps(4_000_000_000, 1))
+      == 4_000_000_000
   }
 }
