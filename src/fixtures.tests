@@ -1,6 +1,7 @@
 // Helpers that the tests of several modules share.
 import time { Date }
 import ./carrier { Carrier }
+import ./export
 import ./parse
 import ./sheet { Sheet }
 import ./tariff { Tariff }
@@ -27,4 +28,10 @@ pub fn carrier_of(
       ("beta", rates("beta.csv", beta)),
     ]),
   }
+}
+
+pub fn written(sheet: Sheet<Tariff>) -> Text {
+  var bytes = List<u8>()
+  export.rate_sheet(sheet, piece => bytes.extend(piece))
+  bytes.utf8_lossy()
 }

@@ -126,16 +126,19 @@ fn require_one_row(cells: Cells, separator: csv.Separator) {
     fail BadRow { message: "a row has a different number of cells than the header" }
   }
 
-  // Two stray quotes, such as ditto marks, make one cell of all that lies between them. If that
-  // joins two rows into one, it takes in a whole row's separators.
-  taken_in = cells.row
-    .filter(each => each.has('\n'))
-    .sum(each => each.bytes.count(byte => byte == separator))
-  if taken_in >= cells.names.size - 1 {
+  if could_hide_a_row(cells.row, separator) {
     fail BadRow {
       message: "a quote runs on past this line, and takes in what could be another row",
     }
   }
+}
+
+// Two stray quotes, such as ditto marks, make one cell of all that lies between them. If that
+// joins two rows into one, it takes in a whole row's separators.
+pub fn could_hide_a_row(row: [Text], separator: csv.Separator) -> Bool {
+  taken_in =
+    row.filter(each => each.has('\n')).sum(each => each.bytes.count(byte => byte == separator))
+  taken_in >= row.size - 1
 }
 
 // An optional column that the sheet leaves out reads as blank.
@@ -156,6 +159,7 @@ fn read_row<T>(cells: Cells, take terms: Terms<T>) -> Row<T> {
     terms,
     announced: if cell(cells, "announced") == "" { none } else { read_date(cells, "announced") },
     destination: cell(cells, "destination"),
+    note: cell(cells, "note"),
     line: cells.line,
   }
 }

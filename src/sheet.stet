@@ -18,6 +18,7 @@ pub data Row<T> {
   terms: Terms<T>,
   announced: Date? = none,
   destination: Text = "",
+  note: Text = "",
   line: Size,
 }
 

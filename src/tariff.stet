@@ -57,10 +57,11 @@ pub Increment is Shown {
 }
 
 pub Tariff is Shown {
-  fn text(self) -> Text {
-    "{charge_text(i128(@per_minute.units) * 60)}/min {@increment}"
-  }
+  fn text(self) -> Text { "{rate_text(@per_minute)}/min {@increment}" }
 }
+
+// Writes a rate with four places, or more if it has them.
+pub fn rate_text(rate: Rate) -> Text { charge_text(i128(rate.units) * 60) }
 
 // Writes a charge in whole currency units, cut off after 13 places. A charge either ends within 10
 // places or repeats a 3 or a 6 from there on.
