@@ -31,6 +31,12 @@ pub fn price(rates: Sheet<Tariff>, number: Prefix, date: Date) -> Price? {
   if row.terms is :offered(tariff) { Price { tariff, row, sheet: rates.name } } else { none }
 }
 
+// The same without the row, which would have to be copied.
+pub fn offer(rates: Sheet<Tariff>, number: Prefix, date: Date) -> Tariff? {
+  row = try rates.lookup(number, date)
+  if row.terms is :offered(tariff) { tariff } else { none }
+}
+
 // Whether this is the sheet's price for the number on the date, with the row that sets it.
 pub spec fn Price.applies(self, rates: Sheet<Tariff>, number: Prefix, date: Date) -> Bool {
   rates.lookup(number, date) == @row and @row.terms == :offered(@tariff) and @sheet == rates.name
@@ -153,6 +159,13 @@ pub fn Carrier.judge(self, number: Prefix, date: Date, samples: Samples) -> Verd
   }
 
   if is_carried { :carried(losses) } else { :no_route(NoRoute { sold, route: row }) }
+}
+
+// What each supplier on the number's route charges for it, if it will carry it.
+pub fn Carrier.costs(self, number: Prefix, date: Date) -> List<Tariff> {
+  row = @routes.lookup(number, date) else return []
+  :offered(route) = row.terms else return []
+  route.filter_map(supplier => offer(@supplier_sheet(supplier), number, date))
 }
 
 fn Carrier.supplier_sheet(self, supplier: Str) -> read Sheet<Tariff> {

@@ -2,7 +2,7 @@
 import ./samples { Samples }
 import ./tariff { Increment, Money, Rate, Tariff }
 
-type Percent = Decimal(2)
+pub type Percent = Decimal(2)
 pub type Markup = Percent where 0 <= it <= 1000
 
 // The rate that's needed is more than a sheet can hold.

@@ -143,6 +143,19 @@ pub fn walk<P: Copy + Equal + Owned>(
 // `walk` asks through this, so that its claims can say that each call has returned.
 pub fn ask<P>(problems_at: fn(Prefix) -> List<P>, prefix: Prefix) -> List<P> { problems_at(prefix) }
 
+// The prefixes that longer ones leave some numbers to, in order and without repeats.
+pub fn with_own_numbers(take prefixes: List<Prefix>) -> List<Prefix> {
+  prefixes.sort()
+  prefixes.dedup()
+
+  var found = List<Prefix>()
+  for at, prefix in prefixes {
+    if undivided_prefix(prefix, later: prefixes[at + 1..]) is not none { found.push(prefix) }
+  }
+
+  found
+}
+
 // A draft with no example has no numbers.
 fn finish<P: Copy + Equal>(drafts: [Draft<P>]) -> List<(Range, P)> {
   claim every (range, problem) in result {

@@ -77,6 +77,24 @@ pub fn Sheet.add<T: Copy + Equal>(edit self, take row: Row<T>) {
   rows.insert(at, row)
 }
 
+// Adds a row in place of any for its prefix and effective date.
+pub fn Sheet.replace<T: Copy + Equal>(edit self, take row: Row<T>) {
+  edit rows = @histories.get_or_insert(row.prefix, [])
+  from = rows.partition_point(each => each.effective < row.effective)
+  rows.remove_range(from, rows.partition_point(each => each.effective <= row.effective))
+  rows.insert(from, row)
+}
+
+// Sending a sheet announces each row that was to be announced later, and each undated one that
+// isn't yet past.
+pub fn Sheet.send_on<T: Copy + Equal>(edit self, today: Date) {
+  for _, edit rows in @histories {
+    for edit row in rows {
+      if (row.announced else row.effective) >= today { row.announced = today }
+    }
+  }
+}
+
 // The row for exactly this prefix that took effect last, on or before the date.
 pub fn Sheet.latest<T: Equal>(self, prefix: Str, date: Date) -> read Row<T>? {
   claim (result is none) == every row in @history(prefix) { row.effective > date }

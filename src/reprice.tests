@@ -1,0 +1,94 @@
+import ./fixtures { carrier_of, day, written }
+import ./notice { NoticeRule }
+import ./samples { Samples }
+
+const by_alpha: List<Str> = ["*,alpha,2020-01-01"]
+const cheap: List<Str> = ["*,0.001,1/1,2020-01-01,"]
+
+// The rows of the sheet that's sent on 2027-01-08.
+fn rows_of(carrier: Carrier, days: Int = 7) -> List<Text> {
+  settings = Settings {
+    today: day("2027-01-08"),
+    samples: Samples.standard(),
+    notice: NoticeRule { days, covers_cuts: false },
+  }
+
+  written(corrected(carrier, settings, markup: 0).rates).lines()[1..].map(line => "{line}")
+}
+
+test "a loss is only mended from the start, and for as long as it lasts" {
+  carrier = carrier_of(customer: ["44,0.02,1/1,2026-01-01,"], routes: by_alpha, alpha: [
+    "44,0.05,1/1,2026-01-01,", "44,0.03,1/1,2027-01-14,", "44,0.01,1/1,9999-12-31,",
+  ])
+  expect rows_of(carrier) == [
+    "44,,0.0200,1/1,2026-01-01,,",
+    "44,,0.0300,1/1,2027-01-15,2027-01-08,repriced",
+    "44,,0.0200,1/1,9999-12-31,2027-01-08,repriced",
+  ]
+}
+
+test "a new row replaces all of mine for its prefix and day" {
+  twice = "44,0.02,1/1,2027-02-01,"
+  carrier = carrier_of(customer: [twice, twice], routes: by_alpha, alpha: ["4,0.03,1,2026-01-01,"])
+  expect rows_of(carrier) == ["44,,0.0300,1/1,2027-02-01,2027-01-08,repriced"]
+}
+
+test "a prefix that I price myself is blocked, and one that I don't is removed" {
+  carrier = carrier_of(
+    customer: ["4,0.02,1/1,2026-01-01,", "44,0.02,1/1,2026-01-01,"],
+    routes: ["45,alpha,2020-01-01", "45,removed,2027-03-01"],
+    alpha: cheap,
+  )
+  expect rows_of(carrier).filter(row => row.ends_with("repriced")) == [
+    "4,,blocked,,2027-01-15,2027-01-08,repriced",
+    "44,,blocked,,2027-01-15,2027-01-08,repriced",
+    "45,,0.0200,1/1,2027-01-15,2027-01-08,repriced",
+    "45,,removed,,2027-03-01,2027-01-08,repriced",
+  ]
+}
+
+test "a removal of mine gives way to a price, if the shorter prefix's is now wrong for it" {
+  carrier = carrier_of(
+    customer: ["4,0.02,1/1,2026-01-01,", "44,0.01,1/1,2026-01-01,", "44,removed,,2027-02-01,"],
+    routes: by_alpha,
+    alpha: ["4,0.03,1/1,2026-01-01,", "44,0.01,1/1,2026-01-01,"],
+  )
+  expect rows_of(carrier)[2..]
+    == ["44,,0.0100,1/1,2026-01-01,,", "44,,0.0200,1/1,2027-02-01,2027-01-08,repriced"]
+}
+
+test "sending the sheet announces the rows that weren't yet, unless they're undated and past" {
+  carrier = carrier_of(
+    customer: [
+      "1,0.02,1/1,2027-01-07,",
+      "2,0.02,1/1,2027-01-08,",
+      "3,0.02,1/1,2027-01-07,2027-01-09",
+      "4,removed,,2027-02-01,2027-01-07",
+    ],
+    routes: by_alpha,
+    alpha: cheap,
+  )
+  expect rows_of(carrier) == [
+    "1,,0.0200,1/1,2027-01-07,,",
+    "2,,0.0200,1/1,2027-01-08,2027-01-08,",
+    "3,,0.0200,1/1,2027-01-07,2027-01-08,",
+    "4,,removed,,2027-02-01,2027-01-07,",
+  ]
+}
+
+test "a start past the calendar's end is refused" {
+  carrier = carrier_of(customer: ["44,0,1/1,2026-01-01,"], routes: by_alpha, alpha: cheap)
+  last = time.days_between(day("2027-01-08"), day("9999-12-31"))
+  expect rows_of(carrier, days: last)[1] == "44,,0.0010,1/1,9999-12-31,2027-01-08,repriced"
+  expect rows_of(carrier, days: each(last + 1, Int.max_value())) fails :start_too_late
+}
+
+test "a rate that's too high is only refused if some number needs it" {
+  longer = List.filled_by(10, digit => "44{digit},0.01,1/1,2026-01-01,")
+  (sold, dear) = ("44,0.02,1/1,2026-01-01,", "44,92233720368.54775807,1/1,2027-02-01,")
+  expect rows_of(carrier_of([sold], by_alpha, alpha: [dear, longer.join("\n")])).size == 1
+  expect rows_of(carrier_of([sold], by_alpha, alpha: [
+    dear,
+    longer[1..].join("\n"),
+  ])) fails :rate_too_high("44", _)
+}
