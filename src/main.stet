@@ -6,10 +6,13 @@ import io
 import system
 import time { Date }
 import ./carrier { Carrier }
+import ./export
 import ./findings { Finding, Settings }
+import ./markup { Markup }
 import ./notice { Days, NoticeRule }
 import ./parse
 import ./report
+import ./reprice { Refusal }
 import ./samples { Samples }
 import ./sheet { Sheet }
 import ./spreadsheet
@@ -26,7 +29,11 @@ data Options {
   notice_days: Days = 7,     // the notice that a rise needs
   cuts_need_notice: Bool,    // ask the same notice of a cut
   csv: Bool,                 // print the findings as CSV
+  reprice: Bool,             // print CUSTOMER corrected to cover its costs, and not the report
+  markup: Markup?,           // what a repriced call has to earn over its cost, if not 0
 }
+  where not (reprice and csv), "--reprice can't be used with --csv",
+    markup is none or reprice, "--markup needs --reprice"
 
 type SupplierFiles = List<cli.File> where it.size > 0
 
@@ -35,7 +42,8 @@ Options is cli.Cli {
   suppliers as "SUPPLIER",
   routes as "--routes FILE",
   date as "--date YYYY-MM-DD",
-  lengths as "--lengths LIST"
+  lengths as "--lengths LIST",
+  markup as "--markup PERCENT"
 }
 
 type BadInput { messages: List<Text> }
@@ -133,6 +141,54 @@ fn warn_of_settled_conflicts(carrier: Carrier, today: Date) {
   )
 }
 
+fn warn(carrier: Carrier, settings: Settings) {
+  warn_of_early_starts(carrier.customer, settings.customer_notice(), settings.today)
+  for _, rates in carrier.suppliers { warn_of_early_starts(rates, settings.notice, settings.today) }
+  warn_of_undated_rows(carrier.customer, settings.customer_notice(), settings)
+  for _, rates in carrier.suppliers { warn_of_undated_rows(rates, settings.notice, settings) }
+  warn_of_settled_conflicts(carrier, settings.today)
+}
+
+fn refuse(messages: [Text]) -> u8 {
+  for message in messages {
+    _ = io.report(2, "ratecheck: {system.unquoted_line(message)}")
+  }
+
+  2
+}
+
+fn refusal_messages(refusal: Refusal) -> List<Text> {
+  match refusal {
+    :start_too_late => ["can't reprice, since --notice-days puts the start after 9999-12-31"]
+    :rate_too_high(prefix, date) => [
+      "can't reprice {report.prefix_text(prefix)} from {date}, since its rate wouldn't fit on a sheet",
+    ]
+  }
+}
+
+// Returns the exit code.
+fn print_repriced(take carrier: Carrier, settings: Settings, markup: Markup) -> u8 {
+  proved require carrier.has_no_empty_sheet()  // Rule 9.
+
+  repriced = reprice.corrected(carrier, settings, markup) catch refusal {
+    return refuse(refusal_messages(refusal))
+  }
+
+  io.with_stdout(add => export.rate_sheet(repriced.rates, add)) catch e {
+    return io.report(3, "ratecheck: the sheet is incomplete: {e}")
+  }
+
+  warn(carrier, settings)
+  carrier.customer = take repriced.rates
+  left = findings.check(carrier, settings).size
+  io.print_error(
+    "ratecheck: repriced from {repriced.start}: {repriced.new_rows.with_noun("new row")}, "
+      + "{left.with_noun("problem")} left."
+  )
+
+  if left == 0 { 0 } else { 1 }
+}
+
 fn main() -> u8 {
   options = cli.read<Options>("ratecheck", reject_repeats: true) catch e { return cli.report(e) }
   settings = Settings {
@@ -141,12 +197,9 @@ fn main() -> u8 {
     notice: NoticeRule { days: options.notice_days, covers_cuts: options.cuts_need_notice },
   }
 
-  carrier = read_carrier(options) catch bad {
-    for message in bad.messages {
-      _ = io.report(2, "ratecheck: {system.unquoted_line(message)}")
-    }
-
-    return 2
+  carrier = read_carrier(options) catch bad { return refuse(bad.messages) }
+  if options.reprice {
+    return print_repriced(carrier, settings, options.markup else 0)
   }
 
   found = findings.check(carrier, settings)
@@ -154,10 +207,6 @@ fn main() -> u8 {
     return io.report(3, "ratecheck: the report is incomplete: {e}")
   }
 
-  warn_of_early_starts(carrier.customer, settings.customer_notice(), settings.today)
-  for _, rates in carrier.suppliers { warn_of_early_starts(rates, settings.notice, settings.today) }
-  warn_of_undated_rows(carrier.customer, settings.customer_notice(), settings)
-  for _, rates in carrier.suppliers { warn_of_undated_rows(rates, settings.notice, settings) }
-  warn_of_settled_conflicts(carrier, settings.today)
+  warn(carrier, settings)
   if found.is_empty() { 0 } else { 1 }
 }
