@@ -72,10 +72,21 @@ pub fn check(carrier: Carrier, settings: Settings) -> List<Finding> {
   var findings = on_routes
   findings.append(too_soon)
   findings.append(conflicts)
-  findings.sort_by(finding => (finding.spell.begins, finding.range.prefix[..]))
+  put_in_order(edit findings)
   proof more_findings_lose_nothing(findings, parts.0, carrier, settings)
   proof more_findings_lose_nothing(findings, parts.1, carrier, settings)
   proof more_findings_lose_nothing(findings, parts.2, carrier, settings)
+  findings
+}
+
+fn put_in_order(edit findings: List<Finding>) {
+  findings.sort_by(finding => (finding.spell.begins, finding.range.prefix[..]))
+}
+
+// The conflicts that `check` reports, in its order.
+pub fn open_conflicts(carrier: Carrier, today: Date) -> List<Finding> {
+  var findings = conflict_findings(carrier, today, are_over: false)
+  put_in_order(edit findings)
   findings
 }
 

@@ -157,8 +157,19 @@ fn refuse(messages: [Text]) -> u8 {
   2
 }
 
+fn first_row(finding: Finding) -> Text {
+  match finding.spell.problem {
+    :rate_conflict(conflict) => "{conflict.sheet}:{conflict.rows[0].line}"
+    :route_conflict(conflict) => "{conflict.sheet}:{conflict.rows[0].line}"
+    else => panic("it's a conflict")
+  }
+}
+
 fn refusal_messages(refusal: Refusal) -> List<Text> {
   match refusal {
+    :conflicts(found) => found.map(finding => {
+      "{first_row(finding)}: can't reprice until this conflict is settled"
+    })
     :start_too_late => ["can't reprice, since --notice-days puts the start after 9999-12-31"]
     :rate_too_high(prefix, date) => [
       "can't reprice {report.prefix_text(prefix)} from {date}, since its rate wouldn't fit on a sheet",

@@ -774,3 +774,41 @@ test "a start or a rate that wouldn't fit on a sheet is refused" with scenarios 
       == refusal("can't reprice 447 from 2027-02-01, since its rate wouldn't fit on a sheet")
   })
 }
+
+fn unsettled(places: [Text]) -> CommandResult {
+  lines = places.map(place => "ratecheck: {place}: can't reprice until this conflict is settled\n")
+  CommandResult { exit_code: 2, stderr: lines.join("") }
+}
+
+test "a conflict on a supplier's sheet stops the repricing" with scenarios {
+  with_tool(() => {
+    result = reprice_sheets(
+      customer: header + "44,0.02,1/1,2026-06-01",
+      alpha: header + "*,0.01,1/1,2026-01-01\n447,0.05,1/1,2027-02-01\n447,0.015,1/1,2027-02-01",
+    )
+    expect result == unsettled(["in/alpha.csv:3"])
+  })
+}
+
+test "each conflict's first row is named, in the report's order" with scenarios {
+  with_tool(() => {
+    result = reprice_sheets(
+      customer: header + "5,1,1,2027-03-01\n44,1,1,2027-03-01\n44,2,1,2027-03-01\n5,2,1,2027-03-01",
+      alpha: header + "44,1,1,2027-03-01\n44,2,1,2027-03-01",
+      routes: "1,alpha,2026-01-01\n9,alpha,2026-01-01\n9,blocked,2026-01-01",
+    )
+    expect result
+      == unsettled(["routes.csv:3", "customer.csv:3", "in/alpha.csv:2", "customer.csv:2"])
+  })
+}
+
+test "a settled conflict is kept as it was, with its warning" with scenarios {
+  with_tool(() => {
+    rows = "44,0.03,60,2026-01-01\n44,0.01,60,2026-01-01\n44,0.02,60,2026-06-01"
+    write_file("customer.csv", header + rows)
+    result = check_sheets("--reprice")
+    expect result.exit_code == 0 and result.stderr.starts_with("ratecheck: left out 1 conflict")
+    expect result.stdout.lines()[1..3]
+      == ["44,,0.0300,60/60,2026-01-01,,", "44,,0.0100,60/60,2026-01-01,,"]
+  })
+}

@@ -1,7 +1,7 @@
 // Corrects the customer's sheet, so that it covers its costs once the notice has been served.
 import time { Date }
 import ./carrier { Carrier, offer }
-import ./findings { Settings }
+import ./findings { Finding, Settings }
 import ./markup { Markup, covering_tariff }
 import ./ranges
 import ./sheet { Prefix, Row, Sheet, Terms }
@@ -10,9 +10,15 @@ import ./tariff { Tariff }
 // No price on `rates` differs from the given sheet's before `start`.
 pub data Repriced { rates: Sheet<Tariff>, start: Date, new_rows: Int }
 
-pub type Refusal = start_too_late | rate_too_high(prefix: Prefix, date: Date)
+pub type Refusal =
+  | conflicts(List<Finding>)
+  | start_too_late
+  | rate_too_high(prefix: Prefix, date: Date)
 
 pub fn corrected(carrier: Carrier, settings: Settings, markup: Markup) -> Repriced {
+  conflicts = findings.open_conflicts(carrier, settings.today)
+  if not conflicts.is_empty() { fail Refusal.conflicts(conflicts) }
+
   start = settings.today.plus_days(settings.notice.days) else fail Refusal.start_too_late
   var rates = carrier.customer, new_rows = 0
   rates.send_on(settings.today)
