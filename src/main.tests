@@ -2,6 +2,7 @@
 import csv
 import server/scenarios { CommandResult, run_command, start_command, write_file }
 import ./model { World }
+import ./repricer
 import ./wording
 import ./worlds { Draw, date_text, numbers_starting, numbers_to_try, rate_rows, route_rows }
 
@@ -810,5 +811,64 @@ test "a settled conflict is kept as it was, with its warning" with scenarios {
     expect result.exit_code == 0 and result.stderr.starts_with("ratecheck: left out 1 conflict")
     expect result.stdout.lines()[1..3]
       == ["44,,0.0300,60/60,2026-01-01,,", "44,,0.0100,60/60,2026-01-01,,"]
+  })
+}
+
+// Writes a world's sheets, with the customer's destinations and notes, and returns the command that
+// checks them.
+fn set_up_in_full(world: World) -> Text {
+  command = set_up(world)
+  write_file("customer.csv", repriced_header + repricer.rows_text(repricer.given_rows(world)))
+  command
+}
+
+test "the sheet is a plain repricer's, and has the problems that are said to be left" (
+  draw: Draw,
+  markup: repricer.Markup,
+) with scenarios {
+  set_time_limit(120s)
+  world = repricer.without_conflicts(draw.world())
+  rows = repricer.repriced_rows(world, markup)
+  start = date_text(world.today + world.notice_days)
+  with_tool(() => {
+    command = set_up_in_full(world)
+    warnings = run_command(command).stderr
+    result = run_command("{command} --reprice --markup {markup.text}")
+    expect result.stdout == repriced_header + repricer.rows_text(rows)
+
+    write_file("customer.csv", result.stdout)
+    checked = run_command("{command} --csv")
+    left = copy csv.rows(checked.stdout, ',')[1..]
+    added = rows.count(row => row.note == "repriced")
+    expect result.exit_code == checked.exit_code
+    expect result.stderr
+      == warnings
+        + "ratecheck: repriced from {start}: "
+        + "{added.with_noun("new row")}, {left.size.with_noun("problem")} left.\n"
+
+    // Only a supplier's short notice can be left from the start on.
+    for finding in left {
+      (kind, from, through, places) = (finding[0], finding[3], finding[4], finding[11])
+      expect if kind == "short_notice" {
+        from < start or not places.contains("customer")
+      } else {
+        kind != "conflict" and through != "" and through < start
+      }
+    }
+
+    // Repricing the new sheet has nothing to add.
+    expect run_command("{command} --reprice --markup {markup.text}").stdout == result.stdout
+  })
+}
+
+test "repricing is refused for just the conflicts that the check reports" (draw: Draw)
+    with scenarios {
+  set_time_limit(120s)
+  with_tool(() => {
+    command = set_up(draw.world())
+    found = csv.rows(run_command("{command} --csv").stdout, ',')
+    places = found.filter(row => row[0] == "conflict").map(row => "{row[11].cut(' ').0}")
+    result = run_command("{command} --reprice")
+    expect if places.is_empty() { result.exit_code < 2 } else { result == unsettled(places) }
   })
 }

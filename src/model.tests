@@ -71,7 +71,7 @@ fn newest<T: Copy>(rows: [Line<T>], prefix: Str, day: Int) -> Line<T>? {
   best
 }
 
-fn matching<T: Copy>(rows: [Line<T>], number: Str, day: Int) -> Line<T>? {
+pub fn matching<T: Copy>(rows: [Line<T>], number: Str, day: Int) -> Line<T>? {
   var best: Line<T>? = none
   for size in 0..=number.size {
     if newest(rows, number[..size], day) is some(row) and not row.is_removed { best = row }
