@@ -49,6 +49,19 @@ found = [(row["problem"], row["prefix"], row["supplier"], row["from"])
 planted = [("below_cost", prefix, supplier, "2027-06-01") for prefix, supplier in pockets.items()]
 assert found == [("no_route", "53", "", "2027-03-01"), *sorted(planted)], found[:5]
 
+# With this markup, every exchange needs a new row, and so does each pocket.
+start = time.monotonic()
+run = subprocess.run(
+    [os.environ["PROGRAM"], "customer.csv", *(f"{supplier}.csv" for supplier in SUPPLIERS),
+     "--routes", "routes.csv", "--date", "2027-01-08", "--reprice", "--markup", "1000"],
+    capture_output=True, text=True)
+print(f"repriced in {time.monotonic() - start:.1f} s")
+added = [row for row in csv.DictReader(run.stdout.splitlines()) if row["note"] == "repriced"]
+summary = f"ratecheck: repriced from 2027-01-15: {len(added):,} new rows, 0 problems left.\n"
+assert (run.returncode, run.stderr) == (0, summary), (run.returncode, run.stderr)
+assert {row["prefix"] for row in added} == {"53", *exchanges, *pockets}
+assert all(row["rate"] == "2.7500" for row in added if row["prefix"] in pockets)
+
 # A supplier raises every exchange, and dates none of it.
 write("routes", "prefix,suppliers,effective", ["*,alpha,2026-01-01"])
 write("alpha", rate_header, [

@@ -27,9 +27,18 @@ diff "$example/report.csv" out
 expect_exit 2 missing.csv
 grep -q 'no such file or folder' err
 
+expect_exit 2 --reprice
+grep -q "customer.csv:10: can't reprice" err
+
+grep -v '^49,Germany,0.0140' "$example/customer.csv" > customer.csv
+expect_exit 1 --reprice --markup 10
+diff "$example/repriced.csv" out
+
 # A report that's lost mustn't look like one that was written.
 if [ -w /dev/full ]; then
   ln -sf /dev/full out
   expect_exit 3
   grep -q 'the report is incomplete' err
+  expect_exit 3 --reprice
+  grep -q 'the sheet is incomplete' err
 fi
