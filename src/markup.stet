@@ -1,6 +1,6 @@
 // The price that a number needs, if each sample call is to earn its cost plus a markup.
-import ./samples { Samples }
-import ./tariff { Increment, Money, Rate, Tariff }
+import ./samples { Samples, is_no_worse }
+import ./tariff { Increment, Money, Rate, Seconds, Tariff }
 
 pub type Percent = Decimal(2)
 pub type Markup = Percent where 0 <= it <= 1000
@@ -11,24 +11,101 @@ pub data RateTooHigh {}
 const hundred_percent = 10_000  // in a Percent's units
 const fourth_decimal = 10_000   // in a Rate's units
 
+// Whether every sample call earns at least its cost plus the markup.
+pub spec fn earns_enough(sold: Tariff, bought: Tariff, samples: Samples, markup: Markup) -> Bool {
+  opaque
+  every length: Seconds {
+    if samples.has(length) {
+      sold.charge(length) * 10_000 >= bought.charge(length) * (10_000 + markup.units)
+    }
+  }
+}
+
+spec fn covers(sold: Tariff, costs: [Tariff], samples: Samples, markup: Markup) -> Bool {
+  every bought in costs { earns_enough(sold, bought, samples, markup) }
+}
+
+// Whether its first period is the longest among `sold` and the costs with which that falls short,
+// and so is its step.
+spec fn is_lengthened(
+  increment: Increment,
+  sold: Tariff,
+  costs: [Tariff],
+  samples: Samples,
+  markup: Markup,
+) -> Bool {
+  increment.first >= sold.increment.first
+    and increment.next >= sold.increment.next
+    and (every bought in costs {
+      earns_enough(sold, bought, samples, markup)
+        or increment.first >= bought.increment.first and increment.next >= bought.increment.next
+    })
+    and (increment.first == sold.increment.first or any bought in costs {
+      increment.first == bought.increment.first and not earns_enough(sold, bought, samples, markup)
+    })
+    and (increment.next == sold.increment.next or any bought in costs {
+      increment.next == bought.increment.next and not earns_enough(sold, bought, samples, markup)
+    })
+}
+
 // Returns `sold` if it earns enough with all of `costs`. Otherwise its increment is lengthened to
 // those with which it fell short, and then its rate is raised if that's still needed.
 pub fn covering_tariff(sold: Tariff, costs: [Tariff], samples: Samples, markup: Markup) -> Tariff {
+  claim if succeeds { covers(result, costs, samples, markup) }
+  claim if covers(sold, costs, samples, markup) { succeeds and result == sold }
+  claim if succeeds {
+    is_lengthened(result.increment, sold, costs, samples, markup)
+  }
+
+  // The rate stays if it can, and is otherwise the lowest of four decimals that will do.
+  claim if succeeds {
+    if covers(Tariff { ..sold, increment: result.increment }, costs, samples, markup) {
+      result.per_minute == sold.per_minute
+    } else {
+      result.per_minute.units % 10_000 == 0 and every lower: Rate {
+        if lower < result.per_minute and lower.units % 10_000 == 0 {
+          not covers(Tariff { ..result, per_minute: lower }, costs, samples, markup)
+        }
+      }
+    }
+  }
+
   short = costs.filter(bought => {
     i128(sold.per_minute.units) < least_rate(sold.increment, bought, samples, markup)
   })
 
+  prove every bought in costs {
+    short.has(bought) == not earns_enough(sold, bought, samples, markup)
+  }
+
   if short.is_empty() { return sold }
 
   var increment = sold.increment
-  for bought in short {
+  for at, bought in short {
+    invariant increment.first >= sold.increment.first, increment.next >= sold.increment.next
+    invariant every done in short[..at] {
+      increment.first >= done.increment.first and increment.next >= done.increment.next
+    }
+
+    invariant increment.first == sold.increment.first
+      or any each in short { increment.first == each.increment.first }
+    invariant increment.next == sold.increment.next
+      or any each in short { increment.next == each.increment.next }
+
     increment.first = max(increment.first, bought.increment.first)
     increment.next = max(increment.next, bought.increment.next)
   }
 
+  prove is_lengthened(increment, sold, costs, samples, markup)
+
   // A longer increment can bill less for some calls, so every supplier is tried again.
   var needed: i128 = 0
-  for bought in costs {
+  for at, bought in costs {
+    invariant every per_minute: Rate {
+      covers(Tariff { per_minute, increment }, costs[..at], samples, markup)
+        == (per_minute.units >= needed)
+    }
+
     needed = max(needed, least_rate(increment, bought, samples, markup))
   }
 
@@ -40,11 +117,73 @@ pub fn covering_tariff(sold: Tariff, costs: [Tariff], samples: Samples, markup: 
 
 // The lowest rate, in a Rate's units, that earns enough with this increment.
 fn least_rate(increment: Increment, bought: Tariff, samples: Samples, markup: Markup) -> i128 {
-  length = samples.worst_call(bought.increment, sold: increment) else return 0
-  divide_up(
-    bought.charge(length) * i128(hundred_percent + markup.units),
-    i128(increment.billed_seconds(length) * hundred_percent),
+  claim every per_minute: Rate {
+    earns_enough(Tariff { per_minute, increment }, bought, samples, markup)
+      == (per_minute.units >= result)
+  }
+
+  worst = samples.worst_call(bought.increment, sold: increment) else return 0
+  least = divide_up(
+    bought.charge(worst) * i128(hundred_percent + markup.units),
+    i128(increment.billed_seconds(worst) * hundred_percent),
   )
+
+  prove every per_minute: Rate {
+    earns_enough(Tariff { per_minute, increment }, bought, samples, markup)
+      == (per_minute.units >= least)
+  } by {
+    worst_call_decides(Tariff { per_minute, increment }, bought, samples, markup, worst)
+    prove (per_minute.units >= least)
+      == (per_minute.units * (increment.billed_seconds(worst) * 10_000)
+        >= bought.charge(worst) * (10_000 + markup.units))
+  }
+
+  least
 }
 
-fn divide_up(amount: i128, by: i128) -> i128 { (amount + by - 1) / by }
+proof fn worst_call_decides(
+  sold: Tariff,
+  bought: Tariff,
+  samples: Samples,
+  markup: Markup,
+  worst: Seconds,
+) {
+  require samples.has(worst),
+    every length: Seconds {
+      if samples.has(length) { is_no_worse(length, worst, bought.increment, sold.increment) }
+    }
+
+  claim earns_enough(sold, bought, samples, markup)
+    == (sold.charge(worst) * 10_000 >= bought.charge(worst) * (10_000 + markup.units))
+
+  prove every length: Seconds {
+    if samples.has(length)
+        and sold.charge(worst) * 10_000 >= bought.charge(worst) * (10_000 + markup.units) {
+      sold.charge(length) * 10_000 >= bought.charge(length) * (10_000 + markup.units)
+    }
+  } by {
+    ratios_chain(
+      sold.per_minute.units * 10_000,
+      bought.per_minute.units * (10_000 + markup.units),
+      bought.increment.billed_seconds(worst),
+      sold.increment.billed_seconds(worst),
+      bought.increment.billed_seconds(length),
+      sold.increment.billed_seconds(length),
+    )
+  }
+}
+
+// If a / b >= c / d >= e / f, then a / b >= e / f.
+proof fn ratios_chain(a: Int, b: Int, c: Int, d: Int, e: Int, f: Int) {
+  require b >= 0, d > 0, f > 0, a * d >= b * c, e * d <= c * f
+
+  claim a * f >= b * e
+}
+
+fn divide_up(amount: i128, by: i128) -> i128 {
+  require amount >= 0, by > 0
+
+  claim (result - 1) * by < amount <= result * by
+
+  (amount + by - 1) / by
+}

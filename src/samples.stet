@@ -126,13 +126,48 @@ fn stays_cheaper(tariff: Tariff, than: Tariff, length: Seconds) -> Bool {
   i128(tariff.per_minute.units) * i128(most_billed) <= i128(than.per_minute.units) * i128(length)
 }
 
+// Whether `bought` bills no more at `length` than at `worst`, for each second that `sold` does.
+pub spec fn is_no_worse(
+  length: Seconds,
+  worst: Seconds,
+  bought: Increment,
+  sold: Increment,
+) -> Bool {
+  bought.billed_seconds(length) * sold.billed_seconds(worst)
+    <= bought.billed_seconds(worst) * sold.billed_seconds(length)
+}
+
+spec fn is_worst(
+  worst: Seconds,
+  shortest: Int,
+  longest: Int,
+  bought: Increment,
+  sold: Increment,
+) -> Bool {
+  every length: Seconds {
+    if shortest <= length <= longest { is_no_worse(length, worst, bought, sold) }
+  }
+}
+
 // Returns a sample for which `bought` bills the most for each second that `sold` does. Whatever the
 // rates, no other call earns less for what it costs.
 pub fn Samples.worst_call(self, bought: Increment, sold: Increment) -> Seconds? {
+  claim if result is some(worst) { @has(worst) }
+  claim every length: Seconds {
+    if @has(length) {
+      result is some(worst) and is_no_worse(length, worst, bought, sold)
+    }
+  }
+
   var worst = (try @lengths.first()).shortest
   if bought == sold { return worst }
 
-  for lengths in @lengths {
+  for at, lengths in @lengths {
+    invariant @has(worst)
+    invariant every done in @lengths[..at] {
+      is_worst(worst, done.shortest, done.longest, bought, sold)
+    }
+
     worst = worse_of(worst, lengths.worst_call(bought, sold), bought, sold)
   }
 
@@ -143,17 +178,67 @@ pub fn Samples.worst_call(self, bought: Increment, sold: Increment) -> Seconds? 
 // That only brings a ratio nearer to 1, and a call that fills its last step is at 1 or above. So
 // one round is enough to try.
 fn Lengths.worst_call(self, bought: Increment, sold: Increment) -> Seconds {
+  claim @shortest <= result <= @longest, is_worst(result, @shortest, @longest, bought, sold)
+
   start = max(@shortest, max(bought.first, sold.first))
   end = min(i128(start) + i128(bought.next) * i128(sold.next), i128(@longest))
-  Lengths { shortest: @shortest, longest: Int(end) }.worst_step(bought, sold)
+  worst = Lengths { shortest: @shortest, longest: Int(end) }.worst_step(bought, sold)
+
+  prove every length: Seconds {
+    if end < length <= @longest { is_no_worse(length, worst, bought, sold) }
+  } by {
+    one_round_has_the_worst(worst, bought, sold, start, length)
+  }
+
+  worst
+}
+
+proof fn one_round_has_the_worst(
+  worst: Seconds,
+  bought: Increment,
+  sold: Increment,
+  start: Seconds,
+  length: Seconds,
+) {
+  require start >= bought.first, start >= sold.first, start <= length
+  require is_worst(worst, start, start + bought.next * sold.next, bought, sold)
+
+  claim is_no_worse(length, worst, bought, sold)
+
+  round = bought.next * sold.next
+  if length > start + round {
+    filled = sold.billed_seconds(start)
+    prove start <= filled <= start + round
+    prove sold.billed_seconds(filled) == filled
+    prove is_no_worse(filled, worst, bought, sold)
+    prove sold.billed_seconds(worst) <= bought.billed_seconds(worst)
+
+    one_round_has_the_worst(worst, bought, sold, start, length - round)
+    whole_steps_are_billed_exactly(bought, length - round, sold.next)
+    whole_steps_are_billed_exactly(sold, length - round, bought.next)
+  }
 }
 
 // Only the last second of a step that's sold has to be tried, and only if it reaches a new step
 // that's bought.
 fn Lengths.worst_step(self, bought: Increment, sold: Increment) -> Seconds {
+  claim @shortest <= result <= @longest, is_worst(result, @shortest, @longest, bought, sold)
+
   var worst = @shortest, length: Int = @shortest
   while length <= @longest {
+    invariant @shortest <= worst <= @longest, @shortest <= length
+    invariant is_worst(worst, @shortest, length - 1, bought, sold)
+
     last = min(sold.billed_seconds(length), @longest)
+    prove every skipped: Seconds {
+      if length <= skipped <= bought.billed_seconds(last) {
+        is_no_worse(skipped, last, bought, sold)
+      }
+    } by {
+      prove bought.billed_seconds(skipped) <= bought.billed_seconds(last)
+      prove sold.billed_seconds(last) <= sold.billed_seconds(skipped)
+    }
+
     worst = worse_of(worst, last, bought, sold)
     length = bought.billed_seconds(last) + 1
   }
@@ -162,6 +247,13 @@ fn Lengths.worst_step(self, bought: Increment, sold: Increment) -> Seconds {
 }
 
 fn worse_of(one: Seconds, other: Seconds, bought: Increment, sold: Increment) -> Seconds {
+  claim result == one or result == other
+  claim every length: Seconds {
+    if is_no_worse(length, one, bought, sold) or is_no_worse(length, other, bought, sold) {
+      is_no_worse(length, result, bought, sold)
+    }
+  }
+
   is_other_worse = i128(bought.billed_seconds(other)) * i128(sold.billed_seconds(one))
     > i128(bought.billed_seconds(one)) * i128(sold.billed_seconds(other))
   if is_other_worse { other } else { one }
