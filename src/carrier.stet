@@ -33,6 +33,8 @@ pub fn price(rates: Sheet<Tariff>, number: Prefix, date: Date) -> Price? {
 
 // The same without the row, which would have to be copied.
 pub fn offer(rates: Sheet<Tariff>, number: Prefix, date: Date) -> Tariff? {
+  claim result == tariff_on(rates, number, date)
+
   row = try rates.lookup(number, date)
   if row.terms is :offered(tariff) { tariff } else { none }
 }
@@ -163,6 +165,14 @@ pub fn Carrier.judge(self, number: Prefix, date: Date, samples: Samples) -> Verd
 
 // What each supplier on the number's route charges for it, if it will carry it.
 pub fn Carrier.costs(self, number: Prefix, date: Date) -> List<Tariff> {
+  claim every bought in result {
+    any supplier: Text { @cost(supplier, number, date) == bought }
+  }
+
+  claim every supplier: Text {
+    if @cost(supplier, number, date) is some(bought) { result.has(bought) }
+  }
+
   row = @routes.lookup(number, date) else return []
   :offered(route) = row.terms else return []
   route.filter_map(supplier => offer(@supplier_sheet(supplier), number, date))

@@ -85,6 +85,9 @@ fn put_in_order(edit findings: List<Finding>) {
 
 // The conflicts that `check` reports, in its order.
 pub fn open_conflicts(carrier: Carrier, today: Date) -> List<Finding> {
+  claim every finding in result { finding.is_real_conflict(carrier) }
+  claim has_every_conflict(result, carrier, today, are_settled: false)
+
   var findings = conflict_findings(carrier, today, are_over: false)
   put_in_order(edit findings)
   findings

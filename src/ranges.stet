@@ -145,14 +145,30 @@ pub fn ask<P>(problems_at: fn(Prefix) -> List<P>, prefix: Prefix) -> List<P> { p
 
 // The prefixes that longer ones leave some numbers to, in order and without repeats.
 pub fn with_own_numbers(take prefixes: List<Prefix>) -> List<Prefix> {
+  claim is_ascending(result), every prefix in result { (old prefixes).has(prefix) }
+  claim every prefix in old prefixes {
+    every number: Prefix {
+      if is_longest(old prefixes, prefix, number) and is_whole(old prefixes, number) {
+        result.has(prefix)
+      }
+    }
+  }
+
   prefixes.sort()
   prefixes.dedup()
+  prove is_ascending(prefixes)
 
   var found = List<Prefix>()
   for at, prefix in prefixes {
+    invariant is_ascending(found), every kept in found { prefixes[..at].has(kept) }
+    invariant every done in 0..at {
+      found.has(prefixes[done]) or not has_own_numbers(prefixes[done], prefixes[done + 1..])
+    }
+
     if undivided_prefix(prefix, later: prefixes[at + 1..]) is not none { found.push(prefix) }
   }
 
+  proof whole_numbers_are_undivided(old prefixes, prefixes)
   found
 }
 

@@ -1,10 +1,14 @@
 // Corrects the customer's sheet, so that it covers its costs once the notice has been served.
+part proofs/reprice
+
 import time { Date }
-import ./carrier { Carrier, offer }
-import ./findings { Finding, Settings }
-import ./markup { Markup, covering_tariff }
+import ./carrier { Carrier, offer, tariff_on }
+import ./findings { Finding, Settings, are_alike }
+import ./markup { Markup, covering_tariff, earns_enough }
+import ./notice { LateChange }
 import ./ranges
-import ./sheet { Prefix, Row, Sheet, Terms }
+import ./samples { Samples }
+import ./sheet { Prefix, Row, Sheet, Terms, are_sent, is_rising }
 import ./tariff { Tariff }
 
 // No price on `rates` differs from the given sheet's before `start`.
@@ -15,32 +19,174 @@ pub type Refusal =
   | start_too_late
   | rate_too_high(prefix: Prefix, date: Date)
 
+// Whether the number may have this price on the date, going by the given sheets. It's on sale just
+// if it was sold and has a route. It then earns enough, and is as it was if that did.
+spec fn is_due(
+  price: Tariff?,
+  carrier: Carrier,
+  number: Prefix,
+  date: Date,
+  samples: Samples,
+  markup: Markup,
+) -> Bool {
+  opaque
+  sold = tariff_on(carrier.customer, number, date) else return price is none
+  if carrier.lacks_route(number, date) { return price is none }
+  price is some(tariff)
+    and covers_route(tariff, carrier, number, date, samples, markup)
+    and (tariff == sold or not covers_route(sold, carrier, number, date, samples, markup))
+}
+
+spec fn covers_route(
+  sold: Tariff,
+  carrier: Carrier,
+  number: Prefix,
+  date: Date,
+  samples: Samples,
+  markup: Markup,
+) -> Bool {
+  every supplier: Text {
+    if carrier.cost(supplier, number, date) is some(bought) {
+      earns_enough(sold, bought, samples, markup)
+    }
+  }
+}
+
+spec fn is_same_before(start: Date, rates: Sheet<Tariff>, given: Sheet<Tariff>) -> Bool {
+  every number: Prefix {
+    every date: Date {
+      if date < start {
+        tariff_on(rates, number, date) == tariff_on(given, number, date)
+      }
+    }
+  }
+}
+
+spec fn is_right_from(
+  start: Date,
+  rates: Sheet<Tariff>,
+  carrier: Carrier,
+  number: Prefix,
+  samples: Samples,
+  markup: Markup,
+) -> Bool {
+  every date: Date {
+    if date >= start {
+      is_due(tariff_on(rates, number, date), carrier, number, date, samples, markup)
+    }
+  }
+}
+
 pub fn corrected(carrier: Carrier, settings: Settings, markup: Markup) -> Repriced {
+  claim if succeeds {
+    time.epoch_day(result.start) == time.epoch_day(settings.today) + settings.notice.days
+  }
+
+  // Rules 10 and 11.
+  claim if succeeds { is_same_before(result.start, result.rates, carrier.customer) }
+  claim if succeeds {
+    every number: Prefix {
+      if carrier.is_whole(number) {
+        is_right_from(result.start, result.rates, carrier, number, settings.samples, markup)
+      }
+    }
+  }
+
+  claim if succeeds {
+    every number: Prefix {
+      every change: LateChange {
+        if change.happens(settings.customer_notice(), result.rates, number, settings.samples) {
+          change.effective < result.start
+        }
+      }
+    }
+  }
+
   conflicts = findings.open_conflicts(carrier, settings.today)
   if not conflicts.is_empty() { fail Refusal.conflicts(conflicts) }
 
   start = settings.today.plus_days(settings.notice.days) else fail Refusal.start_too_late
   var rates = carrier.customer, new_rows = 0
   rates.send_on(settings.today)
+  proof sending_changes_no_price(rates, carrier.customer, settings.today)
 
   // A prefix sorts before those that go on from it, so a row never upsets one that's been done.
-  for prefix in ranges.with_own_numbers(carrier.prefixes()) {
-    for date in days_to_try(carrier, rates, prefix, start) {
-      due = due_tariff(carrier, prefix, date, settings, markup)
-      if offer(rates, prefix, date) == due { continue }
-
-      rates.replace(new_row(carrier.customer, rates, prefix, date, due, settings.today))
-      new_rows += 1
+  listed = carrier.prefixes()
+  spec all_listed = listed
+  prefixes = ranges.with_own_numbers(listed)
+  for at, prefix in prefixes {
+    invariant is_same_before(start, rates, carrier.customer), rates.is_announced_by(settings.today)
+    invariant every each: Prefix {
+      if rates.lists(each) { carrier.lists(each) }
     }
+
+    invariant every done in prefixes[..at] {
+      is_right_from(start, rates, carrier, done, settings.samples, markup)
+    }
+
+    prove every done in prefixes[..at] { not done.starts_with(prefix) } by {
+      ranges.prefixes_sort_first()
+    }
+
+    new_rows += correct_prefix(edit rates, carrier, prefix, start, settings, markup)
   }
 
+  proof listed_stand_for_all(start, rates, carrier, all_listed, prefixes, settings.samples, markup)
+  proof notice.late_changes_come_soon(
+    settings.customer_notice(),
+    rates,
+    settings.samples,
+    settings.today,
+  )
   Repriced { rates, start, new_rows }
 }
 
-// The start, and each later day on which the price that's due or the one on `rates` could change.
+// Adds the rows that the prefix's own numbers need, and returns how many.
+fn correct_prefix(
+  edit rates: Sheet<Tariff>,
+  carrier: Carrier,
+  prefix: Prefix,
+  start: Date,
+  settings: Settings,
+  markup: Markup,
+) -> Int {
+  claim if succeeds {
+    is_right_from(start, rates, carrier, prefix, settings.samples, markup)
+  }
+
+  claim changes_only(prefix, start, rates, old rates, settings.today)
+
+  dates = days_to_try(carrier, rates, prefix, start)
+  var new_rows = 0
+  for at, date in dates {
+    invariant changes_only(prefix, start, rates, old rates, settings.today),
+      rates.changes_only_on(dates, prefix)
+    invariant every done in dates[..at] {
+      done < start
+        or is_due(tariff_on(rates, prefix, done), carrier, prefix, done, settings.samples, markup)
+    }
+
+    if date < start { continue }
+    due = due_tariff(carrier, prefix, date, settings.samples, markup)
+    if offer(rates, prefix, date) == due { continue }
+
+    row = new_row(carrier.customer, rates, prefix, date, due, settings.today)
+    spec (before, added) = (rates, row)
+    rates.replace(row)
+    proof row_has_its_effect(rates, before, added, due, settings.today)
+    new_rows += 1
+  }
+
+  proof days_stand_for_all(start, rates, carrier, prefix, dates, settings.samples, markup)
+  new_rows
+}
+
+// The start, and each day on which the price that's due or the one on `rates` could change.
 fn days_to_try(carrier: Carrier, rates: Sheet<Tariff>, prefix: Prefix, start: Date) -> List<Date> {
+  claim is_rising(result), result.has(start)
+  claim carrier.changes_only_on(result, prefix), rates.changes_only_on(result, prefix)
+
   var dates = carrier.change_dates(prefix) + rates.change_dates(prefix)
-  dates.retain(date => date > start)
   dates.push(start)
   dates.sort()
   dates.dedup()
@@ -52,16 +198,16 @@ fn due_tariff(
   carrier: Carrier,
   number: Prefix,
   date: Date,
-  settings: Settings,
+  samples: Samples,
   markup: Markup,
 ) -> Tariff? {
+  claim if succeeds { is_due(result, carrier, number, date, samples, markup) }
+
   sold = try offer(carrier.customer, number, date)
   costs = carrier.costs(number, date)
   if costs.is_empty() { return none }
 
-  covering_tariff(sold, costs, settings.samples, markup) catch _ {
-    fail Refusal.rate_too_high(number, date)
-  }
+  covering_tariff(sold, costs, samples, markup) catch _ { fail Refusal.rate_too_high(number, date) }
 }
 
 // The row that gives the prefix's own numbers what's due on `rates`, the sheet so far.
@@ -73,6 +219,9 @@ fn new_row(
   due: Tariff?,
   today: Date,
 ) -> Row<Tariff> {
+  claim result.prefix == prefix, result.effective == date, result.announced == today
+  claim would_give(result, rates, due)
+
   deciding = given.lookup(prefix, date)
   inherited = if prefix.is_empty() { none } else { offer(rates, prefix[..prefix.size - 1], date) }
   terms: Terms<Tariff> = if inherited == due and deciding?.prefix != prefix {

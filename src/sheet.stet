@@ -79,6 +79,21 @@ pub fn Sheet.add<T: Copy + Equal>(edit self, take row: Row<T>) {
 
 // Adds a row in place of any for its prefix and effective date.
 pub fn Sheet.replace<T: Copy + Equal>(edit self, take row: Row<T>) {
+  claim @latest((old row).prefix, (old row).effective) == old row
+
+  // Earlier days and other prefixes keep their rows, and no other row is added.
+  claim every prefix: Text {
+    every date: Date {
+      if prefix != (old row).prefix or date < (old row).effective {
+        @latest(prefix, date) == (old self).latest(prefix, date)
+      }
+    }
+  }
+
+  claim every prefix: Text {
+    every each in @history(prefix) { each == old row or (old self).history(prefix).has(each) }
+  }
+
   edit rows = @histories.get_or_insert(row.prefix, [])
   from = rows.partition_point(each => each.effective < row.effective)
   rows.remove_range(from, rows.partition_point(each => each.effective <= row.effective))
@@ -88,10 +103,34 @@ pub fn Sheet.replace<T: Copy + Equal>(edit self, take row: Row<T>) {
 // Sending a sheet announces each row that was to be announced later, and each undated one that
 // isn't yet past.
 pub fn Sheet.send_on<T: Copy + Equal>(edit self, today: Date) {
-  for _, edit rows in @histories {
-    for edit row in rows {
-      if (row.announced else row.effective) >= today { row.announced = today }
-    }
+  claim every prefix: Text {
+    are_sent(@history(prefix), (old self).history(prefix), today)
+  }
+
+  for _, edit rows in @histories { send_rows(edit rows, today) }
+}
+
+fn send_rows<T: Copy + Equal>(edit rows: List<Row<T>>, today: Date) {
+  claim are_sent(rows, old rows, today)
+
+  for edit row in rows {
+    if (row.announced else row.effective) >= today { row.announced = today }
+  }
+}
+
+pub spec fn Sheet.is_announced_by<T>(self, today: Date) -> Bool {
+  every prefix: Text {
+    every row in @history(prefix) { (row.announced else today) <= today }
+  }
+}
+
+// Whether they're the same rows, but for their announcements, of which none is after today.
+pub spec fn are_sent<T: Equal>(rows: [Row<T>], given: [Row<T>], today: Date) -> Bool {
+  rows.size == given.size and every at, row in rows {
+    row.prefix == given[at].prefix
+      and row.effective == given[at].effective
+      and row.terms == given[at].terms
+      and (row.announced else today) <= today
   }
 }
 

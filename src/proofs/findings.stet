@@ -66,7 +66,7 @@ spec fn Spell.comes_from(
 }
 
 // Whether the same rows decide both numbers on their dates, on every sheet.
-spec fn are_alike(
+pub spec fn are_alike(
   carrier: Carrier,
   number: Prefix,
   date: Date,
@@ -80,7 +80,7 @@ spec fn are_alike(
     }
 }
 
-proof fn alike_until_next_change(
+pub proof fn alike_until_next_change(
   carrier: Carrier,
   number: Prefix,
   dates: [Date],
@@ -173,7 +173,7 @@ spec fn are_routing_spells(
     }
 }
 
-proof fn longest_is_alike(
+pub proof fn longest_is_alike(
   carrier: Carrier,
   listed: [Prefix],
   prefix: Prefix,

@@ -135,3 +135,21 @@ pub proof fn prefix_has_the_same_unchecked_lines(
     rule.reprices(rates, number, date, samples) == rule.reprices(rates, prefix, date, samples)
   }
 }
+
+// If no row is announced after today, every change from a notice period later has its notice.
+pub proof fn late_changes_come_soon(
+  rule: NoticeRule,
+  rates: Sheet<Tariff>,
+  samples: Samples,
+  today: Date,
+) {
+  require rule.sent == today, rates.is_announced_by(today)
+
+  claim every number: Prefix {
+    every change: LateChange {
+      if change.happens(rule, rates, number, samples) {
+        time.epoch_day(change.effective) < time.epoch_day(today) + rule.days
+      }
+    }
+  }
+}

@@ -1,7 +1,7 @@
 // Why the walk's ranges hold just the numbers that have their problems.
 part of ranges
 
-spec fn is_ascending(prefixes: [Prefix]) -> Bool {
+pub spec fn is_ascending(prefixes: [Prefix]) -> Bool {
   every j in 0..prefixes.size {
     every i in 0..j { prefixes[i] < prefixes[j] }
   }
@@ -15,7 +15,7 @@ proof fn extensions_are_adjacent(prefix: Prefix, between: Prefix, number: Prefix
   claim if prefix <= between <= number { between.starts_with(prefix) }
 }
 
-proof fn prefixes_sort_first() {
+pub proof fn prefixes_sort_first() {
   claim every prefix: Prefix {
     every number: Prefix {
       if number.starts_with(prefix) { prefix <= number }
@@ -446,5 +446,20 @@ proof fn ranges_are_right<P: Equal>(
     every number: Prefix {
       is_longest(given, prefix, number) == is_longest(prefixes, prefix, number)
     }
+  }
+}
+
+proof fn whole_numbers_are_undivided(given: [Prefix], prefixes: [Prefix]) {
+  require is_ascending(prefixes), have_the_same_members(prefixes, given)
+
+  claim every at, prefix in prefixes {
+    every number: Prefix {
+      if is_longest(given, prefix, number) and is_whole(given, number) {
+        has_own_numbers(prefix, prefixes[at + 1..])
+      }
+    }
+  } by {
+    prove is_longest(prefixes, prefix, number) and is_whole(prefixes, number)
+    prove is_undivided(number, prefix, prefixes[at + 1..]) by { prefixes_sort_first() }
   }
 }
