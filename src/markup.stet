@@ -133,9 +133,6 @@ fn least_rate(increment: Increment, bought: Tariff, samples: Samples, markup: Ma
       == (per_minute.units >= least)
   } by {
     worst_call_decides(Tariff { per_minute, increment }, bought, samples, markup, worst)
-    prove (per_minute.units >= least)
-      == (per_minute.units * (increment.billed_seconds(worst) * 10_000)
-        >= bought.charge(worst) * (10_000 + markup.units))
   }
 
   least

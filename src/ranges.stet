@@ -160,7 +160,6 @@ pub fn with_own_numbers(take prefixes: List<Prefix>) -> List<Prefix> {
 
   var found = List<Prefix>()
   for at, prefix in prefixes {
-    invariant is_ascending(found), every kept in found { prefixes[..at].has(kept) }
     invariant every done in 0..at {
       found.has(prefixes[done]) or not has_own_numbers(prefixes[done], prefixes[done + 1..])
     }

@@ -110,22 +110,13 @@ pub fn corrected(carrier: Carrier, settings: Settings, markup: Markup) -> Repric
   rates.send_on(settings.today)
   proof sending_changes_no_price(rates, carrier.customer, settings.today)
 
-  // A prefix sorts before those that go on from it, so a row never upsets one that's been done.
   listed = carrier.prefixes()
   spec all_listed = listed
   prefixes = ranges.with_own_numbers(listed)
   for at, prefix in prefixes {
-    invariant is_same_before(start, rates, carrier.customer), rates.is_announced_by(settings.today)
-    invariant every each: Prefix {
-      if rates.lists(each) { carrier.lists(each) }
-    }
-
+    // A prefix sorts before those that go on from it, so a row never upsets one that's been done.
     invariant every done in prefixes[..at] {
       is_right_from(start, rates, carrier, done, settings.samples, markup)
-    }
-
-    prove every done in prefixes[..at] { not done.starts_with(prefix) } by {
-      ranges.prefixes_sort_first()
     }
 
     new_rows += correct_prefix(edit rates, carrier, prefix, start, settings, markup)

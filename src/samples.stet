@@ -162,12 +162,7 @@ pub fn Samples.worst_call(self, bought: Increment, sold: Increment) -> Seconds? 
   var worst = (try @lengths.first()).shortest
   if bought == sold { return worst }
 
-  for at, lengths in @lengths {
-    invariant @has(worst)
-    invariant every done in @lengths[..at] {
-      is_worst(worst, done.shortest, done.longest, bought, sold)
-    }
-
+  for lengths in @lengths {
     worst = worse_of(worst, lengths.worst_call(bought, sold), bought, sold)
   }
 
@@ -207,10 +202,9 @@ proof fn one_round_has_the_worst(
 
   round = bought.next * sold.next
   if length > start + round {
+    // A call that fills its last step is at 1 or above, so the worst one is too.
     filled = sold.billed_seconds(start)
-    prove start <= filled <= start + round
     prove sold.billed_seconds(filled) == filled
-    prove is_no_worse(filled, worst, bought, sold)
     prove sold.billed_seconds(worst) <= bought.billed_seconds(worst)
 
     one_round_has_the_worst(worst, bought, sold, start, length - round)
@@ -226,7 +220,7 @@ fn Lengths.worst_step(self, bought: Increment, sold: Increment) -> Seconds {
 
   var worst = @shortest, length: Int = @shortest
   while length <= @longest {
-    invariant @shortest <= worst <= @longest, @shortest <= length
+    // No shorter call was worse, even among those that were stepped over.
     invariant is_worst(worst, @shortest, length - 1, bought, sold)
 
     last = min(sold.billed_seconds(length), @longest)

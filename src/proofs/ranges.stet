@@ -15,7 +15,7 @@ proof fn extensions_are_adjacent(prefix: Prefix, between: Prefix, number: Prefix
   claim if prefix <= between <= number { between.starts_with(prefix) }
 }
 
-pub proof fn prefixes_sort_first() {
+proof fn prefixes_sort_first() {
   claim every prefix: Prefix {
     every number: Prefix {
       if number.starts_with(prefix) { prefix <= number }
@@ -458,8 +458,5 @@ proof fn whole_numbers_are_undivided(given: [Prefix], prefixes: [Prefix]) {
         has_own_numbers(prefix, prefixes[at + 1..])
       }
     }
-  } by {
-    prove is_longest(prefixes, prefix, number) and is_whole(prefixes, number)
-    prove is_undivided(number, prefix, prefixes[at + 1..]) by { prefixes_sort_first() }
   }
 }

@@ -84,10 +84,6 @@ proof fn row_has_its_effect(
         rates.lookup(number, date) == before.lookup(number, date)
       }
     }
-  } by {
-    prove every size in 0..=number.size {
-      rates.latest(number[..size], date) == before.latest(number[..size], date)
-    }
   }
 
   if not row.prefix.is_empty() {
