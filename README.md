@@ -1,7 +1,8 @@
 # ratecheck
 Checks a wholesale carrier's proposed rate sheet against its suppliers' sheets and its routes. It
 finds number ranges that are sold below cost, sold without a route or repriced with too little
-notice, and rows that conflict, and says when each problem begins.
+notice, and rows that conflict, and says when each problem begins. It can also
+[reprice the sheet](#repricing), so that it covers its costs.
 
     stet build -o tmp/ratecheck
     cd example
@@ -26,6 +27,8 @@ that ends in `...` repeats its last digit forever. The exit code is 0 for no pro
 | `--notice-days 7` | The notice that a rise needs. |
 | `--cuts-need-notice` | Cuts need that notice too. |
 | `--csv` | Prints a row for each finding, as in [example/report.csv](example/report.csv). `charge` is what the call earns, or its new price, and `compared_with` is its cost, or its old price. Both are cut off after 13 places. `date` is the finding's first day that isn't past, while a short notice's new price is the one on `from`. |
+| `--reprice` | Prints the customer's sheet, corrected, in place of the report. It can't be used with `--csv`. |
+| `--markup 2.5` | With `--reprice`, the percentage that each call has to earn over its cost. It runs from 0, the default, to 1000, with up to two decimals. |
 
 ## The sheets
 Each is a CSV file with a header row, and all prices are in one currency. The first file is the
@@ -56,6 +59,36 @@ its sheet gets a warning on standard error, which doesn't change the exit code:
     ratecheck: alpha.csv has 2 undated rows whose notice couldn't be checked, starting at line 5. Fill in the announced column.
 
 An undated rise that's backdated by the whole notice period or more is taken as history.
+
+## Repricing
+The example has two rows for 49 that conflict, which have to be settled first. Without the cheaper,
+
+    ../tmp/ratecheck customer.csv alpha.csv beta.csv --routes routes.csv --date 2027-01-08 --reprice --markup 10
+
+prints [example/repriced.csv](example/repriced.csv), and this on standard error, after any warnings
+about the given sheets:
+
+    ratecheck: repriced from 2027-01-15: 3 new rows, 2 problems left.
+
+The start is the day of the check plus `--notice-days`, and no price changes before it. From then on:
+- What you don't sell stays unsold, and what you sell with no route comes off sale.
+- A price stays if every sample call earns its cost plus the markup, with every supplier on the route
+  that carries it, fallbacks included.
+- Any other price takes the longer increment of the suppliers with which it fell short, and then a
+  higher rate if it still needs one.
+
+New rows have the note `repriced`. The sheet's `announced` dates take it to be sent on the day of the
+check. [NOTES.md](NOTES.md) says just which rows are added, and how they're written.
+
+The problems left are those that a check of the new sheet would report, with the same day, lengths
+and notice, so run that check to see them. They can only be:
+- A loss or a missing route before the start. It's over by then.
+- Short notice of one of your own changes that takes effect before the start.
+- Short notice on a supplier's sheet, whatever its date.
+
+The exit code is 1 if any are left, and otherwise 0. It's 2, and no sheet is printed, if the input
+can't be used, the check reports a conflict on any sheet, or a rate or the start wouldn't fit on a
+sheet. It's 3 if the sheet couldn't be written.
 
 ## What's proved, and what's tested
 Proved, for any sheets once they've been read, any day of the check and any sample calls:
@@ -89,8 +122,21 @@ proofs stop:
   it.
 - They're about a check that finishes, and don't rule out a crash or running out of memory.
 
+Proved of a repricing that isn't refused, within the same bounds, so of its rows before they're
+printed. The claims are on `corrected` in [src/reprice.stet](src/reprice.stet) and `covering_tariff`
+in [src/markup.stet](src/markup.stet):
+- The start is the day of the check plus the notice, and every price before it is as it was.
+- From the start on, a number is on sale just if you sold it and it has a route. Every sample call to
+  it earns its cost plus the markup, with each supplier on the route that carries it. If its price
+  already did, that's unchanged.
+- No change of price on the new sheet has short notice, from the start on.
+- The price that's worked out from your price and its costs has the longest first period and step
+  among yours and those that it fell short of. It keeps your rate if that's then enough, and otherwise
+  has the lowest four-decimal rate that is. That the new sheet has this very price, and not a dearer
+  one, is only tested.
+
 Checked at run time:
-- That each sheet has a row. It's proved that no report is printed unless they all do.
+- That each sheet has a row. It's proved that no report or sheet is printed unless they all do.
 - That each supplier on a route has a sheet. Reading the routes refuses one that doesn't, and the
   check would stop if it met one.
 
@@ -102,10 +148,16 @@ Only tested:
   these too. The order of findings and the joining of prefixes into ranges have their own tests.
 - That each rate sheet gets its warning of undated rows, with the right count and first line. The
   plain checker covers that as well.
+- Which rows a repricing adds and keeps, their dates, destinations and notes, and how they're
+  printed. The output on generated sheets has to match a plain repricer's, and a check of it has to
+  find as many problems as were said to be left, of just the kinds above. When a repricing is refused
+  is only tested too.
 - Reading the files and options, refusing bad rows, writing amounts, the warnings and the exit
   codes.
 - Size: five sheets of 160,000 rows take 4 to 11 seconds, depending on the machine, and 270 MB.
   Findings are held in memory, and a million of them take about 1.5 GB. Each change to a short
   prefix is tried on every longer one beneath it, so 100 changes above 160,000 prefixes take about
   7 seconds. Undated rows within the notice period add about a fifth to the time, or two thirds if
-  the period takes in every row.
+  the period takes in every row. Repricing those five sheets takes up to half as long again as
+  checking them, and 390 MB with 310,000 new rows. With 100 changes above 160,000 prefixes, it takes
+  three or four times as long as the check.
