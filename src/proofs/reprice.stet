@@ -84,6 +84,20 @@ proof fn row_has_its_effect(
         rates.lookup(number, date) == before.lookup(number, date)
       }
     }
+  } by {
+    // Each of the number's prefixes has the row that it had.
+    prove every size in 0..=number.size {
+      rates.latest(number[..size], date) == before.latest(number[..size], date)
+    }
+  }
+
+  // A listed prefix has a first row, which is either the new one or was there before.
+  prove every other: Prefix {
+    other == row.prefix or before.lists(other) or not rates.lists(other)
+  } by {
+    if rates.history(other).first() is some(first) {
+      prove first.prefix == other and rates.history(other).has(first)
+    }
   }
 
   if not row.prefix.is_empty() {
