@@ -1,7 +1,9 @@
 # Notes
 
 ## Open questions about the spec
-None.
+- What should `--decimals 3` do with a rate of mine that needs more, such as 0.0125? Rounding it
+  would change a price that rule 11 keeps, and writing it in full would break rule 12. So for now the
+  repricing is refused and names those rows, even ones that are history, for me to change.
 
 ## Rules that must always hold
 1. A number is priced by the longest matching prefix that's in force on the date, on every sheet.
@@ -19,6 +21,9 @@ None.
     markup on a sample call, and no change of its prices has short notice.
 11. On a repriced sheet, every price before the start is as it was. So is each later one that has a
     route and already earns enough. Nothing that I didn't sell goes on sale.
+12. With `--decimals N`, every rate on a printed sheet has exactly N decimals.
+13. A rate that repricing raises is the lowest of N decimals that earns enough. N is 4 without
+    `--decimals`.
 
 ## Other rules
 - A call that earns exactly what it costs isn't a loss. Calls of no length aren't priced.
@@ -71,7 +76,7 @@ None.
   number goes back on sale, when its cost or its route allows.
 - A price that falls short takes the longest first period and the longest step among its own and
   those of the suppliers with which it fell short. Its rate stays if that's now enough with every
-  supplier, and else becomes the lowest four-decimal rate that is.
+  supplier, and else becomes the lowest rate that is, as in rule 13.
 - New rows are worked out for all the sheets' prefixes, routes included, in text order with `*`
   first, and for each one's days from the start. A prefix with no numbers of its own is skipped.
 - A row is added only where the sheet so far would treat the prefix's own numbers wrongly, and it
@@ -82,8 +87,11 @@ None.
 - The day of the check is the `announced` date of each new row, of each given row that was announced
   later, and of each undated one that isn't yet past.
 - Rows are sorted by prefix, then by effective date, and then in the order given. Prefixes have no
-  `+`. Rates have four decimals, or more where needed. Increments are written as `60/60`, and are
-  blank for `blocked` and `removed`.
+  `+`. Without `--decimals`, rates have four decimals, or more where needed. Increments are written
+  as `60/60`, and are blank for `blocked` and `removed`.
+- With `--decimals N`, a rate of mine that needs more than N stops the repricing if the new sheet
+  would have it, in its own row or a new one. Each such row is named once, in the file's order, unless
+  there's another reason to refuse. Zeros at a rate's end don't count.
 - Destinations and notes are written as they were read: without spaces around them, with U+FFFD for
   bytes that aren't UTF-8, and with no mark before a cell that a spreadsheet would run as a formula.
 - If a row's cells of several lines hold so many commas that the check would refuse the new sheet,
@@ -91,4 +99,5 @@ None.
 - A conflict that the check reports, on any sheet, stops the repricing, and each one's first row is
   named in the report's order. One that's settled doesn't, and its rows are kept.
 - A start after 9999-12-31, or a rate above 92233720368.5477, doesn't fit on a sheet and is refused.
+  With `--decimals N`, the highest rate is 92233720368.54775807 cut off after N decimals.
 - A refusal comes without the warnings about the given sheets.
