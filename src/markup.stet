@@ -1,6 +1,6 @@
 // The price that a number needs, if each sample call is to earn its cost plus a markup.
 import ./samples { Samples, is_no_worse }
-import ./tariff { Increment, Money, Rate, Seconds, Tariff }
+import ./tariff { Decimals, Increment, Money, Rate, Seconds, Tariff, fits_in, last_place }
 
 pub type Percent = Decimal(2)
 pub type Markup = Percent where 0 <= it <= 1000
@@ -9,7 +9,6 @@ pub type Markup = Percent where 0 <= it <= 1000
 pub data RateTooHigh {}
 
 const hundred_percent = 10_000  // in a Percent's units
-const fourth_decimal = 10_000   // in a Rate's units
 
 // Whether every sample call earns at least its cost plus the markup.
 pub spec fn earns_enough(sold: Tariff, bought: Tariff, samples: Samples, markup: Markup) -> Bool {
@@ -50,20 +49,26 @@ spec fn is_lengthened(
 
 // Returns `sold` if it earns enough with all of `costs`. Otherwise its increment is lengthened to
 // those with which it fell short, and then its rate is raised if that's still needed.
-pub fn covering_tariff(sold: Tariff, costs: [Tariff], samples: Samples, markup: Markup) -> Tariff {
+pub fn covering_tariff(
+  sold: Tariff,
+  costs: [Tariff],
+  samples: Samples,
+  markup: Markup,
+  decimals: Decimals,
+) -> Tariff {
   claim if succeeds { covers(result, costs, samples, markup) }
   claim if covers(sold, costs, samples, markup) { succeeds and result == sold }
   claim if succeeds {
     is_lengthened(result.increment, sold, costs, samples, markup)
   }
 
-  // The rate stays if it can, and is otherwise the lowest of four decimals that will do.
+  // The rate stays if it can, and is otherwise the lowest of these decimals that will do.
   claim if succeeds {
     if covers(Tariff { ..sold, increment: result.increment }, costs, samples, markup) {
       result.per_minute == sold.per_minute
     } else {
-      result.per_minute.units % 10_000 == 0 and every lower: Rate {
-        if lower < result.per_minute and lower.units % 10_000 == 0 {
+      fits_in(result.per_minute, decimals) and every lower: Rate {
+        if lower < result.per_minute and fits_in(lower, decimals) {
           not covers(Tariff { ..result, per_minute: lower }, costs, samples, markup)
         }
       }
@@ -111,7 +116,8 @@ pub fn covering_tariff(sold: Tariff, costs: [Tariff], samples: Samples, markup: 
 
   if needed <= i128(sold.per_minute.units) { return Tariff { ..sold, increment } }
 
-  units = Int.of(divide_up(needed, fourth_decimal) * fourth_decimal) else fail RateTooHigh {}
+  step = i128(last_place(decimals))
+  units = Int.of(divide_up(needed, step) * step) else fail RateTooHigh {}
   Tariff { per_minute: Money.units(units), increment }
 }
 

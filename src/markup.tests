@@ -4,8 +4,15 @@ fn priced(per_minute: Rate, first: Seconds, next: Seconds) -> Tariff {
   Tariff { per_minute, increment: Increment { first, next } }
 }
 
-fn covering(sold: Tariff, costs: [Tariff], markup: Markup = 0, lengths: Str = "1-3600") -> Tariff {
-  covering_tariff(sold, costs, Samples.read(lengths) else panic("those are lengths"), markup)
+fn covering(
+  sold: Tariff,
+  costs: [Tariff],
+  markup: Markup = 0,
+  lengths: Str = "1-3600",
+  decimals: Decimals = 4,
+) -> Tariff {
+  samples = Samples.read(lengths) else panic("those are lengths")
+  covering_tariff(sold, costs, samples, markup, decimals)
 }
 
 test "a price that earns exactly its cost plus the markup stays" {
@@ -51,4 +58,28 @@ test "the highest rates are exact, and one that a sheet can't hold is refused" {
 
   longest = priced(92233720368.54775807, 0xffff_fffe, 0xffff_ffff)
   expect covering(highest, [longest], markup: 1000, lengths: every_length) fails RateTooHigh {}
+}
+
+test "a raised rate is the lowest that has the decimals asked for" {
+  costs = [priced(0.01111111, 1, 1)]
+  lowest: List<Rate> = [0.02, 0.012, 0.0112, 0.01112, 0.011112, 0.0111112, 0.01111111]
+  for decimals in 2..=8 {
+    expect covering(priced(0, 1, 1), costs, decimals: decimals).per_minute == lowest[decimals - 2]
+  }
+
+  expect covering(priced(0, 1, 1), [priced(0.04, 1, 1)], decimals: each(2..=8))
+    == priced(0.04, 1, 1)
+}
+
+test "a rate that's enough isn't rounded to those decimals" {
+  expect covering(priced(0.0125, 1, 1), [priced(0.012, 60, 60)], decimals: 2)
+    == priced(0.0125, 60, 60)
+}
+
+test "the highest rate that a sheet can hold depends on the decimals" {
+  (sold, highest) = (priced(1, 1, 1), priced(92233720368.54775807, 1, 1))
+  expect covering(sold, [highest], decimals: 8) == highest
+  expect covering(sold, [highest], decimals: 7) fails RateTooHigh {}
+  expect covering(sold, [priced(92233720368.54, 1, 1)], decimals: 2) == priced(92233720368.54, 1, 1)
+  expect covering(sold, [priced(92233720368.54000001, 1, 1)], decimals: 2) fails RateTooHigh {}
 }

@@ -198,7 +198,9 @@ fn due_tariff(
   costs = carrier.costs(number, date)
   if costs.is_empty() { return none }
 
-  covering_tariff(sold, costs, samples, markup) catch _ { fail Refusal.rate_too_high(number, date) }
+  covering_tariff(sold, costs, samples, markup, decimals: 4) catch _ {
+    fail Refusal.rate_too_high(number, date)
+  }
 }
 
 // The row that gives the prefix's own numbers what's due on `rates`, the sheet so far.

@@ -5,6 +5,9 @@ pub type Money = Decimal(8)
 pub type Rate = Money where it >= 0
 pub type Seconds = Int where 1 <= it <= 0xffff_ffff
 
+// How many decimals a sheet's rates are to have.
+pub type Decimals = Int where 2 <= it <= 8
+
 // A call is billed for `first` seconds at least, and then in steps of `next`. It's written 30/6.
 pub data Increment { first: Seconds, next: Seconds }
 
@@ -15,6 +18,22 @@ pub data Tariff { per_minute: Rate, increment: Increment }
 pub type Charge = i128
 
 pub fn parse_seconds(text: Str) -> Seconds? { Seconds.of(try text.trim().parse_digits(10)) }
+
+// What a 1 in the last of these decimals is worth, in a Rate's units.
+pub table last_place(decimals: Decimals) -> Int {
+  2    => 1_000_000
+  3    => 100_000
+  4    => 10_000
+  5    => 1000
+  6    => 100
+  7    => 10
+  else => 1
+}
+
+// Whether the rate can be written exactly with this many decimals.
+pub spec fn fits_in(rate: Rate, decimals: Decimals) -> Bool {
+  rate.units % 10.pow(8 - decimals) == 0
+}
 
 // Whether a bill can show this many seconds.
 spec fn Increment.is_billable(self, seconds: Int) -> Bool {
