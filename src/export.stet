@@ -3,27 +3,54 @@ import csv
 import ./parse
 import ./report { prefix_text }
 import ./sheet { Row, Sheet }
-import ./tariff { Tariff, rate_text }
+import ./tariff { Decimals, Tariff, fits_in, fixed_rate_text, rate_text }
 
 const header: List<Text> = [
   "prefix", "destination", "rate", "increment", "effective", "announced", "note",
 ]
 
+// Whether the row has no rate that needs more decimals than these, if any are asked for.
+pub spec fn row_fits_in(row: Row<Tariff>, decimals: Decimals?) -> Bool {
+  if decimals is some(count) and row.terms is :offered(tariff) {
+    fits_in(tariff.per_minute, count)
+  } else {
+    true
+  }
+}
+
+pub spec fn sheet_fits_in(rates: Sheet<Tariff>, decimals: Decimals?) -> Bool {
+  every prefix: Text {
+    every row in rates.history(prefix) { row_fits_in(row, decimals) }
+  }
+}
+
 // Hands `add` the rows by prefix, then by effective date, and then in the order they were added.
-pub fn rate_sheet<E>(rates: Sheet<Tariff>, add: fn([u8]) fails E) {
+// Without `decimals`, each rate has four, or more if it needs them.
+pub fn rate_sheet<E>(rates: Sheet<Tariff>, decimals: Decimals?, add: fn([u8]) fails E) {
+  proved require sheet_fits_in(rates, decimals)
+
   // A writer for people would put a mark before a destination such as "+44 mobile".
   var writer = csv.Writer.for_programs(',', line_ending: :lf)
   writer.write_row(header)
   add(writer.take_text())
   for prefix in rates.prefixes().sorted() {
-    for row in rates.history(prefix) { writer.write_row(cells(row)) }
+    for row in rates.history(prefix) { writer.write_row(cells(row, decimals)) }
     add(writer.take_text())
   }
 }
 
-fn cells(row: Row<Tariff>) -> List<Text> {
+fn cells(row: Row<Tariff>, decimals: Decimals?) -> List<Text> {
+  proved require row_fits_in(row, decimals)
+
   (rate, increment): (Text, Text) = match row.terms {
-    :offered(tariff) => (rate_text(tariff.per_minute), "{tariff.increment}")
+    :offered(tariff) => (
+      if decimals is some(count) {
+        fixed_rate_text(tariff.per_minute, count)
+      } else {
+        rate_text(tariff.per_minute)
+      },
+      "{tariff.increment}",
+    )
     :blocked => ("blocked", "")
     :removed => ("removed", "")
   }

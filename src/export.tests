@@ -1,4 +1,4 @@
-import ./fixtures { written }
+import ./fixtures { rates, written }
 
 const written_header = "prefix,destination,rate,increment,effective,announced,note\n"
 
@@ -40,4 +40,21 @@ test "a note keeps its line breaks, unless its commas would then get the sheet r
   text = rewritten(start + "\"a,b,c,d\r\ne,f,g,h\"")
   expect text.ends_with(",\"a,b,c,d e,f,g,h\"\n")
   expect rewritten(text) == text
+}
+
+test "each rate has just the decimals that are asked for" {
+  sheet = rates("rates.csv", [
+    "1,0.02000,1,2027-01-01,",
+    "2,10,1,2027-01-01,",
+    "3,0,1,2027-01-01,",
+    "4,blocked,,2027-01-01,",
+    "5,removed,,2027-01-01,",
+  ])
+  for (decimals, expected) in [
+    (2, "0.02 10.00 0.00 blocked removed"),
+    (3, "0.020 10.000 0.000 blocked removed"),
+    (8, "0.02000000 10.00000000 0.00000000 blocked removed"),
+  ] {
+    expect csv.rows(written(sheet, decimals), ',')[1..].map(row => row[2]).join(" ") == expected
+  }
 }

@@ -4,7 +4,7 @@ import ./carrier { Carrier }
 import ./export
 import ./parse
 import ./sheet { Sheet }
-import ./tariff { Tariff }
+import ./tariff { Decimals, Tariff }
 
 pub fn day(text: Str) -> Date { Date.parse(text) else panic("that's a date") }
 
@@ -30,8 +30,8 @@ pub fn carrier_of(
   }
 }
 
-pub fn written(sheet: Sheet<Tariff>) -> Text {
+pub fn written(sheet: Sheet<Tariff>, decimals: Decimals? = none) -> Text {
   var bytes = List<u8>()
-  export.rate_sheet(sheet, piece => bytes.extend(piece))
+  export.rate_sheet(sheet, decimals, piece => bytes.extend(piece))
   bytes.utf8_lossy()
 }

@@ -185,7 +185,7 @@ fn print_repriced(take carrier: Carrier, settings: Settings, markup: Markup) -> 
     return refuse(refusal_messages(refusal))
   }
 
-  io.with_stdout(add => export.rate_sheet(repriced.rates, add)) catch e {
+  io.with_stdout(add => export.rate_sheet(repriced.rates, none, add)) catch e {
     return io.report(3, "ratecheck: the sheet is incomplete: {e}")
   }
 

@@ -82,6 +82,14 @@ pub Tariff is Shown {
 // Writes a rate with four places, or more if it has them.
 pub fn rate_text(rate: Rate) -> Text { charge_text(i128(rate.units) * 60) }
 
+// Writes a rate with exactly this many places. Only zeros are left off.
+pub fn fixed_rate_text(rate: Rate, decimals: Decimals) -> Text {
+  proved require fits_in(rate, decimals)
+
+  fraction = rate.units % 100_000_000 / last_place(decimals)
+  "{rate.units / 100_000_000}.{fraction.zero_pad(decimals)}"
+}
+
 // Writes a charge in whole currency units, cut off after 13 places. A charge either ends within 10
 // places or repeats a 3 or a 6 from there on.
 pub fn charge_digits(charge: Charge) -> Text {

@@ -46,3 +46,13 @@ test "a charge's text reads back as that very charge" (whole: u32, sixtieths: u8
 }
 
 type Places = Int where 0 <= it <= 6
+
+test "a rate's fixed text has that many decimals, and reads back as that very rate" (
+  drawn: Rate,
+  decimals: Decimals,
+) {
+  rate: Rate = drawn.round(decimals, :down) else panic("it's no higher than it was")
+  text = fixed_rate_text(rate, decimals)
+  expect text.cut('.').1?.size == decimals
+  expect Money.read(text) == rate
+}
