@@ -174,6 +174,9 @@ fn refusal_messages(refusal: Refusal) -> List<Text> {
     :rate_too_high(prefix, date) => [
       "can't reprice {report.prefix_text(prefix)} from {date}, since its rate wouldn't fit on a sheet",
     ]
+    :too_many_decimals(sheet, lines) => lines.map(line => {
+      "{sheet}:{line}: can't reprice, since this rate has more decimals than --decimals allows"
+    })
   }
 }
 
@@ -181,7 +184,7 @@ fn refusal_messages(refusal: Refusal) -> List<Text> {
 fn print_repriced(take carrier: Carrier, settings: Settings, markup: Markup) -> u8 {
   proved require carrier.has_no_empty_sheet()  // Rule 9.
 
-  repriced = reprice.corrected(carrier, settings, markup) catch refusal {
+  repriced = reprice.corrected(carrier, settings, markup, none) catch refusal {
     return refuse(refusal_messages(refusal))
   }
 

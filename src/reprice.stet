@@ -9,7 +9,7 @@ import ./notice { LateChange }
 import ./ranges
 import ./samples { Samples }
 import ./sheet { Prefix, Row, Sheet, Terms, are_sent, is_rising }
-import ./tariff { Tariff }
+import ./tariff { Decimals, Tariff, last_place }
 
 // No price on `rates` differs from the given sheet's before `start`.
 pub data Repriced { rates: Sheet<Tariff>, start: Date, new_rows: Int }
@@ -18,6 +18,10 @@ pub type Refusal =
   | conflicts(List<Finding>)
   | start_too_late
   | rate_too_high(prefix: Prefix, date: Date)
+  | too_many_decimals(sheet: Text, lines: List<Size>)
+
+const usual_decimals = 4
+const no_line = 0  // A new row isn't in any file yet.
 
 // Whether the number may have this price on the date, going by the given sheets. It's on sale just
 // if it was sold and has a route. It then earns enough, and is as it was if that did.
@@ -77,7 +81,14 @@ spec fn is_right_from(
   }
 }
 
-pub fn corrected(carrier: Carrier, settings: Settings, markup: Markup) -> Repriced {
+// If `decimals` is given, no rate on the new sheet needs more. Otherwise a raised rate has the
+// usual number, and a given one may have any.
+pub fn corrected(
+  carrier: Carrier,
+  settings: Settings,
+  markup: Markup,
+  decimals: Decimals?,
+) -> Repriced {
   claim if succeeds {
     time.epoch_day(result.start) == time.epoch_day(settings.today) + settings.notice.days
   }
@@ -110,6 +121,7 @@ pub fn corrected(carrier: Carrier, settings: Settings, markup: Markup) -> Repric
   rates.send_on(settings.today)
   proof sending_changes_no_price(rates, carrier.customer, settings.today)
 
+  raised_decimals: Decimals = decimals else usual_decimals
   listed = carrier.prefixes()
   spec all_listed = listed
   prefixes = ranges.with_own_numbers(listed)
@@ -119,7 +131,21 @@ pub fn corrected(carrier: Carrier, settings: Settings, markup: Markup) -> Repric
       is_right_from(start, rates, carrier, done, settings.samples, markup)
     }
 
-    new_rows += correct_prefix(edit rates, carrier, prefix, start, settings, markup)
+    new_rows += correct_prefix(
+      edit rates,
+      carrier,
+      prefix,
+      start,
+      settings,
+      markup,
+      raised_decimals,
+    )
+  }
+
+  // Rounding a given rate would break rule 11. This comes last, since a new row may replace it.
+  if decimals is some(count) {
+    lines = lines_with_more_decimals(count, rates, carrier.customer)
+    if not lines.is_empty() { fail Refusal.too_many_decimals(rates.name, lines) }
   }
 
   proof listed_stand_for_all(start, rates, carrier, all_listed, prefixes, settings.samples, markup)
@@ -132,6 +158,32 @@ pub fn corrected(carrier: Carrier, settings: Settings, markup: Markup) -> Repric
   Repriced { rates, start, new_rows }
 }
 
+// The given sheet's lines, in order, whose rates are on `rates` and need more decimals than these.
+fn lines_with_more_decimals(
+  decimals: Decimals,
+  rates: Sheet<Tariff>,
+  given: Sheet<Tariff>,
+) -> List<Size> {
+  var lines = List<Size>()
+  for prefix in rates.prefixes() {
+    for row in rates.history(prefix) {
+      if row.terms is :offered(tariff) and tariff.per_minute.units % last_place(decimals) != 0 {
+        lines.push(given_line(row, given))
+      }
+    }
+  }
+
+  lines.sort()
+  lines.dedup()
+  lines
+}
+
+// The line that a priced row is on, or for a new one, that of the row whose price it began with.
+fn given_line(row: Row<Tariff>, given: Sheet<Tariff>) -> Size {
+  if row.line != no_line { return row.line }
+  given.lookup(row.prefix, row.effective)?.line else panic("only what was sold gets a price")
+}
+
 // Adds the rows that the prefix's own numbers need, and returns how many.
 fn correct_prefix(
   edit rates: Sheet<Tariff>,
@@ -140,6 +192,7 @@ fn correct_prefix(
   start: Date,
   settings: Settings,
   markup: Markup,
+  decimals: Decimals,
 ) -> Int {
   claim if succeeds {
     is_right_from(start, rates, carrier, prefix, settings.samples, markup)
@@ -158,7 +211,7 @@ fn correct_prefix(
     }
 
     if date < start { continue }
-    due = due_tariff(carrier, prefix, date, settings.samples, markup)
+    due = due_tariff(carrier, prefix, date, settings.samples, markup, decimals)
     if offer(rates, prefix, date) == due { continue }
 
     row = new_row(carrier.customer, rates, prefix, date, due, settings.today)
@@ -191,6 +244,7 @@ fn due_tariff(
   date: Date,
   samples: Samples,
   markup: Markup,
+  decimals: Decimals,
 ) -> Tariff? {
   claim if succeeds { is_due(result, carrier, number, date, samples, markup) }
 
@@ -198,7 +252,7 @@ fn due_tariff(
   costs = carrier.costs(number, date)
   if costs.is_empty() { return none }
 
-  covering_tariff(sold, costs, samples, markup, decimals: 4) catch _ {
+  covering_tariff(sold, costs, samples, markup, decimals) catch _ {
     fail Refusal.rate_too_high(number, date)
   }
 }
@@ -232,6 +286,6 @@ fn new_row(
     announced: today,
     destination: deciding?.destination else "",
     note: "repriced",
-    line: 0,  // It isn't in any file yet.
+    line: no_line,
   }
 }

@@ -6,14 +6,15 @@ const by_alpha: List<Str> = ["*,alpha,2020-01-01"]
 const cheap: List<Str> = ["*,0.001,1/1,2020-01-01,"]
 
 // The rows of the sheet that's sent on 2027-01-08.
-fn rows_of(carrier: Carrier, days: Int = 7) -> List<Text> {
+fn rows_of(carrier: Carrier, days: Int = 7, decimals: Decimals? = none) -> List<Text> {
   settings = Settings {
     today: day("2027-01-08"),
     samples: Samples.standard(),
     notice: NoticeRule { days, covers_cuts: false },
   }
 
-  written(corrected(carrier, settings, markup: 0).rates).lines()[1..].map(line => "{line}")
+  repriced = corrected(carrier, settings, 0, decimals)
+  written(repriced.rates, decimals).lines()[1..].map(line => "{line}")
 }
 
 test "a loss is only mended from the start, and for as long as it lasts" {
@@ -91,4 +92,42 @@ test "a rate that's too high is only refused if some number needs it" {
     dear,
     longer[1..].join("\n"),
   ])) fails :rate_too_high("44", _)
+}
+
+test "a rate of mine that needs more decimals is refused, whether it's past, in force or to come" {
+  carrier = carrier_of(
+    customer: [
+      "5,0.0121,1/1,2027-03-01,",
+      "44,0.0120,1/1,2026-01-01,",
+      "44,0.0125,1/1,2020-01-01,",
+      "5,0.01200001,1/1,2026-01-01,",
+    ],
+    routes: by_alpha,
+    alpha: cheap,
+  )
+  expect rows_of(carrier, decimals: 3) fails :too_many_decimals("customer.csv", [2, 4, 5])
+  expect rows_of(carrier, decimals: each(4..=7)) fails :too_many_decimals("customer.csv", [5])
+  expect rows_of(carrier, decimals: 8).size == 4
+}
+
+test "such a rate isn't refused if a new row takes it off the sheet" {
+  carrier = carrier_of(
+    customer: ["44,0.0125,1/1,2027-01-15,", "53,0.0125,1/1,2027-02-01,"],
+    routes: by_alpha,
+    alpha: ["44,0.0131,1/1,2026-01-01,"],
+  )
+  expect rows_of(carrier, decimals: 3) == [
+    "44,,0.014,1/1,2027-01-15,2027-01-08,repriced",
+    "53,,blocked,,2027-02-01,2027-01-08,repriced",
+  ]
+}
+
+test "if new rows would keep such a rate, the row that they took it from is named once" {
+  alpha: List<Str> = each(
+    ["44,0.012,60/60,2026-01-01,"],
+    ["44,0.02,1/1,2026-01-01,", "44,0.01,1/1,2027-03-01,"],
+    ["44,0.02,1/1,2026-01-01,", "441,0.01,1/1,2026-01-01,", "442,0.01,1/1,2026-01-01,"],
+  )
+  carrier = carrier_of(["44,0.0125,1/1,2027-02-01,"], by_alpha, alpha)
+  expect rows_of(carrier, decimals: 3) fails :too_many_decimals("customer.csv", [2])
 }
