@@ -16,7 +16,7 @@ import ./reprice { Refusal }
 import ./samples { Samples }
 import ./sheet { Sheet }
 import ./spreadsheet
-import ./tariff { Tariff }
+import ./tariff { Decimals, Tariff }
 
 // Finds number ranges sold below cost, sold without a route or repriced too soon, and conflicts.
 // Exits with 0 if there are none, 1 if there are some, and 2 if the input can't be used.
@@ -31,8 +31,10 @@ data Options {
   csv: Bool,                 // print the findings as CSV
   reprice: Bool,             // print CUSTOMER corrected to cover its costs, and not the report
   markup: Markup?,           // what a repriced call has to earn over its cost, if not 0
+  decimals: Decimals?,       // give every rate on the repriced sheet exactly N decimals
 }
   where not (reprice and csv), "--reprice can't be used with --csv",
+    decimals is none or reprice, "--decimals needs --reprice",
     markup is none or reprice, "--markup needs --reprice"
 
 type SupplierFiles = List<cli.File> where it.size > 0
@@ -181,14 +183,19 @@ fn refusal_messages(refusal: Refusal) -> List<Text> {
 }
 
 // Returns the exit code.
-fn print_repriced(take carrier: Carrier, settings: Settings, markup: Markup) -> u8 {
+fn print_repriced(
+  take carrier: Carrier,
+  settings: Settings,
+  markup: Markup,
+  decimals: Decimals?,
+) -> u8 {
   proved require carrier.has_no_empty_sheet()  // Rule 9.
 
-  repriced = reprice.corrected(carrier, settings, markup, none) catch refusal {
+  repriced = reprice.corrected(carrier, settings, markup, decimals) catch refusal {
     return refuse(refusal_messages(refusal))
   }
 
-  io.with_stdout(add => export.rate_sheet(repriced.rates, none, add)) catch e {
+  io.with_stdout(add => export.rate_sheet(repriced.rates, decimals, add)) catch e {
     return io.report(3, "ratecheck: the sheet is incomplete: {e}")
   }
 
@@ -213,7 +220,7 @@ fn main() -> u8 {
 
   carrier = read_carrier(options) catch bad { return refuse(bad.messages) }
   if options.reprice {
-    return print_repriced(carrier, settings, options.markup else 0)
+    return print_repriced(carrier, settings, options.markup else 0, options.decimals)
   }
 
   found = findings.check(carrier, settings)
