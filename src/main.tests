@@ -986,27 +986,28 @@ test "a settled conflict is kept as it was, with its warning" with scenarios {
   })
 }
 
-// Writes a world's sheets, with the customer's destinations and notes, and returns the command that
-// checks them.
-fn set_up_in_full(world: World) -> Text {
-  command = set_up(world)
-  write_file("customer.csv", repriced_header + repricer.rows_text(repricer.given_rows(world)))
-  command
-}
-
-test "the sheet is a plain repricer's, and has the problems that are said to be left" (
-  draw: Draw,
+// Reprices a world that has `given` as the customer's rows.
+fn expect_plain_repricing(
+  world: World,
+  given: [repricer.Row],
   markup: repricer.Markup,
-) with scenarios {
-  set_time_limit(120s)
-  world = repricer.without_conflicts(draw.world())
-  rows = repricer.repriced_rows(world, markup)
+  decimals: Int?,
+) {
+  rows = repricer.repriced_rows(world, given, markup, decimals else 4)
+  options = "--markup {markup.text}{decimals.map(count => " --decimals {count}") else ""}"
   start = date_text(world.today + world.notice_days)
   with_tool(() => {
-    command = set_up_in_full(world)
+    command = set_up(world)
+    write_file("customer.csv", repriced_header + repricer.rows_text(given))
     warnings = run_command(command).stderr
-    result = run_command("{command} --reprice --markup {markup.text}")
-    expect result.stdout == repriced_header + repricer.rows_text(rows)
+    result = run_command("{command} --reprice {options}")
+    too_fine = decimals.map(count => repricer.lines_too_fine(rows, count)) else []
+    if not too_fine.is_empty() {
+      expect result == too_many_decimals(too_fine)
+      return
+    }
+
+    expect result.stdout == repriced_header + repricer.rows_text(rows, decimals else 4)
 
     write_file("customer.csv", result.stdout)
     checked = run_command("{command} --csv")
@@ -1029,8 +1030,36 @@ test "the sheet is a plain repricer's, and has the problems that are said to be 
     }
 
     // Repricing the new sheet has nothing to add.
-    expect run_command("{command} --reprice --markup {markup.text}").stdout == result.stdout
+    expect run_command("{command} --reprice {options}").stdout == result.stdout
   })
+}
+
+test "the sheet is a plain repricer's, and has the problems that are said to be left" (
+  draw: Draw,
+  markup: repricer.Markup,
+) with scenarios {
+  set_time_limit(120s)
+  world = repricer.without_conflicts(draw.world())
+  expect_plain_repricing(world, repricer.given_rows(world), markup, decimals: none)
+}
+
+// My rates for one day have a 1 in the decimal `finest`, which may be past those that are asked
+// for.
+test "with --decimals, the sheet or its refusal is a plain repricer's too" (
+  draw: Draw,
+  markup: repricer.Markup,
+  decimals: repricer.Decimals,
+  day: model.Day,
+  finest: repricer.Decimals,
+) with scenarios {
+  set_time_limit(120s)
+  world = repricer.without_conflicts(draw.world())
+  var given = repricer.given_rows(world)
+  for edit row in given {
+    if row.day == day and edit row.price is some(price) { price.rate += 10.pow(8 - finest) }
+  }
+
+  expect_plain_repricing(world, given, markup, decimals)
 }
 
 test "repricing is refused for just the conflicts that the check reports" (draw: Draw)

@@ -14,7 +14,9 @@ pub table Markup | text: Str | hundredths: Int {
   most           | "1000"    | 100_000
 }
 
-// A minute costs `rate` ten-thousandths of a currency unit.
+pub type Decimals = Int where 2 <= it <= 8
+
+// A minute costs `rate` hundred-millionths of a currency unit.
 pub data Price { rate: Int, first: Int, next: Int }
 
 // A row with no price is blocked, unless it's removed.
@@ -29,7 +31,7 @@ pub data Row {
 }
 
 fn price_of(offer: Offer) -> Price {
-  Price { rate: offer.mills * 600, first: offer.first, next: offer.next }
+  Price { rate: offer.mills * 6_000_000, first: offer.first, next: offer.next }
 }
 
 fn Price.charge(self, length: Int) -> Int {
@@ -84,7 +86,7 @@ fn costs_on(world: World, number: Str, day: Int) -> List<Price> {
   })
 }
 
-fn right_price(mine: Price?, costs: [Price], markup: Markup) -> Price? {
+fn right_price(mine: Price?, costs: [Price], markup: Markup, decimals: Int) -> Price? {
   sold = try mine
   if costs.is_empty() { return none }
 
@@ -98,8 +100,10 @@ fn right_price(mine: Price?, costs: [Price], markup: Markup) -> Price? {
   if costs.all(cost => price.is_enough(cost, markup)) { return price }
 
   // Comes down from a rate that's plainly enough, in ever smaller steps.
-  price.rate = 1_000_000
-  for step in [100_000, 10_000, 1000, 100, 10, 1] {
+  price.rate = 10_000_000_000
+  var step = price.rate
+  for _ in 0..2 + decimals {
+    step /= 10
     while costs.all(cost => Price { ..price, rate: price.rate - step }.is_enough(cost, markup)) {
       price.rate -= step
     }
@@ -108,8 +112,7 @@ fn right_price(mine: Price?, costs: [Price], markup: Markup) -> Price? {
   price
 }
 
-pub fn repriced_rows(world: World, markup: Markup) -> List<Row> {
-  given = given_rows(world)
+pub fn repriced_rows(world: World, given: [Row], markup: Markup, decimals: Int = 4) -> List<Row> {
   var rows = given.map(row => {
     is_sent_now = if row.announced is some(day) {
       day > world.today
@@ -130,7 +133,8 @@ pub fn repriced_rows(world: World, markup: Markup) -> List<Row> {
     }) else continue
 
     for day in world.today + world.notice_days..=last_day {
-      price = right_price(price_on(given, number, day), costs_on(world, number, day), markup)
+      price =
+        right_price(price_on(given, number, day), costs_on(world, number, day), markup, decimals)
       if price_on(rows, number, day) == price { continue }
 
       mine = deciding(given, number, day)
@@ -153,12 +157,30 @@ pub fn repriced_rows(world: World, markup: Markup) -> List<Row> {
   rows.sorted_by(row => (row.prefix[..], row.day))
 }
 
+// Writes the rate with these decimals, or more if it needs them.
+fn Price.rate_text(self, decimals: Int) -> Text {
+  var digits = (@rate % 100_000_000).zero_pad(8)
+  while digits.size > decimals and digits.ends_with("0") { digits.truncate(digits.size - 1) }
+  "{@rate / 100_000_000}.{digits}"
+}
+
+// The given lines whose rates these rows have, and that need more decimals. A row's destination
+// says which line its price came from.
+pub fn lines_too_fine(rows: [Row], decimals: Int) -> List<Int> {
+  lines = rows.filter_map(row => {
+    if (try row.price).rate_text(decimals).cut('.').1?.size == decimals { return none }
+    row.destination.trim_prefix("place ").to_int() else panic("it was sold")
+  })
+
+  Set.of(lines).keys().sorted()
+}
+
 // The rows, without a header, as the command prints them.
-pub fn rows_text(rows: [Row]) -> Text {
+pub fn rows_text(rows: [Row], decimals: Int = 4) -> Text {
   rows
     .map(row => {
       terms = if row.price is some(price) {
-        "{price.rate / 10_000}.{(price.rate % 10_000).zero_pad(4)},{price.first}/{price.next}"
+        "{price.rate_text(decimals)},{price.first}/{price.next}"
       } else if row.is_removed {
         "removed,"
       } else {
