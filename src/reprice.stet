@@ -3,13 +3,14 @@ part proofs/reprice
 
 import time { Date }
 import ./carrier { Carrier, offer, tariff_on }
+import ./export { row_fits_in, sheet_fits_in }
 import ./findings { Finding, Settings, are_alike }
 import ./markup { Markup, covering_tariff, earns_enough }
 import ./notice { LateChange }
 import ./ranges
 import ./samples { Samples }
 import ./sheet { Prefix, Row, Sheet, Terms, are_sent, is_rising }
-import ./tariff { Decimals, Tariff, last_place }
+import ./tariff { Decimals, Tariff, needs_more_decimals }
 
 // No price on `rates` differs from the given sheet's before `start`.
 pub data Repriced { rates: Sheet<Tariff>, start: Date, new_rows: Int }
@@ -113,6 +114,9 @@ pub fn corrected(
     }
   }
 
+  // Rule 12, without any rounding.
+  claim if succeeds { sheet_fits_in(result.rates, decimals) }
+
   conflicts = findings.open_conflicts(carrier, settings.today)
   if not conflicts.is_empty() { fail Refusal.conflicts(conflicts) }
 
@@ -164,10 +168,22 @@ fn lines_with_more_decimals(
   rates: Sheet<Tariff>,
   given: Sheet<Tariff>,
 ) -> List<Size> {
+  claim result.is_empty() == sheet_fits_in(rates, decimals)
+
   var lines = List<Size>()
-  for prefix in rates.prefixes() {
-    for row in rates.history(prefix) {
-      if row.terms is :offered(tariff) and tariff.per_minute.units % last_place(decimals) != 0 {
+  prefixes = rates.prefixes()
+  for at, prefix in prefixes {
+    invariant lines.is_empty() == every done in prefixes[..at] {
+      every row in rates.history(done) { row_fits_in(row, decimals) }
+    }
+
+    spec was_empty = lines.is_empty()
+    history = rates.history(prefix)
+    for index, row in history {
+      invariant lines.is_empty()
+        == (was_empty and every done in history[..index] { row_fits_in(done, decimals) })
+
+      if row.terms is :offered(tariff) and needs_more_decimals(tariff.per_minute, decimals) {
         lines.push(given_line(row, given))
       }
     }

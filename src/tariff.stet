@@ -35,6 +35,12 @@ pub spec fn fits_in(rate: Rate, decimals: Decimals) -> Bool {
   rate.units % 10.pow(8 - decimals) == 0
 }
 
+pub fn needs_more_decimals(rate: Rate, decimals: Decimals) -> Bool {
+  claim result == not fits_in(rate, decimals)
+
+  rate.units % last_place(decimals) != 0
+}
+
 // Whether a bill can show this many seconds.
 spec fn Increment.is_billable(self, seconds: Int) -> Bool {
   seconds >= @first and (seconds - @first) % @next == 0
@@ -85,6 +91,12 @@ pub fn rate_text(rate: Rate) -> Text { charge_text(i128(rate.units) * 60) }
 // Writes a rate with exactly this many places. Only zeros are left off.
 pub fn fixed_rate_text(rate: Rate, decimals: Decimals) -> Text {
   proved require fits_in(rate, decimals)
+
+  // Rule 12. The text has this many places, and they give the rate's exact value.
+  claim result.size > decimals + 1 and result[result.size - decimals - 1] == '.'
+  claim result.bytes == fixed_point_text(rate.units / 10.pow(8 - decimals), decimals) by {
+    cases decimals
+  }
 
   fraction = rate.units % 100_000_000 / last_place(decimals)
   "{rate.units / 100_000_000}.{fraction.zero_pad(decimals)}"
