@@ -10,7 +10,7 @@ import ./notice { LateChange }
 import ./ranges
 import ./samples { Samples }
 import ./sheet { Prefix, Row, Sheet, Terms, are_sent, is_rising }
-import ./tariff { Decimals, Tariff, needs_more_decimals }
+import ./tariff { Decimals, Rate, Tariff, fits_in, needs_more_decimals }
 
 // No price on `rates` differs from the given sheet's before `start`.
 pub data Repriced { rates: Sheet<Tariff>, start: Date, new_rows: Int }
@@ -25,7 +25,8 @@ const usual_decimals = 4
 const no_line = 0  // A new row isn't in any file yet.
 
 // Whether the number may have this price on the date, going by the given sheets. It's on sale just
-// if it was sold and has a route. It then earns enough, and is as it was if that did.
+// if it was sold and has a route. It then earns enough, and is as it was if that did. Its rate
+// is as it was too, or else the lowest of these decimals that earns enough.
 spec fn is_due(
   price: Tariff?,
   carrier: Carrier,
@@ -33,6 +34,7 @@ spec fn is_due(
   date: Date,
   samples: Samples,
   markup: Markup,
+  decimals: Decimals,
 ) -> Bool {
   opaque
   sold = tariff_on(carrier.customer, number, date) else return price is none
@@ -40,6 +42,32 @@ spec fn is_due(
   price is some(tariff)
     and covers_route(tariff, carrier, number, date, samples, markup)
     and (tariff == sold or not covers_route(sold, carrier, number, date, samples, markup))
+    and (tariff.per_minute == sold.per_minute
+      or is_lowest(tariff, carrier, number, date, samples, markup, decimals))
+}
+
+// Whether its rate has these decimals, and no lower one that has would do with its increment.
+spec fn is_lowest(
+  tariff: Tariff,
+  carrier: Carrier,
+  number: Prefix,
+  date: Date,
+  samples: Samples,
+  markup: Markup,
+  decimals: Decimals,
+) -> Bool {
+  fits_in(tariff.per_minute, decimals) and every lower: Rate {
+    if lower < tariff.per_minute and fits_in(lower, decimals) {
+      not covers_route(
+        Tariff { ..tariff, per_minute: lower },
+        carrier,
+        number,
+        date,
+        samples,
+        markup,
+      )
+    }
+  }
 }
 
 spec fn covers_route(
@@ -74,10 +102,11 @@ spec fn is_right_from(
   number: Prefix,
   samples: Samples,
   markup: Markup,
+  decimals: Decimals,
 ) -> Bool {
   every date: Date {
     if date >= start {
-      is_due(tariff_on(rates, number, date), carrier, number, date, samples, markup)
+      is_due(tariff_on(rates, number, date), carrier, number, date, samples, markup, decimals)
     }
   }
 }
@@ -94,12 +123,20 @@ pub fn corrected(
     time.epoch_day(result.start) == time.epoch_day(settings.today) + settings.notice.days
   }
 
-  // Rules 10 and 11.
+  // Rules 10, 11 and 13.
   claim if succeeds { is_same_before(result.start, result.rates, carrier.customer) }
   claim if succeeds {
     every number: Prefix {
       if carrier.is_whole(number) {
-        is_right_from(result.start, result.rates, carrier, number, settings.samples, markup)
+        is_right_from(
+          result.start,
+          result.rates,
+          carrier,
+          number,
+          settings.samples,
+          markup,
+          decimals else 4,
+        )
       }
     }
   }
@@ -132,7 +169,7 @@ pub fn corrected(
   for at, prefix in prefixes {
     // A prefix sorts before those that go on from it, so a row never upsets one that's been done.
     invariant every done in prefixes[..at] {
-      is_right_from(start, rates, carrier, done, settings.samples, markup)
+      is_right_from(start, rates, carrier, done, settings.samples, markup, raised_decimals)
     }
 
     new_rows += correct_prefix(
@@ -152,7 +189,9 @@ pub fn corrected(
     if not lines.is_empty() { fail Refusal.too_many_decimals(rates.name, lines) }
   }
 
-  proof listed_stand_for_all(start, rates, carrier, all_listed, prefixes, settings.samples, markup)
+  proof listed_stand_for_all(
+    start, rates, carrier, all_listed, prefixes, settings.samples, markup, raised_decimals,
+  )
   proof notice.late_changes_come_soon(
     settings.customer_notice(),
     rates,
@@ -211,7 +250,7 @@ fn correct_prefix(
   decimals: Decimals,
 ) -> Int {
   claim if succeeds {
-    is_right_from(start, rates, carrier, prefix, settings.samples, markup)
+    is_right_from(start, rates, carrier, prefix, settings.samples, markup, decimals)
   }
 
   claim changes_only(prefix, start, rates, old rates, settings.today)
@@ -223,7 +262,15 @@ fn correct_prefix(
       rates.changes_only_on(dates, prefix)
     invariant every done in dates[..at] {
       done < start
-        or is_due(tariff_on(rates, prefix, done), carrier, prefix, done, settings.samples, markup)
+        or is_due(
+          tariff_on(rates, prefix, done),
+          carrier,
+          prefix,
+          done,
+          settings.samples,
+          markup,
+          decimals,
+        )
     }
 
     if date < start { continue }
@@ -237,7 +284,7 @@ fn correct_prefix(
     new_rows += 1
   }
 
-  proof days_stand_for_all(start, rates, carrier, prefix, dates, settings.samples, markup)
+  proof days_stand_for_all(start, rates, carrier, prefix, dates, settings.samples, markup, decimals)
   new_rows
 }
 
@@ -262,7 +309,9 @@ fn due_tariff(
   markup: Markup,
   decimals: Decimals,
 ) -> Tariff? {
-  claim if succeeds { is_due(result, carrier, number, date, samples, markup) }
+  claim if succeeds {
+    is_due(result, carrier, number, date, samples, markup, decimals)
+  }
 
   sold = try offer(carrier.customer, number, date)
   costs = carrier.costs(number, date)

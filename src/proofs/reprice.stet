@@ -118,11 +118,12 @@ proof fn alike_are_due_the_same(
   other_date: Date,
   samples: Samples,
   markup: Markup,
+  decimals: Decimals,
 ) {
   require are_alike(carrier, number, date, other, other_date)
-  require is_due(price, carrier, number, date, samples, markup)
+  require is_due(price, carrier, number, date, samples, markup, decimals)
 
-  claim is_due(price, carrier, other, other_date, samples, markup)
+  claim is_due(price, carrier, other, other_date, samples, markup, decimals)
 
   prove every supplier: Text {
     carrier.cost(supplier, number, date) == carrier.cost(supplier, other, other_date)
@@ -137,18 +138,20 @@ proof fn days_stand_for_all(
   dates: [Date],
   samples: Samples,
   markup: Markup,
+  decimals: Decimals,
 ) {
   require is_rising(dates), dates.has(start)
   require carrier.changes_only_on(dates, number), rates.changes_only_on(dates, number)
   require every date in dates {
-    date < start or is_due(tariff_on(rates, number, date), carrier, number, date, samples, markup)
+    date < start
+      or is_due(tariff_on(rates, number, date), carrier, number, date, samples, markup, decimals)
   }
 
-  claim is_right_from(start, rates, carrier, number, samples, markup)
+  claim is_right_from(start, rates, carrier, number, samples, markup, decimals)
 
   prove every day: Date {
     if day >= start {
-      is_due(tariff_on(rates, number, day), carrier, number, day, samples, markup)
+      is_due(tariff_on(rates, number, day), carrier, number, day, samples, markup, decimals)
     }
   } by {
     if dates.last_where(date => date <= day) is some(last) {
@@ -163,6 +166,7 @@ proof fn days_stand_for_all(
         day,
         samples,
         markup,
+        decimals,
       )
     }
   }
@@ -176,6 +180,7 @@ proof fn listed_stand_for_all(
   done: [Prefix],
   samples: Samples,
   markup: Markup,
+  decimals: Decimals,
 ) {
   require every each: Prefix { listed.has(each) == carrier.lists(each) }
   require every each: Prefix {
@@ -183,7 +188,7 @@ proof fn listed_stand_for_all(
   }
 
   require every prefix in done {
-    is_right_from(start, rates, carrier, prefix, samples, markup)
+    is_right_from(start, rates, carrier, prefix, samples, markup, decimals)
   }
 
   require every prefix in listed {
@@ -196,14 +201,14 @@ proof fn listed_stand_for_all(
 
   claim every number: Prefix {
     if carrier.is_whole(number) {
-      is_right_from(start, rates, carrier, number, samples, markup)
+      is_right_from(start, rates, carrier, number, samples, markup, decimals)
     }
   }
 
   prove every number: Prefix {
     every date: Date {
       if carrier.is_whole(number) and date >= start {
-        is_due(tariff_on(rates, number, date), carrier, number, date, samples, markup)
+        is_due(tariff_on(rates, number, date), carrier, number, date, samples, markup, decimals)
       }
     }
   } by {
@@ -221,6 +226,7 @@ proof fn listed_stand_for_all(
         date,
         samples,
         markup,
+        decimals,
       )
     } else {
       prove rates.lookup(number, date) is none and carrier.customer.lookup(number, date) is none
