@@ -29,6 +29,7 @@ that ends in `...` repeats its last digit forever. The exit code is 0 for no pro
 | `--csv` | Prints a row for each finding, as in [example/report.csv](example/report.csv). `charge` is what the call earns, or its new price, and `compared_with` is its cost, or its old price. Both are cut off after 13 places. `date` is the finding's first day that isn't past, while a short notice's new price is the one on `from`. |
 | `--reprice` | Prints the customer's sheet, corrected, in place of the report. It can't be used with `--csv`. |
 | `--markup 2.5` | With `--reprice`, the percentage that each call has to earn over its cost. It runs from 0, the default, to 1000, with up to two decimals. |
+| `--decimals 3` | With `--reprice`, how many decimals every rate on the new sheet has, from 2 to 8. |
 
 ## The sheets
 Each is a CSV file with a header row, and all prices are in one currency. The first file is the
@@ -80,6 +81,14 @@ The start is the day of the check plus `--notice-days`, and no price changes bef
 New rows have the note `repriced`. The sheet's `announced` dates take it to be sent on the day of the
 check. [NOTES.md](NOTES.md) says just which rows are added, and how they're written.
 
+A higher rate is the lowest of four decimals that earns enough. With `--decimals N` it's the lowest
+of N decimals, and every rate on the sheet is written with exactly that many, so 0.02 is `0.020` with
+`--decimals 3`. The suppliers' rates are still read in full. Your own rates are never rounded, since
+that would change your prices. If the new sheet would keep one that needs more than N decimals, even
+in a row that's history, the repricing is refused and names each such row:
+
+    ratecheck: customer.csv:4: can't reprice, since this rate has more decimals than --decimals allows
+
 The problems left are those that a check of the new sheet would report, with the same day, lengths
 and notice, so run that check to see them. They can only be:
 - A loss or a missing route before the start. It's over by then.
@@ -87,8 +96,9 @@ and notice, so run that check to see them. They can only be:
 - Short notice on a supplier's sheet, whatever its date.
 
 The exit code is 1 if any are left, and otherwise 0. It's 2, and no sheet is printed, if the input
-can't be used, the check reports a conflict on any sheet, or a rate or the start wouldn't fit on a
-sheet. It's 3 if the sheet couldn't be written.
+can't be used, the check reports a conflict on any sheet, a rate or the start wouldn't fit on a
+sheet, or a rate needs more decimals than `--decimals` allows. It's 3 if the sheet couldn't be
+written.
 
 ## What's proved, and what's tested
 Proved, for any sheets once they've been read, any day of the check and any sample calls:
@@ -123,17 +133,22 @@ proofs stop:
 - They're about a check that finishes, and don't rule out a crash or running out of memory.
 
 Proved of a repricing that isn't refused, within the same bounds, so of its rows before they're
-printed. The claims are on `corrected` in [src/reprice.stet](src/reprice.stet) and `covering_tariff`
-in [src/markup.stet](src/markup.stet):
+printed. The claims are on `corrected` in [src/reprice.stet](src/reprice.stet), `covering_tariff`
+in [src/markup.stet](src/markup.stet) and `fixed_rate_text` in [src/tariff.stet](src/tariff.stet). N
+is what `--decimals` gives, or 4:
 - The start is the day of the check plus the notice, and every price before it is as it was.
 - From the start on, a number is on sale just if you sold it and it has a route. Every sample call to
   it earns its cost plus the markup, with each supplier on the route that carries it. If its price
-  already did, that's unchanged.
+  already did, that's unchanged. Its rate is either yours, or the lowest of N decimals that earns
+  enough with its increment.
+- With `--decimals`, no rate on the new sheet needs more than N decimals. The function that writes
+  such a rate gives its exact value, with exactly N. That each printed cell has that text is only
+  tested.
 - No change of price on the new sheet has short notice, from the start on.
 - The price that's worked out from your price and its costs has the longest first period and step
   among yours and those that it fell short of. It keeps your rate if that's then enough, and otherwise
-  has the lowest four-decimal rate that is. That the new sheet has this very price, and not a dearer
-  one, is only tested.
+  has the lowest rate of N decimals that is. That the new sheet has this very increment, and keeps
+  your rate wherever that's then enough, is only tested.
 
 Checked at run time:
 - That each sheet has a row. It's proved that no report or sheet is printed unless they all do.
@@ -149,9 +164,9 @@ Only tested:
 - That each rate sheet gets its warning of undated rows, with the right count and first line. The
   plain checker covers that as well.
 - Which rows a repricing adds and keeps, their dates, destinations and notes, and how they're
-  printed. The output on generated sheets has to match a plain repricer's, and a check of it has to
-  find as many problems as were said to be left, of just the kinds above. When a repricing is refused
-  is only tested too.
+  printed. The output on generated sheets has to match a plain repricer's, with and without
+  `--decimals`, and a check of it has to find as many problems as were said to be left, of just the
+  kinds above. When a repricing is refused, and which rows that names, is only tested too.
 - Reading the files and options, refusing bad rows, writing amounts, the warnings and the exit
   codes.
 - Size: five sheets of 160,000 rows take 4 to 11 seconds, depending on the machine, and 270 MB.
