@@ -1043,23 +1043,23 @@ test "the sheet is a plain repricer's, and has the problems that are said to be 
   expect_plain_repricing(world, repricer.given_rows(world), markup, decimals: none)
 }
 
-// My rates for one day have a 1 in the decimal `finest`, which may be past those that are asked
-// for.
+// My rates from `day` on have a 1 in the last decimal that's asked for, and then in the one after.
 test "with --decimals, the sheet or its refusal is a plain repricer's too" (
   draw: Draw,
   markup: repricer.Markup,
   decimals: repricer.Decimals,
   day: model.Day,
-  finest: repricer.Decimals,
 ) with scenarios {
   set_time_limit(120s)
   world = repricer.without_conflicts(draw.world())
-  var given = repricer.given_rows(world)
-  for edit row in given {
-    if row.day == day and edit row.price is some(price) { price.rate += 10.pow(8 - finest) }
-  }
+  for finest in decimals..=min(decimals + 1, 8) {
+    var given = repricer.given_rows(world)
+    for edit row in given {
+      if row.day >= day and edit row.price is some(price) { price.rate += 10.pow(8 - finest) }
+    }
 
-  expect_plain_repricing(world, given, markup, decimals)
+    expect_plain_repricing(world, given, markup, decimals)
+  }
 }
 
 test "repricing is refused for just the conflicts that the check reports" (draw: Draw)

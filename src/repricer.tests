@@ -50,16 +50,19 @@ fn Price.is_enough(self, cost: Price, markup: Markup) -> Bool {
   true
 }
 
-// The customer's rows, each with a destination and a note of its own.
+// The customer's rows, each with a destination and a note that give its line once they're written.
 pub fn given_rows(world: World) -> List<Row> {
-  world.customer.map(line => Row {
-    prefix: line.prefix,
-    day: line.day,
-    announced: line.announced.map(day => Int(day)),
-    price: line.offer.map(offer => price_of(offer)),
-    is_removed: line.is_removed,
-    destination: "place {line.line}",
-    note: "note {line.line}",
+  List.filled_by(world.customer.size, at => {
+    line = world.customer[at]
+    Row {
+      prefix: line.prefix,
+      day: line.day,
+      announced: line.announced.map(day => Int(day)),
+      price: line.offer.map(offer => price_of(offer)),
+      is_removed: line.is_removed,
+      destination: "place {at + 2}",
+      note: "note {at + 2}",
+    }
   })
 }
 
