@@ -1062,6 +1062,40 @@ test "with --decimals, the sheet or its refusal is a plain repricer's too" (
   }
 }
 
+test "the plain repricer names the right line once a conflict's row has been left out"
+    with scenarios {
+  offer = model.Offer { mills: 1, first: 1, next: 1 }
+  entry = worlds.Entry { start: :one, shape: :plain, day: 1, announced: none, offer }
+  route = worlds.Entry {
+    start: :one,
+    shape: :plain,
+    day: 1,
+    announced: none,
+    offer: model.Path.alpha,
+  }
+
+  var customer = [entry; 6]
+  customer[1].shape = :blocked
+  draw = Draw {
+    customer,
+    routes: [route; 4],
+    alpha: [entry; 6],
+    beta: [entry; 4],
+    today: 1,
+    notice_days: 1,
+    cuts_need_notice: false,
+  }
+
+  world = repricer.without_conflicts(draw.world())
+  var given = repricer.given_rows(world)
+  for edit row in given {
+    if edit row.price is some(price) { price.rate += 100_000 }
+  }
+
+  expect repricer.lines_too_fine(given, 2) == [2, 3, 4, 5, 6]
+  expect_plain_repricing(world, given, :most, decimals: 2)
+}
+
 test "repricing is refused for just the conflicts that the check reports" (draw: Draw)
     with scenarios {
   set_time_limit(120s)
