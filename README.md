@@ -112,43 +112,47 @@ Proved, for any sheets once they've been read, any day of the check and any samp
   its days.
 - For every number and every date from the day of the check on, each supplier on the route with
   which a sample call loses is found, and so is a number that's sold with nobody to carry it.
-- Every short notice that's found is a real change of price for each number in its range, announced
-  too late. None is missed on the day that it's announced or while its notice is still unserved,
-  whatever rows bring it about, on the customer's sheet or a supplier's. With `--cuts-need-notice`,
-  that includes cuts. A row with no `announced` date gives no finding of its own, unless it's a
-  customer's and isn't yet past.
-- An undated row that raises a number's price on its own first day, within the notice period of the
-  day of the check, is among the lines that the warning counts, unless that number's rise is found
-  as short notice. No other line is counted. With `--cuts-need-notice`, the same goes for cuts.
-- Every conflict that's found is real, and has all the rows for its prefix and day. No two rows
-  contradict each other without either a finding or, once they're settled, a place in the list that
-  the warning counts.
+- Every short notice that's found is a real rise for each number in its range, announced too late.
+  None is missed on the day that it's announced or while its notice is still unserved, whatever rows
+  bring it about, on the customer's sheet or a supplier's. A row with no `announced` date gives no
+  finding of its own, unless it's a customer's and isn't yet past.
+- The warning of undated rows counts just those that raise a number's price on their own first day,
+  fewer than `--notice-days` days from the day of the check. It leaves out a rise that's found as
+  short notice.
+- Every conflict that's found is real, and has all the rows for its prefix and day. None is missed,
+  but one that a later row has already replaced is counted for a warning instead.
 
-The last six are claims on `check`, `unchecked_lines` and `settled_conflicts` in
+With `--cuts-need-notice`, what's said of rises goes for cuts too.
+
+The last six rules are claims on `check`, `unchecked_lines` and `settled_conflicts` in
 [src/findings.stet](src/findings.stet), in the terms of [src/rules.stet](src/rules.stet). Where the
 proofs stop:
-- They begin with the rows that were read and end with findings and lines, before they're printed.
+- They begin with the rows that were read, and end before anything is printed. A row that's missing
+  from a file, or misread, is beyond them.
 - "Every number" is one that's dialed in full, so that no sheet has a longer prefix that starts with
   it.
 - They're about a check that finishes, and don't rule out a crash or running out of memory.
 
-Proved of a repricing that isn't refused, within the same bounds, so of its rows before they're
-printed. The claims are on `corrected` in [src/reprice.stet](src/reprice.stet), `covering_tariff`
-in [src/markup.stet](src/markup.stet) and `fixed_rate_text` in [src/tariff.stet](src/tariff.stet). N
-is what `--decimals` gives, or 4:
+Proved of a repricing that isn't refused, within those same limits. N is what `--decimals` gives,
+or 4:
 - The start is the day of the check plus the notice, and every price before it is as it was.
-- From the start on, a number is on sale just if you sold it and it has a route. Every sample call to
-  it earns its cost plus the markup, with each supplier on the route that carries it. If its price
-  already did, that's unchanged. Its rate is either yours, or the lowest of N decimals that earns
-  enough with its increment.
-- With `--decimals`, no rate on the new sheet needs more than N decimals. The function that writes
-  such a rate gives its exact value, with exactly N. That each printed cell has that text is only
-  tested.
-- No change of price on the new sheet has short notice, from the start on.
-- The price that's worked out from your price and its costs has the longest first period and step
-  among yours and those that it fell short of. It keeps your rate if that's then enough, and otherwise
-  has the lowest rate of N decimals that is. That the new sheet has this very increment, and keeps
-  your rate wherever that's then enough, is only tested.
+- From the start on, a number is on sale on just the days when your sheet sells it and a supplier on
+  its route carries it.
+- On those days, every sample call earns its cost plus the markup, with each such supplier. A price
+  that already did is unchanged.
+- A rate that's changed is the lowest of N decimals that earns enough with its increment.
+- No change of price from the start on has short notice, if the sheet is sent on the day of the
+  check.
+- With `--decimals`, no rate on the new sheet needs more than N decimals.
+
+Two more rules are proved of working out one price and of writing one rate. That every row of the
+printed sheet follows them is only tested:
+- A price that falls short takes the longest first period and the longest step, among its own and
+  those of the suppliers with which it fell short. It keeps its rate if that's then enough.
+- With `--decimals`, a rate is written with exactly N decimals, and isn't rounded.
+
+These claims are on `corrected` in [src/reprice.stet](src/reprice.stet), `covering_tariff` in
+[src/markup.stet](src/markup.stet) and `fixed_rate_text` in [src/tariff.stet](src/tariff.stet).
 
 Checked at run time:
 - That each sheet has a row. It's proved that no report or sheet is printed unless they all do.
@@ -171,8 +175,9 @@ Only tested:
   codes.
 - Size: five sheets of 160,000 rows take 4 to 11 seconds, depending on the machine, and 270 MB.
   Findings are held in memory, and a million of them take about 1.5 GB. Each change to a short
-  prefix is tried on every longer one beneath it, so 100 changes above 160,000 prefixes take about
-  7 seconds. Undated rows within the notice period add about a fifth to the time, or two thirds if
-  the period takes in every row. Repricing those five sheets takes up to half as long again as
-  checking them, and 390 MB with 310,000 new rows. With 100 changes above 160,000 prefixes, it takes
-  three or four times as long as the check.
+  prefix is tried on every longer one beneath it, so 100 changes above 160,000 prefixes take about 7
+  to 15 seconds. If each of those changes is a loss, that can grow to 45 seconds, or to 1.3 GB.
+  Undated rows within the notice period add about a fifth to the time, or two thirds if the period
+  takes in every row. Repricing those five sheets takes up to half as long again as checking them,
+  and 390 MB with 310,000 new rows. With 100 changes above 160,000 prefixes, it takes three or four
+  times as long as the check.
