@@ -1,5 +1,64 @@
 # Reviews
 
+## 2027-01-08, a second look after `--decimals`
+Two bugs found. Neither gives a wrong price or hides a loss.
+
+Tried, with the built program, where the review below didn't look:
+- Each warning against NOTES.md, on dated and undated rows around the day of the check.
+- 2,000 random sets of sheets, each written twice with shuffled rows and columns, and with odd text
+  in its names and notes. The findings, the rows that they name and the repriced sheets agreed. Each
+  repriced sheet was checked and repriced again 1, 3, 7 and 13 days later, and stayed right.
+- Other spellings of rates and options, mixed line endings, control characters, and closed outputs.
+- Many rows for one prefix, a long history of routes, 1,000 listed call lengths, 15-digit prefixes,
+  prefixes nested 1,000 deep, a route for every prefix, and a deck whose rows are all bad.
+
+### Bugs
+The day of the check is 2027-01-08. Rate sheets have the header `prefix,rate,increment,effective`.
+
+1. **A sheet with no earlier prices gets no warning if its rows are undated.**
+
+       customer.csv   44,0.02,60,2026-01-01
+       alpha.csv      44,0.015,60,2027-01-09
+       beta.csv       44,0.01,60,2026-01-01
+       routes.csv     44,alpha > beta,2026-01-01
+
+   - Right answer: "notice wasn't checked for 1 prefix with no earlier price in alpha.csv" on
+     standard error. NOTES.md promises that warning "if prefixes go on sale within the notice period
+     and their sheet has no earlier price for them", "for the customer and for each supplier". It
+     makes no exception for undated rows. A supplier's notice often has just the new rates and no
+     `announced` column, and this one could be a rise at a day's notice.
+   - What it did: "No problems.", exit code 0, and nothing on standard error. `--reprice` gives no
+     warning either. Yet alpha.csv gets a warning if the row is announced on 2027-01-08, or if last
+     year's row of 0.01 is added. Only the sheet that says the least passes in silence.
+   - The same goes for a backdated customer's sheet. With both suppliers as beta.csv above, and
+     `44,0.09,60,2027-01-07` as the customer's only row, there's no warning. From 2027-01-08 there is.
+2. **A deck that repeats one prefix takes four minutes to report one conflict.** You sell 160,000
+   seven-digit prefixes beneath 1, at `0.02,6/6,2020-01-01`, and route `*` to alpha. alpha's deck gave
+   the country code and the area code in two columns, and the wrong one was headed `prefix`. So it has
+   160,000 rows such as `1,0.004321,6/6,2026-01-01`, with assorted rates and one date.
+   - Right answer: that conflict, in seconds. README.md gives 4 to 11 s for five sheets of this size,
+     and no price here ever changes. With the right prefixes the check takes 1.4 s.
+   - What it did: it printed the conflict after 229 s. With 4,000 and 16,000 such rows it took 5 and
+     23 s. `--reprice` names the same conflict in 0.2 s.
+
+### For the owner to decide
+The seven gaps in the review below are still open. These are new, worst first.
+
+1. **`--lengths 1-3,600` tries four calls, and the report reads as if it tried an hour's.** It means
+   1 to 3, and 600. You sell 44 at 0.02 with 60/1, and buy it at 0.015 with 60/60. The answer is "with
+   calls of 1-3,600 s" and "No problems.", though a 61 s call loses. The report writes its own counts
+   with such commas. Should it put a space after each comma in the list?
+2. **Past changes are slow too, if a loss lasts through them.** The last review's gap 7 needs many
+   changes to come, but history will do. You sell 160,000 prefixes beneath 1 at 0.005, and alpha has
+   charged 0.01 for each since 2020. The route for 1 has changed daily for two years, always with
+   alpha first. The check takes 103 s, against 2 s without that history, or 3 s without the losses.
+3. **Ditto marks can hide a whole row, if a lone CR ends the line between them.** Take the last
+   review's gap 1, with `UK,` and the destination column left out, and a CR in place of the LF after
+   the first quote. No row is a cell short, and the answer is "No problems." It takes a file with
+   mixed line endings, since a lone CR outside quotes is refused.
+4. **In the CSV, a supplier's short notice has a blank `supplier`.** With alpha's 44 rising on
+   2027-01-09, announced on 2027-01-07, only `rows` shows whose it is. A filter on alpha misses it.
+
 ## 2027-01-08, after `--decimals`
 No bug found.
 
