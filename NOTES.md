@@ -1,9 +1,7 @@
 # Notes
 
 ## Open questions about the spec
-- What should `--decimals 3` do with a rate of mine that needs more, such as 0.0125? Rounding it
-  would change a price that rule 11 keeps, and writing it in full would break rule 12. So for now the
-  repricing is refused and names those rows, even ones that are history, for me to change.
+None.
 
 ## Rules that must always hold
 1. A number is priced by the longest matching prefix that's in force on the date, on every sheet.
@@ -90,8 +88,9 @@
   `+`. Without `--decimals`, rates have four decimals, or more where needed. Increments are written
   as `60/60`, and are blank for `blocked` and `removed`.
 - With `--decimals N`, a rate of mine that needs more than N stops the repricing if the new sheet
-  would have it, in its own row or a new one. Each such row is named once, in the file's order, unless
-  there's another reason to refuse. Zeros at a rate's end don't count.
+  would have it, in its own row or a new one, even in history. It's never rounded. Each such row is
+  named once, in the file's order, unless there's another reason to refuse. Zeros at a rate's end
+  don't count.
 - Destinations and notes are written as they were read: without spaces around them, with U+FFFD for
   bytes that aren't UTF-8, and with no mark before a cell that a spreadsheet would run as a formula.
 - If a row's cells of several lines hold so many commas that the check would refuse the new sheet,
