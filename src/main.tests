@@ -368,6 +368,43 @@ test "a supplier that offers nothing has to say so, even with another on the rou
   })
 }
 
+fn unmatched_warning(sheet: Str) -> Text {
+  "ratecheck: {sheet} has no row for any number that you sell and route to it. "
+    + "Check how its prefixes are written.\n"
+}
+
+test "a routed supplier whose prefixes match nothing passes with a warning" with scenarios {
+  with_tool(() => {
+    write_file("beta.csv", header + "0044,0.5,60,2026-01-01")
+    write_file("routes.csv", "prefix,suppliers,effective\n44,alpha > beta,2026-01-01")
+    warning = unmatched_warning("beta.csv")
+    expect check_sheets("beta.csv") == CommandResult { stdout: no_problems, stderr: warning }
+    expect check_sheets("beta.csv --reprice").stderr
+      == warning + "ratecheck: repriced from 2027-01-15: 0 new rows, 0 problems left.\n"
+  })
+}
+
+test "a row is no match if its numbers aren't sold, aren't routed there or are past"
+    with scenarios {
+  with_tool(() => {
+    sold = "33,0.02,60,2026-01-01\n44,0.02,60,2026-01-01\n449,blocked,,2026-01-01"
+    write_file("customer.csv", header + sold)
+    write_file("in/alpha.csv", header + "*,0.01,60,2026-01-01")
+    routes = "*,alpha,2026-01-01\n44,alpha > beta,2026-01-01"
+    write_file("routes.csv", "prefix,suppliers,effective\n" + routes)
+    rows = "33,0.5,60,2026-01-01\n44,0.01,60,2026-01-01\n44,removed,,2027-01-08\n"
+      + "449,0.5,60,2026-01-01\n"
+    write_file("beta.csv", header + rows)
+    result = check_sheets("beta.csv --csv")
+    expect result.exit_code == 0 and result.stdout.lines().size == 1
+    expect result.stderr == unmatched_warning("beta.csv")
+
+    // One match is enough, even if it's a block that's far off.
+    write_file("beta.csv", header + rows + "44123,blocked,,9999-12-31")
+    expect check_sheets("beta.csv") == CommandResult { stdout: no_problems }
+  })
+}
+
 test "ditto marks can't hide an expensive pocket" with scenarios {
   with_tool(() => {
     rows = "44,0.01,60,2026-01-01,UK\n447,0.01,60,2026-01-01,\"\n4470,0.35,60,2026-01-01,\"\n"
