@@ -525,6 +525,23 @@ test "each sheet warns of just the undated rows that a plain checker finds" (dra
   })
 }
 
+// beta's sheet is also tried with single rows, since a whole one seldom matches nothing.
+test "just the suppliers that a plain checker finds unmatched are warned of" (draw: Draw)
+    with scenarios {
+  set_time_limit(120s)
+  whole = draw.world()
+  alone = whole.beta.first_items(4).map(row => World { ..whole, beta: [row] })
+  with_tool(() => {
+    for world in alone + [whole] {
+      expected = [world.alpha, world.beta]
+        .filter(rows => world.is_unmatched(rows, worlds.numbers_of_every_kind()))
+        .map(rows => unmatched_warning("{rows[0].sheet}.csv"))
+      warnings = run_command(set_up(world)).stderr.lines().filter(line => line.contains("no row"))
+      expect warnings.map(line => "{line}\n") == expected
+    }
+  })
+}
+
 const repriced_header = "prefix,destination,rate,increment,effective,announced,note\n"
 
 // Reprices these sheets on 2027-01-08, with every number routed to alpha unless `routes` is given.

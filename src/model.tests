@@ -132,6 +132,23 @@ fn World.routing_spells(self, number: Str) -> List<Spell> {
   found
 }
 
+// Whether the supplier is on the route of some of these numbers while they're sold, from today on,
+// and never has a price or a block for one then.
+pub fn World.is_unmatched(self, rows: [Line<Offer>], numbers: [Text]) -> Bool {
+  var sent = 0, matched = 0
+  for number in numbers {
+    for day in @today..=8 {
+      if matching(@customer, number, day)?.offer is none { continue }
+      path = matching(@routes, number, day)?.offer else continue
+      if not path.suppliers.contains(rows[0].sheet) { continue }
+      sent += 1
+      if matching(rows, number, day) is not none { matched += 1 }
+    }
+  }
+
+  sent > 0 and matched == 0
+}
+
 // When the number's price on the day became known, or long ago if no row says.
 fn World.announced(self, rows: [Line<Offer>], number: Str, day: Int, price: Line<Offer>) -> Int {
   var announced = -99
