@@ -22,6 +22,7 @@ None.
 12. With `--decimals N`, every rate on a printed sheet has exactly N decimals.
 13. A rate that repricing raises is the lowest of N decimals that earns enough. N is 4 without
     `--decimals`.
+14. A routed supplier whose sheet matches nothing never passes in silence.
 
 ## Other rules
 - A call that earns exactly what it costs isn't a loss. Calls of no length aren't priced.
@@ -29,6 +30,8 @@ None.
 - A call can fall back on any supplier on its route, so a loss on a fallback is reported too.
 - A supplier that has no price for a number is passed over, which is no problem if another on the
   route has one.
+- Rule 14's warning goes by the numbers that are sold and routed to the supplier on the same day,
+  from the check on. A `removed` row is no match, and a supplier with no such numbers gets no warning.
 - Numbers are taken to be longer than any prefix, so 44 has no numbers of its own if 440 to 449 are
   all listed.
 - A finding is about particular rows. When one of them is replaced, the finding ends, and another

@@ -53,6 +53,14 @@ prefix. [NOTES.md](NOTES.md) has the finer rules.
 A sheet with no rows is refused, so a supplier that offers nothing has to say so, as by blocking `*`.
 A file that's cut off but still well formed is read as it stands.
 
+Prefixes are read as they're written, so `0044` isn't `44`. A supplier gets a warning on standard
+error if it's on the route of numbers that you sell, on days from the check on, but has neither a
+price nor a block for any such number on such a day:
+
+    ratecheck: beta.csv has no row for any number that you sell and route to it. Check how its prefixes are written.
+
+One match is enough to silence this, so a sheet in which only some prefixes are wrong gets no warning.
+
 A row with no `announced` date can't show that it had its notice. If one raises a price fewer than
 `--notice-days` days before or after the day of the check, and that isn't reported as short notice,
 its sheet gets a warning on standard error, which doesn't change the exit code:

@@ -178,7 +178,7 @@ pub fn Carrier.costs(self, number: Prefix, date: Date) -> List<Tariff> {
   route.filter_map(supplier => offer(@supplier_sheet(supplier), number, date))
 }
 
-fn Carrier.supplier_sheet(self, supplier: Str) -> read Sheet<Tariff> {
+pub fn Carrier.supplier_sheet(self, supplier: Str) -> read Sheet<Tariff> {
   @suppliers.get(supplier) else panic("routes are only read if their suppliers are known")
 }
 

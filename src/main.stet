@@ -17,6 +17,7 @@ import ./samples { Samples }
 import ./sheet { Sheet }
 import ./spreadsheet
 import ./tariff { Decimals, Tariff }
+import ./unmatched
 
 // Finds number ranges sold below cost, sold without a route or repriced too soon, and conflicts.
 // Exits with 0 if there are none, 1 if there are some, and 2 if the input can't be used.
@@ -143,12 +144,23 @@ fn warn_of_settled_conflicts(carrier: Carrier, today: Date) {
   )
 }
 
+// A sheet whose prefixes are all written another way would otherwise pass in silence.
+fn warn_of_unmatched_suppliers(carrier: Carrier, today: Date) {
+  for supplier in unmatched.suppliers(carrier, today) {
+    io.print_error(
+      "ratecheck: {carrier.supplier_sheet(supplier).name} has no row for any number that you sell "
+        + "and route to it. Check how its prefixes are written."
+    )
+  }
+}
+
 fn warn(carrier: Carrier, settings: Settings) {
   warn_of_early_starts(carrier.customer, settings.customer_notice(), settings.today)
   for _, rates in carrier.suppliers { warn_of_early_starts(rates, settings.notice, settings.today) }
   warn_of_undated_rows(carrier.customer, settings.customer_notice(), settings)
   for _, rates in carrier.suppliers { warn_of_undated_rows(rates, settings.notice, settings) }
   warn_of_settled_conflicts(carrier, settings.today)
+  warn_of_unmatched_suppliers(carrier, settings.today)
 }
 
 fn refuse(messages: [Text]) -> u8 {

@@ -361,9 +361,9 @@ test "a supplier that offers nothing has to say so, even with another on the rou
     write_file("in/alpha.csv", "\n{dated_header},,,,\n \n")
     expect check_sheets("beta.csv") == refusal("in/alpha.csv:2: the sheet has no rows")
 
-    for keyword in ["blocked", "removed"] {
+    for (keyword, stderr) in [("blocked", ""), ("removed", unmatched_warning("in/alpha.csv"))] {
       write_file("in/alpha.csv", dated_header + "*,{keyword},,2026-01-01,")
-      expect check_sheets("beta.csv") == CommandResult { stdout: no_problems }
+      expect check_sheets("beta.csv") == CommandResult { stdout: no_problems, stderr }
     }
   })
 }
