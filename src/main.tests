@@ -415,6 +415,42 @@ test "ditto marks can't hide an expensive pocket" with scenarios {
   })
 }
 
+fn quotes_warning(sheet: Str, cells: Str, line: Int) -> Text {
+  "ratecheck: {sheet} has {cells} of several lines, starting at line {line}. "
+    + "Check that no row is hidden between quotes.\n"
+}
+
+const noted_header = "prefix,rate,increment,effective,destination,note\n"
+
+test "ditto marks that hide a row and aren't refused pass with a warning" with scenarios {
+  rows = each(
+    "44,0.01,60,2026-01-01,UK,\"\n447,0.5,60,2026-01-01,\"\n",
+    "44,0.01,60,2026-01-01,UK,\"\r447,0.5,60,2026-01-01,UK,\"\n",
+  )
+  with_tool(() => {
+    write_file("in/alpha.csv", noted_header + rows)
+    warning = quotes_warning("in/alpha.csv", "1 cell", line: 2)
+    expect check_sheets() == CommandResult { stdout: no_problems, stderr: warning }
+    expect check_sheets("--csv").stderr == warning
+  })
+}
+
+test "the routes' cells of several lines are counted too, even when repricing" with scenarios {
+  with_tool(() => {
+    write_file(
+      "routes.csv",
+      "prefix,suppliers,effective,note\n*,alpha,2026-01-01,\"one line, quoted\"\n"
+        + "44,alpha,2026-01-01,\"\r447,blocked,2026-01-01,\"\n"
+        + "33,alpha,2026-01-01,\"first\nsecond\nthird\"\n",
+    )
+    expect check_sheets("--reprice") == CommandResult {
+      stdout: repriced_header + "44,,0.0200,60/60,1990-01-01,,\n",
+      stderr: quotes_warning("routes.csv", "2 cells", line: 3)
+        + "ratecheck: repriced from 2027-01-15: 0 new rows, 0 problems left.\n",
+    }
+  })
+}
+
 test "a reader that goes away ends the tool with 141" with scenarios {
   with_tool(() => {
     process = start_command(sheets)
