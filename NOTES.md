@@ -23,6 +23,7 @@ None.
 13. A rate that repricing raises is the lowest of N decimals that earns enough. N is 4 without
     `--decimals`.
 14. A routed supplier whose sheet matches nothing never passes in silence.
+15. A row that's hidden between quotes never passes in silence.
 
 ## Other rules
 - A call that earns exactly what it costs isn't a loss. Calls of no length aren't priced.
@@ -66,8 +67,10 @@ None.
 - A file needs no final line break.
 - A refusal names every bad row of the first bad file, but stops at a quote that's out of place.
 - A row whose cells are all blank is skipped. The increment of a blocked or removed row isn't read.
-- A quoted cell may run over several lines, unless that takes in as many separators as a row has.
-  Then the sheet is refused, since stray quotes such as ditto marks could be hiding a row.
+- A quoted cell may run over several lines. If a row's cells with an LF take in as many separators
+  as a row has, the sheet is refused, since stray quotes such as ditto marks could be hiding a row.
+- The warning of cells of several lines counts those in the header and in blank rows too, and a line
+  break at either end of a cell. A lone CR doesn't add to the line numbers.
 - Cells may be separated by commas, semicolons, tabs or bars. Bytes that aren't UTF-8 are shown as
   U+FFFD in a destination.
 - The report shows the first ten exceptions to a range, and the CSV has them all.

@@ -61,6 +61,12 @@ price nor a block for any such number on such a day:
 
 One match is enough to silence this, so a sheet in which only some prefixes are wrong gets no warning.
 
+Stray quotes, such as ditto marks, make one cell of all that lies between them, and a row that's
+hidden there isn't checked. Real notes can run over lines too, so a sheet that isn't refused gets a
+warning that counts its cells with an LF or a CR between their quotes. So do the routes:
+
+    ratecheck: alpha.csv has 1 cell of several lines, starting at line 2. Check that no row is hidden between quotes.
+
 A row with no `announced` date can't show that it had its notice. If one raises a price fewer than
 `--notice-days` days before or after the day of the check, and that isn't reported as short notice,
 its sheet gets a warning on standard error, which doesn't change the exit code:

@@ -154,6 +154,15 @@ fn warn_of_unmatched_suppliers(carrier: Carrier, today: Date) {
   }
 }
 
+// Such a cell may be a real note, or may be all that lies between two ditto marks.
+fn warn_of_multiline_cells<T>(rows: Sheet<T>) {
+  first = rows.multiline_cells.first() else return
+  io.print_error(
+    "ratecheck: {rows.name} has {rows.multiline_cells.size.with_noun("cell")} of several lines, "
+      + "starting at line {first}. Check that no row is hidden between quotes."
+  )
+}
+
 fn warn(carrier: Carrier, settings: Settings) {
   warn_of_early_starts(carrier.customer, settings.customer_notice(), settings.today)
   for _, rates in carrier.suppliers { warn_of_early_starts(rates, settings.notice, settings.today) }
@@ -161,6 +170,9 @@ fn warn(carrier: Carrier, settings: Settings) {
   for _, rates in carrier.suppliers { warn_of_undated_rows(rates, settings.notice, settings) }
   warn_of_settled_conflicts(carrier, settings.today)
   warn_of_unmatched_suppliers(carrier, settings.today)
+  warn_of_multiline_cells(carrier.customer)
+  for _, rates in carrier.suppliers { warn_of_multiline_cells(rates) }
+  warn_of_multiline_cells(carrier.routes)
 }
 
 fn refuse(messages: [Text]) -> u8 {

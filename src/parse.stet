@@ -57,12 +57,12 @@ fn read_sheet<T: Copy + Equal + Owned>(
   var sheet = Sheet<T>.new(name), mistakes = List<Mistake>()
   {
     var reader = csv.reader(text, separator)
-    names = read_header(edit reader)
+    names = read_header(edit reader, edit sheet.multiline_cells)
     header_line = reader.line
     mistakes = header_faults(names, columns).map(message => Mistake { line: header_line, message })
     if not mistakes.is_empty() { fail Refused { mistakes } }
 
-    while next_row(edit reader) {
+    while next_row(edit reader, edit sheet.multiline_cells) {
       cells = Cells { names, row: reader.row, line: reader.line }
       {
         require_one_row(cells, separator)
@@ -86,23 +86,31 @@ fn read_sheet<T: Copy + Equal + Owned>(
 // Only the header decides, since a note can be full of any separator.
 fn separator_of(text: Str, columns: Columns) -> csv.Separator {
   separators.max_by(separator => {
-    var reader = csv.reader(text, separator)
-    names = read_header(edit reader) catch _ { return 0 }  // It isn't CSV with this separator.
+    var reader = csv.reader(text, separator), unused = List<Size>()
+
+    // If this fails, it isn't CSV with this separator.
+    names = read_header(edit reader, edit unused) catch _ { return 0 }
     names.count(name => columns.required.has(name))
   }) else panic("there are separators")
 }
 
-// Moves on to the next row that isn't blank, and says whether there is one.
-fn next_row(edit reader: csv.Reader) -> Bool {
+// Moves on to the next row that isn't blank, and says whether there is one. It notes each cell of
+// several lines on the way, since a row could be hidden in one.
+fn next_row(edit reader: csv.Reader, edit multiline_cells: List<Size>) -> Bool {
   while reader.next() {
+    for each in reader.row {
+      if each.has('\n') or each.has('\r') { multiline_cells.push(reader.line) }
+    }
+
     if not reader.row.all(each => each.is_blank()) { return true }
   }
 
   false
 }
 
-fn read_header(edit reader: csv.Reader) -> List<Text> {
-  if next_row(edit reader) { reader.row.map(name => name.trim().lower_ascii()) } else { [] }
+fn read_header(edit reader: csv.Reader, edit multiline_cells: List<Size>) -> List<Text> {
+  if not next_row(edit reader, edit multiline_cells) { return [] }
+  reader.row.map(name => name.trim().lower_ascii())
 }
 
 fn header_faults(names: [Text], columns: Columns) -> List<Text> {
