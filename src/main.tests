@@ -115,6 +115,66 @@ fn check_rows(
   check_sheets(options)
 }
 
+fn early_start_warning(sheet: Str, prefixes: Str) -> Text {
+  "ratecheck: notice wasn't checked for {prefixes} with no earlier price in {sheet}. "
+    + "Add the rows that are in force, if there are any.\n"
+}
+
+test "a supplier's undated first prices count within the notice period, on either side"
+    with scenarios {
+  with_tool(() => {
+    write_file("beta.csv", header + "44,0.01,60,2026-01-01")
+    write_file("routes.csv", "prefix,suppliers,effective\n44,alpha > beta,2026-01-01")
+    rows = [
+      "44,0.015,60,2027-01-09",
+      "33,0.015,60,2027-01-14",
+      "49,0.015,60,2027-01-15",
+      "34,0.015,60,2027-01-02",
+      "39,0.015,60,2027-01-01",
+      "391,0.012,60,2027-01-09",
+    ]
+    write_file("in/alpha.csv", header + rows.join("\n"))
+    expect check_sheets("beta.csv") == CommandResult {
+      stdout: no_problems,
+      stderr: early_start_warning("in/alpha.csv", "3 prefixes"),
+    }
+  })
+}
+
+test "my own undated first prices count even if they're past, and only once" with scenarios {
+  with_tool(() => {
+    result = check_rows(
+      customer: [
+        "44,0.09,60,2027-01-06,",
+        "33,0.09,60,2027-01-05,",
+        "49,0.09,60,2027-01-10,",
+        "34,0.09,60,2027-01-11,",
+      ],
+      options: "--notice-days 3",
+    )
+    expect result == CommandResult {
+      stdout: no_problems.replace("7 days", "3 days"),
+      stderr: early_start_warning("customer.csv", "2 prefixes"),
+    }
+
+    expect check_sheets("--notice-days 0").stderr == ""
+  })
+}
+
+test "an undated row can first put a prefix on sale by a removal, or from a shorter prefix"
+    with scenarios {
+  rows: List<Str> = if each(true, false) {
+    ["447,removed,,2027-01-07,"]
+  } else {
+    ["44,blocked,,2026-06-01,", "447,removed,,2026-07-01,", "44,0.9,60,2027-01-07,"]
+  }
+
+  with_tool(() => {
+    result = check_rows(customer: rows + ["44,0.9,60,2026-01-01,", "447,blocked,,2026-01-01,"])
+    expect result.stderr == early_start_warning("customer.csv", "1 prefix")
+  })
+}
+
 test "a customer's undated rise from yesterday passes with a warning" with scenarios {
   with_tool(() => {
     expect check_rows(customer: ["44,0.05,1/1,2026-01-01,", "44,0.09,1/1,2027-01-07,"])
