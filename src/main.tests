@@ -641,6 +641,10 @@ fn printed_for(world: World) -> List<Printed> {
     warning = as_text.stderr.lines().first_where(line => line.contains("price in {name}.csv"))
     expect (name, warning?.words().get(5)?.to_int() else 0)
       == (name, world.unchecked_prefixes(lines))
+
+    // However they're counted, no number that an undated row starts to sell passes in silence.
+    expect warning is not none
+      or not worlds.numbers_of_every_kind().any(number => world.starts_undated(lines, number))
   }
 
   // The earliest comes first, and then they go by prefix.

@@ -161,21 +161,38 @@ fn World.announced(self, rows: [Line<Offer>], number: Str, day: Int, price: Line
   announced
 }
 
-// Counts the prefixes that a row of their own gives a first price, which would be reported as short
-// notice if it were a rise.
+fn days_on_sale(rows: [Line<Offer>], number: Str) -> List<Int> {
+  List.filled_by(8, at => at + 1).filter(day => matching(rows, number, day)?.offer is not none)
+}
+
+// Whether an undated row first puts the number on sale close to today, with a price or a removal.
+pub fn World.starts_undated(self, rows: [Line<Offer>], number: Str) -> Bool {
+  day = days_on_sale(rows, number).first() else return false
+  first = matching(rows, number, day) else panic("it's on sale")
+  @today - @notice_days < day < @today + @notice_days and rows.any(row => {
+    row.day == day
+      and row.announced is none
+      and number.starts_with(row.prefix)
+      and row.prefix.starts_with(first.prefix)
+      and newest(rows, row.prefix, day) == row
+  })
+}
+
+// Counts the prefixes that an undated row gives a first price, and those that a row of their own
+// gives one that would be reported as short notice if it were a rise. One with no row of its own
+// that day isn't counted beside the numbers around it, if they go on sale with it.
 pub fn World.unchecked_prefixes(self, rows: [Line<Offer>]) -> Int {
   Set.of(rows.map(row => row.prefix)).count(prefix => {
-    for day in 1..=8 {
-      first = matching(rows, prefix, day) else continue
-      if first.offer is none { continue }
-      announced = @announced(rows, prefix, day, first)
-      served = announced + @notice_days
-      return rows.any(row => row.prefix == prefix and row.day == day)
-        and day < served
-        and (@today < served or @today <= announced)
+    day = days_on_sale(rows, prefix).first() else return false
+    if not rows.any(row => row.prefix == prefix and row.day == day) {
+      around = prefix[..prefix.size - 1]
+      return @starts_undated(rows, prefix) and days_on_sale(rows, around).first() != day
     }
 
-    false
+    first = matching(rows, prefix, day) else panic("it's on sale")
+    announced = @announced(rows, prefix, day, first)
+    served = announced + @notice_days
+    @starts_undated(rows, prefix) or day < served and (@today < served or @today <= announced)
   })
 }
 
