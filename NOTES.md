@@ -24,6 +24,7 @@ None.
     `--decimals`.
 14. A routed supplier whose sheet matches nothing never passes in silence.
 15. A row that's hidden between quotes never passes in silence.
+16. I'm warned of every prefix that an undated row first puts on sale within the notice period.
 
 ## Other rules
 - A call that earns exactly what it costs isn't a loss. Calls of no length aren't priced.
@@ -53,9 +54,12 @@ None.
   `--notice-days 0` no row does.
 - An undated row counts only for a rise on its own date, and not for a later one to its price, as
   when a cheaper, longer prefix is removed the next day with good notice.
-- If prefixes go on sale within the notice period and their sheet has no earlier price for them, a
-  warning on standard error counts them, for the customer and for each supplier. It doesn't change
-  the exit code.
+- The warning of no earlier price counts a listed prefix if an undated row sets its first price, or
+  removes a longer prefix to give it one, fewer than the notice period's days from the day of the
+  check. It also counts one whose own row gives it a first price that, as a rise, would be reported
+  as short notice.
+- A prefix with no row of its own on its first day on sale isn't counted beside a shorter one that
+  goes on sale with it. So a first row for 44, and one for 441 a day later, count as one prefix.
 - Rows conflict if they have one prefix and effective date, and differ in rate, increment, suppliers
   or date of announcement. The other checks use the last of them in the file.
 - Conflicts that later rows have replaced by the day of the check are counted in a warning on

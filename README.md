@@ -75,6 +75,12 @@ its sheet gets a warning on standard error, which doesn't change the exit code:
 
 An undated rise that's backdated by the whole notice period or more is taken as history.
 
+A sheet that leaves out the rows in force can make a rise look like a first price. So another warning
+counts each prefix that an undated row first puts on sale within those same days, or whose first
+price would be short notice if it were a rise:
+
+    ratecheck: notice wasn't checked for 1 prefix with no earlier price in alpha.csv. Add the rows that are in force, if there are any.
+
 ## Repricing
 The example has two rows for 49 that conflict, which have to be settled first. Without the cheaper,
 

@@ -289,7 +289,10 @@ test "the longest notice period takes in undated rows at both ends of the calend
       alpha: ["44,0.01,1/1,0001-01-01,", "44,0.02,1/1,0001-01-02,", "44,0.03,1/1,9999-12-31,"],
       options: "--notice-days {Int.max_value()}",
     )
-    expect result.stderr == undated_warning("in/alpha.csv", "2 undated rows", line: 3)
+    expect result.stderr
+      == early_start_warning("customer.csv", "1 prefix")
+        + early_start_warning("in/alpha.csv", "1 prefix")
+        + undated_warning("in/alpha.csv", "2 undated rows", line: 3)
   })
 }
 

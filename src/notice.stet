@@ -346,20 +346,34 @@ fn price_before(rates: Sheet<Tariff>, number: Prefix, dates: [Date], at: Size) -
   none
 }
 
-// Counts the prefixes whose own rows put them on sale too soon for a change of price, with no
-// earlier price to compare. They're either new destinations or a sign that the sheet leaves out the
-// rows in force.
+// Counts the prefixes that go on sale with no earlier price to compare, either too soon for a
+// change of price or by an undated row within the notice period of today. They're either new
+// destinations or a sign that the sheet leaves out the rows in force.
 pub fn NoticeRule.count_early_starts(self, rates: Sheet<Tariff>, today: Date) -> Int {
-  rates.prefixes().count(prefix => {
-    for effective in rates.change_dates(prefix) {
-      first = price(rates, prefix, effective) else continue
-      if rates.latest(prefix, effective)?.effective != effective { return false }
-      announced = @late_announcement(rates, prefix, effective, first) else return false
-      return @is_open(announced, today)
-    }
+  rates.prefixes().count(prefix => @starts_early(rates, prefix, today))
+}
 
-    false
-  })
+fn NoticeRule.starts_early(self, rates: Sheet<Tariff>, prefix: Prefix, today: Date) -> Bool {
+  (start, first) = first_price(rates, prefix) else return false
+  is_undated = @is_near(start, today) and not undated_rows(rates, prefix, start).is_empty()
+
+  // With no row of its own that day, it isn't counted beside a shorter prefix that starts then.
+  if rates.latest(prefix, start)?.effective != start {
+    return is_undated and first_price(rates, prefix[..prefix.size - 1])?.0 != start
+  }
+
+  is_undated
+    or @late_announcement(rates, prefix, start, first) is some(announced)
+      and @is_open(announced, today)
+}
+
+// The day on which the number first goes on sale, and its price then.
+fn first_price(rates: Sheet<Tariff>, number: Prefix) -> (Date, Price)? {
+  for date in rates.change_dates(number) {
+    if price(rates, number, date) is some(first) { return (date, first) }
+  }
+
+  none
 }
 
 // The day on which a late change stops being reported, or none if that's past the calendar's end.
