@@ -296,6 +296,29 @@ test "the longest notice period takes in undated rows at both ends of the calend
   })
 }
 
+test "a prefix that's repeated is one conflict, and its last row prices all beneath it"
+    with scenarios {
+  with_tool(() => {
+    result = check_rows(
+      customer: ["1212,0.02,6/6,2026-01-01,", "1213,0.03,6/6,2026-01-01,"],
+      alpha: [
+        "1,0.004,6/6,2026-01-01,",
+        "1,0.5,6/6,2026-01-01,",
+        "1,0.004,6/6,2026-01-01,",
+        "1,0.025,6/6,2026-01-01,",
+      ],
+      options: "--csv",
+    )
+    expect result.exit_code == 1
+    expect result.stdout.lines()[1..] == [
+      "conflict,1,,2026-01-01,,1,2027-01-08,,,,,"
+        + "in/alpha.csv:2 in/alpha.csv:3 in/alpha.csv:4 in/alpha.csv:5",
+      "below_cost,1212,,2026-01-01,,1212,2027-01-08,alpha,60,0.0200000000000,0.0250000000000,"
+        + "customer.csv:2 in/alpha.csv:5",
+    ]
+  })
+}
+
 test "a settled conflict, which could hide a rise, passes with a warning" with scenarios {
   with_tool(() => {
     rows = "44,0.01,60,2026-01-01\n44,0.03,60,2026-01-01\n44,0.02,60,2027-01-08"
