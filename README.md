@@ -197,6 +197,7 @@ Only tested:
   Findings are held in memory, and a million of them take about 1.5 GB. Each change to a short
   prefix is tried on every longer one beneath it, so 100 changes above 160,000 prefixes take about 7
   to 15 seconds. If each of those changes is a loss, that can grow to 45 seconds, or to 1.3 GB.
+  Rows that repeat a prefix and a date are one change, so 160,000 of them take a second or two.
   Undated rows within the notice period add about a fifth to the time, or two thirds if the period
   takes in every row. Repricing those five sheets takes up to half as long again as checking them,
   and 390 MB with 310,000 new rows. With 100 changes above 160,000 prefixes, it takes three or four

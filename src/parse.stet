@@ -54,7 +54,7 @@ fn read_sheet<T: Copy + Equal + Owned>(
   claim if succeeds { result.has_rows() }
 
   separator = separator_of(text, columns)
-  var sheet = Sheet<T>.new(name), mistakes = List<Mistake>()
+  var sheet = Sheet<T>.new(name), rows = List<Row<T>>(), mistakes = List<Mistake>()
   {
     var reader = csv.reader(text, separator)
     names = read_header(edit reader, edit sheet.multiline_cells)
@@ -66,13 +66,13 @@ fn read_sheet<T: Copy + Equal + Owned>(
       cells = Cells { names, row: reader.row, line: reader.line }
       {
         require_one_row(cells, separator)
-        sheet.add(read_row(cells, read_terms(cells)))
+        rows.push(read_row(cells, read_terms(cells)))
       } catch BadRow { message } {
         mistakes.push(Mistake { line: reader.line, message })
       }
     }
 
-    if mistakes.is_empty() and not sheet.has_rows() {
+    if mistakes.is_empty() and rows.is_empty() {
       mistakes.push(Mistake { line: header_line, message: "the sheet has no rows" })
     }
   } catch csv.ParseError { line, kind } {
@@ -80,6 +80,10 @@ fn read_sheet<T: Copy + Equal + Owned>(
   }
 
   if not mistakes.is_empty() { fail Refused { mistakes } }
+
+  // In this order no row has to move its prefix's others aside, and those of one day keep theirs.
+  rows.sort_by(row => (row.prefix[..], row.effective))
+  for row in take rows { sheet.add(row) }
   sheet
 }
 

@@ -203,10 +203,17 @@ pub fn Sheet.change_dates(self, number: Prefix) -> List<Date> {
     }
 
     history = @history(number[..size])
-    for at, row in history {
-      invariant every done in history[..at] { dates.has(done.effective) }
+    var at = 0
+    while history.get(at) is some(row) {
+      invariant at <= history.size and every done in history[..at] { dates.has(done.effective) }
 
       dates.push(row.effective)
+      at += 1
+
+      // This runs for every longer prefix, so it mustn't visit each of a whole deck's repeats.
+      if history.get(at)?.effective == row.effective {
+        at = history.partition_point(each => each.effective <= row.effective)
+      }
     }
   }
 
