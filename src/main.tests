@@ -378,6 +378,29 @@ test "a backdated rise comes before its notice, with an example that does rise" 
   })
 }
 
+test "in the CSV, a short notice's date is the day of the change, even if it's past"
+    with scenarios {
+  with_tool(() => {
+    result = check_rows(
+      customer: [
+        "44,0.02,1/1,2026-01-01,",
+        "44,0.03,1/1,2027-01-05,2027-01-08",
+        "44,0.02,1/1,2027-01-06,2026-01-08",
+        "33,0.005,1/1,2026-01-01,",
+      ],
+      alpha: ["*,0.01,1/1,2026-01-01,"],
+      options: "--csv",
+    )
+    expect result.exit_code == 1
+    expect result.stdout.lines()[1..] == [
+      "below_cost,33,,2026-01-01,,33,2027-01-08,alpha,60,0.0050000000000,0.0100000000000,"
+        + "customer.csv:5 in/alpha.csv:2",
+      "short_notice,44,,2027-01-05,2027-01-14,44,2027-01-05,,60,0.0300000000000,0.0200000000000,"
+        + "customer.csv:3 customer.csv:2",
+    ]
+  })
+}
+
 test "a backdated rise is found even if no notice is needed" with scenarios {
   with_tool(() => {
     rows = "44,0.02,60,2026-01-01,\n44,0.05,60,2026-12-01,2027-01-08"
