@@ -25,6 +25,7 @@ None.
 14. A routed supplier whose sheet matches nothing never passes in silence.
 15. A row that's hidden between quotes never passes in silence.
 16. I'm warned of every prefix that an undated row first puts on sale within the notice period.
+17. A CSV row's `charge` is what that call comes to on its `date`.
 
 ## Other rules
 - A call that earns exactly what it costs isn't a loss. Calls of no length aren't priced.

@@ -2,7 +2,7 @@
 part rules, proofs/findings
 
 import time { Date }
-import ./carrier { Carrier, Loss, NoRoute }
+import ./carrier { Carrier, Loss, NoRoute, Price }
 import ./notice { LateChange, NoticeRule, Repricing }
 import ./ranges { Range, is_longest }
 import ./samples { Samples }
@@ -51,6 +51,13 @@ pub data Finding { range: Range, spell: Spell }
 pub fn check(carrier: Carrier, settings: Settings) -> List<Finding> {
   // Rule 3, and the same for the other kinds: all that's found is real, and its example shows it.
   claim every finding in result { finding.is_right(carrier, settings) }
+
+  // Rule 17.
+  claim every finding in result {
+    finding.has_its_price_on(finding.example_date(settings.today), carrier)
+  } by {
+    right_finding_has_its_price(finding, carrier, settings)
+  }
 
   // Rules 4 and 5.
   claim has_every_harm(result, carrier, settings)

@@ -696,6 +696,20 @@ fn printed_for(world: World) -> List<Printed> {
       or not worlds.numbers_of_every_kind().any(number => world.starts_undated(lines, number))
   }
 
+  // Each charge is what that call comes to on the row's date, by the sheet that's named first.
+  for row in rows.filter(row => row[9] != "") {
+    lines = [world.customer, world.alpha, world.beta].first_where(lines => {
+      row[11].starts_with(lines[0].sheet)
+    }) else panic("a charge comes from a rate sheet")
+
+    day = row[6].last_bytes(2).to_int() else panic("it's a date")
+    length = row[8].to_int() else panic("it's a call's length")
+    for number in numbers_starting(row[5].trim_prefix("*")) {
+      charge = model.matching(lines, number, day)?.offer.map(offer => offer.charge(length))
+      expect charge.map(mills => worlds.amount_text(mills).pad_end(15, '0')) == row[9]
+    }
+  }
+
   // The earliest comes first, and then they go by prefix.
   expect rows.map(row => (row[3], row[1])).is_sorted()
 

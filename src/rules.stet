@@ -37,6 +37,24 @@ spec fn Finding.has_example(self, today: Date) -> Bool {
     and @range.holds_its_example()
 }
 
+// Whether the price that it shows, which is what a call earns or its new price, is the one that each
+// number in its range has on the date.
+spec fn Finding.has_its_price_on(self, date: Date, carrier: Carrier) -> Bool {
+  opaque
+  match @spell.problem {
+    :below_cost(loss) => prices_range(loss.sold, carrier.customer, @range, date)
+    :short_notice(early) => prices_range(early.after, carrier.customer, @range, date)
+      or any _, rates in carrier.suppliers { prices_range(early.after, rates, @range, date) }
+    else => true
+  }
+}
+
+spec fn prices_range(price: Price, rates: Sheet<Tariff>, range: Range, date: Date) -> Bool {
+  every number: Prefix {
+    if range.covers(number) { price.applies(rates, number, date) }
+  }
+}
+
 spec fn Finding.is_real_on_routes(self, carrier: Carrier) -> Bool {
   opaque
   every number: Prefix {

@@ -18,7 +18,8 @@ pub fn cells(spell: Spell, today: Int) -> List<Text> {
   }
 
   through = spell.ends.map(end => date_text(end - 1)) else ""
-  [kind, date_text(spell.begins), through, date_text(max(spell.begins, today))] + evidence
+  day = if spell.problem is :repricing(_) { spell.begins } else { max(spell.begins, today) }
+  [kind, date_text(spell.begins), through, date_text(day)] + evidence
 }
 
 fn compared(row: Line<Offer>, other: Line<Offer>, length: Int) -> List<Text> {

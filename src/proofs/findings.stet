@@ -418,6 +418,12 @@ proof fn listed_have_the_unchecked_lines(
 
 // Putting the kinds together
 
+proof fn right_finding_has_its_price(finding: Finding, carrier: Carrier, settings: Settings) {
+  require finding.is_right(carrier, settings)
+
+  claim finding.has_its_price_on(finding.example_date(settings.today), carrier)
+}
+
 spec fn has_all_of(found: [Finding], some_of: [Finding]) -> Bool {
   every finding in some_of { found.has(finding) }
 }
