@@ -26,7 +26,7 @@ that ends in `...` repeats its last digit forever. The exit code is 0 for no pro
 | `--lengths 30,60-180` | The calls to price, in seconds. The first that shows a problem is its example. The default, `60,1-3600`, is every length up to an hour. |
 | `--notice-days 7` | The notice that a rise needs. |
 | `--cuts-need-notice` | Cuts need that notice too. |
-| `--csv` | Prints a row for each finding, as in [example/report.csv](example/report.csv). `charge` is what the call earns, or its new price, and `compared_with` is its cost, or its old price. Both are cut off after 13 places. `date` is the finding's first day that isn't past, while a short notice's new price is the one on `from`. |
+| `--csv` | Prints a row for each finding, as in [example/report.csv](example/report.csv). `charge` is what the call earns, or its new price, and `compared_with` is its cost, or its old price. Both are cut off after 13 places. `charge` is for the call on `date`, which is the finding's first day that isn't past, or for short notice the day of the change, even if that's past. |
 | `--reprice` | Prints the customer's sheet, corrected, in place of the report. It can't be used with `--csv`. |
 | `--markup 2.5` | With `--reprice`, the percentage that each call has to earn over its cost. It runs from 0, the default, to 1000, with up to two decimals. |
 | `--decimals 3` | With `--reprice`, how many decimals every rate on the new sheet has, from 2 to 8. |
@@ -129,7 +129,8 @@ Proved, for any sheets once they've been read, any day of the check and any samp
   days. The rows that it names are the ones that apply, and a supplier is called a fallback just
   when an earlier one on the route carries the number.
 - Each number that starts with a finding's example is in its range, and the example's date is one of
-  its days.
+  its days. On that date, each number in the range has the price that a loss is said to earn, or
+  that a short notice is said to change to.
 - For every number and every date from the day of the check on, each supplier on the route with
   which a sample call loses is found, and so is a number that's sold with nobody to carry it.
 - Every short notice that's found is a real rise for each number in its range, announced too late.

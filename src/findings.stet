@@ -158,9 +158,10 @@ pub fn unchecked_lines(rates: Sheet<Tariff>, rule: NoticeRule, settings: Setting
   Set.of(found.map(((_, line)) => line))
 }
 
-// The first day of the problem that isn't already past.
+// The first day of the problem that isn't already past. For short notice it's the day of the
+// change, since the new price may be gone again before the notice has been served.
 pub fn Finding.example_date(self, today: Date) -> Date {
-  if @spell.begins > today { @spell.begins } else { today }
+  if @spell.problem is :short_notice(_) or @spell.begins > today { @spell.begins } else { today }
 }
 
 fn walk(take prefixes: List<Prefix>, spells_at: fn(Prefix) -> List<Spell>) -> List<Finding> {

@@ -30,15 +30,16 @@ spec fn Problem.is_real(self, carrier: Carrier, number: Prefix, date: Date) -> B
 }
 
 // Whether each number that starts with the example is in the range, and the spell holds on the
-// example's date.
+// example's date and isn't over. Only a short notice's example can be past.
 spec fn Finding.has_example(self, today: Date) -> Bool {
-  @example_date(today) >= today
+  (@example_date(today) >= today or @spell.problem is :short_notice(_))
+    and not is_over(@spell.ends, today)
     and @spell.holds_on(@example_date(today))
     and @range.holds_its_example()
 }
 
-// Whether the price that it shows, which is what a call earns or its new price, is the one that each
-// number in its range has on the date.
+// Whether the price that it shows, which is what a call earns or its new price, is the one that
+// each number in its range has on the date.
 spec fn Finding.has_its_price_on(self, date: Date, carrier: Carrier) -> Bool {
   opaque
   match @spell.problem {
