@@ -142,12 +142,14 @@ Proved, for any sheets once they've been read, any day of the check and any samp
   short notice.
 - Every conflict that's found is real, and has all the rows for its prefix and day. None is missed,
   but one that a later row has already replaced is counted for a warning instead.
+- The suppliers that are found to match nothing are just those that are on the route of a number
+  that's sold, from the day of the check on, and have no price or block for any such number then.
 
 With `--cuts-need-notice`, what's said of rises goes for cuts too.
 
-The last six rules are claims on `check`, `unchecked_lines` and `settled_conflicts` in
-[src/findings.stet](src/findings.stet), in the terms of [src/rules.stet](src/rules.stet). Where the
-proofs stop:
+All but the first two are claims on `check`, `unchecked_lines` and `settled_conflicts` in
+[src/findings.stet](src/findings.stet), in the terms of [src/rules.stet](src/rules.stet), and on
+`suppliers` in [src/unmatched.stet](src/unmatched.stet). Where the proofs stop:
 - They begin with the rows that were read, and end before anything is printed. A row that's missing
   from a file, or misread, is beyond them.
 - "Every number" is one that's dialed in full, so that no sheet has a longer prefix that starts with

@@ -33,6 +33,13 @@ pub spec fn is_whole(listed: [Prefix], number: Prefix) -> Bool {
   every prefix in listed { not prefix.starts_with(number) or prefix == number }
 }
 
+// Whether it's the longest listed prefix of some whole number.
+pub spec fn has_whole_number(listed: [Prefix], prefix: Prefix) -> Bool {
+  any number: Prefix {
+    is_longest(listed, prefix, number) and is_whole(listed, number)
+  }
+}
+
 pub spec fn Range.is_listed_in(self, listed: [Prefix]) -> Bool {
   every number: Prefix {
     if @covers(number) {
@@ -154,6 +161,8 @@ pub fn with_own_numbers(take prefixes: List<Prefix>) -> List<Prefix> {
     }
   }
 
+  claim every prefix in result { has_whole_number(old prefixes, prefix) }
+
   prefixes.sort()
   prefixes.dedup()
   prove is_ascending(prefixes)
@@ -164,7 +173,11 @@ pub fn with_own_numbers(take prefixes: List<Prefix>) -> List<Prefix> {
       found.has(prefixes[done]) or not has_own_numbers(prefixes[done], prefixes[done + 1..])
     }
 
-    if undivided_prefix(prefix, later: prefixes[at + 1..]) is not none { found.push(prefix) }
+    invariant every each in found { has_whole_number(old prefixes, each) }
+
+    example = undivided_prefix(prefix, later: prefixes[at + 1..]) else continue
+    proof undivided_number_is_whole(old prefixes, prefixes, at, example)
+    found.push(prefix)
   }
 
   proof whole_numbers_are_undivided(old prefixes, prefixes)

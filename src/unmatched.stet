@@ -1,18 +1,86 @@
 // Finds the suppliers whose sheets say nothing of the numbers that are sent to them. Such a
 // supplier is passed over for every number, so none of its prices is checked.
+part proofs/unmatched
+
 import time { Date }
-import ./carrier { Carrier, offer }
+import ./carrier { Carrier, offer, tariff_on }
+import ./findings
 import ./ranges
 import ./sheet { Prefix, Route, Sheet }
+
+spec fn is_on_route(supplier: Text, routes: Sheet<Route>, number: Prefix, date: Date) -> Bool {
+  routes.lookup(number, date)?.terms is some(:offered(route)) and route.has(supplier)
+}
+
+// Whether the number is sold on the date, with the supplier on its route.
+spec fn sends(carrier: Carrier, supplier: Text, number: Prefix, date: Date) -> Bool {
+  tariff_on(carrier.customer, number, date) is not none
+    and is_on_route(supplier, carrier.routes, number, date)
+}
+
+spec fn is_sent(carrier: Carrier, supplier: Text, number: Prefix, today: Date) -> Bool {
+  opaque
+  any date: Date { date >= today and sends(carrier, supplier, number, date) }
+}
+
+spec fn is_match(carrier: Carrier, supplier: Text, number: Prefix, today: Date) -> Bool {
+  opaque
+  carrier.suppliers.get(supplier) is some(rates) and any date: Date {
+    date >= today
+      and sends(carrier, supplier, number, date)
+      and rates.lookup(number, date) is not none
+  }
+}
+
+spec fn is_unmatched(carrier: Carrier, supplier: Text, today: Date) -> Bool {
+  (any number: Prefix {
+    carrier.is_whole(number) and is_sent(carrier, supplier, number, today)
+  })
+    and every number: Prefix {
+      if carrier.is_whole(number) { not is_match(carrier, supplier, number, today) }
+    }
+}
 
 // The suppliers that are on the route of a number that's sold, on some day from today on, and have
 // neither a price nor a block for any such number on such a day.
 pub fn suppliers(carrier: Carrier, today: Date) -> List<Text> {
+  // Rule 14.
+  claim every name: Text {
+    result.has(name) == (carrier.suppliers.has(name) and is_unmatched(carrier, name, today))
+  }
+
+  listed = carrier.prefixes()
+  spec all_listed = listed
+  prefixes = ranges.with_own_numbers(listed)
+  proof listed_stand_for_all(carrier, all_listed, prefixes, today)
+
   names = carrier.suppliers.keys()
   var sent_to = Set<Text>(), matched = Set<Text>()
-  for prefix in ranges.with_own_numbers(carrier.prefixes()) {
+  for at, prefix in prefixes {
+    invariant every name: Text {
+      sent_to.has(name) == any done in prefixes[..at] { is_sent(carrier, name, done, today) }
+    }
+
+    invariant every name: Text {
+      matched.has(name) == any done in prefixes[..at] { is_match(carrier, name, done, today) }
+    }
+
     if names.all(name => matched.has(name)) { return [] }
-    for supplier in on_route(carrier.routes, prefix, today) {
+    routed = on_route(carrier.routes, prefix, today)
+    spec (sent_before, matched_before) = (sent_to, matched)
+    for index, supplier in routed {
+      invariant every name: Text {
+        sent_to.has(name)
+          == (sent_before.has(name)
+            or routed[..index].has(name) and is_sent(carrier, name, prefix, today))
+      }
+
+      invariant every name: Text {
+        matched.has(name)
+          == (matched_before.has(name)
+            or routed[..index].has(name) and is_match(carrier, name, prefix, today))
+      }
+
       if not sent_to.has(supplier) and not days_sent(carrier, supplier, prefix, today).is_empty() {
         sent_to.add(supplier)
       }
@@ -28,8 +96,22 @@ pub fn suppliers(carrier: Carrier, today: Date) -> List<Text> {
 
 // The suppliers that are on the number's route on any day from today on.
 fn on_route(routes: Sheet<Route>, number: Prefix, today: Date) -> List<Text> {
+  claim every name: Text {
+    every date: Date {
+      if date >= today and is_on_route(name, routes, number, date) { result.has(name) }
+    }
+  }
+
   var found = List<Text>()
-  for date in days_from(today, routes.change_dates(number)) {
+  days = days_from(today, routes.change_dates(number))
+  proof days_stand_for_all(days, routes, number, today)
+  for at, date in days {
+    invariant every name: Text {
+      every done in days[..at] {
+        if is_on_route(name, routes, number, done) { found.has(name) }
+      }
+    }
+
     row = routes.lookup(number, date) else continue
     :offered(route) = row.terms else continue
     for supplier in route { found.push_unique(supplier) }
@@ -39,6 +121,8 @@ fn on_route(routes: Sheet<Route>, number: Prefix, today: Date) -> List<Text> {
 }
 
 fn has_row_when_sent(carrier: Carrier, supplier: Text, number: Prefix, today: Date) -> Bool {
+  claim result == is_match(carrier, supplier, number, today)
+
   rates = carrier.supplier_sheet(supplier)
 
   // A small supplier has no row at all for most numbers, which is quick to see.
@@ -49,10 +133,23 @@ fn has_row_when_sent(carrier: Carrier, supplier: Text, number: Prefix, today: Da
 // The days on which the number is sold with the supplier on its route, among today and the later
 // ones on which that or the supplier's row could change.
 fn days_sent(carrier: Carrier, supplier: Text, number: Prefix, today: Date) -> List<Date> {
+  claim result.is_empty() == not is_sent(carrier, supplier, number, today)
+  claim every day in result { day >= today and sends(carrier, supplier, number, day) }
+  claim every date: Date {
+    if date >= today and sends(carrier, supplier, number, date) {
+      carrier.suppliers.get(supplier) is some(rates)
+        and any day in result { rates.lookup(number, day) == rates.lookup(number, date) }
+    }
+  }
+
   changes = carrier.customer.change_dates(number)
     + carrier.routes.change_dates(number)
     + carrier.supplier_sheet(supplier).change_dates(number)
-  days_from(today, changes).filter(date => {
+  days = days_from(today, changes)
+  proof days_stand_for_all(days, carrier.customer, number, today)
+  proof days_stand_for_all(days, carrier.routes, number, today)
+  proof days_stand_for_all(days, carrier.supplier_sheet(supplier), number, today)
+  days.filter(date => {
     carrier.routes.lookup(number, date) is some(row)
       and row.terms is :offered(route)
       and route.has(supplier)
@@ -61,6 +158,10 @@ fn days_sent(carrier: Carrier, supplier: Text, number: Prefix, today: Date) -> L
 }
 
 fn days_from(today: Date, take changes: List<Date>) -> List<Date> {
+  claim every day: Date {
+    result.has(day) == (day == today or day > today and (old changes).has(day))
+  }
+
   changes.retain(date => date > today)
   changes.push(today)
   changes

@@ -460,3 +460,12 @@ proof fn whole_numbers_are_undivided(given: [Prefix], prefixes: [Prefix]) {
     }
   }
 }
+
+proof fn undivided_number_is_whole(given: [Prefix], prefixes: [Prefix], at: Size, number: Prefix) {
+  require is_ascending(prefixes), have_the_same_members(prefixes, given), at < prefixes.size
+  require is_undivided(number, prefixes[at], prefixes[at + 1..])
+
+  claim is_longest(given, prefixes[at], number), is_whole(given, number)
+
+  prefixes_sort_first()
+}
