@@ -1,7 +1,9 @@
 # Notes
 
 ## Open questions about the spec
-None.
+- If an undated row first puts 44 on sale, and 441's own first row comes a day later, is that one
+  prefix with no earlier price, or two? For now it's one, as it is for dated rows, since 441's row has
+  44's price before it. The warning appears either way.
 
 ## Rules that must always hold
 1. A number is priced by the longest matching prefix that's in force on the date, on every sheet.
@@ -60,7 +62,7 @@ None.
   check. It also counts one whose own row gives it a first price that, as a rise, would be reported
   as short notice.
 - A prefix with no row of its own on its first day on sale isn't counted beside a shorter one that
-  goes on sale with it. So a first row for 44, and one for 441 a day later, count as one prefix.
+  goes on sale with it.
 - Rows conflict if they have one prefix and effective date, and differ in rate, increment, suppliers
   or date of announcement. The other checks use the last of them in the file.
 - Conflicts that later rows have replaced by the day of the check are counted in a warning on

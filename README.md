@@ -140,6 +140,9 @@ Proved, for any sheets once they've been read, any day of the check and any samp
 - The warning of undated rows counts just those that raise a number's price on their own first day,
   fewer than `--notice-days` days from the day of the check. It leaves out a rise that's found as
   short notice.
+- Each number that an undated row first puts on sale within those days has a prefix that's counted
+  for the warning of no earlier price, and that goes on sale with it. A prefix with a row of its own
+  on that day is counted itself.
 - Every conflict that's found is real, and has all the rows for its prefix and day. None is missed,
   but one that a later row has already replaced is counted for a warning instead.
 - The suppliers that are found to match nothing are just those that are on the route of a number
@@ -148,8 +151,9 @@ Proved, for any sheets once they've been read, any day of the check and any samp
 With `--cuts-need-notice`, what's said of rises goes for cuts too.
 
 All but the first two are claims on `check`, `unchecked_lines` and `settled_conflicts` in
-[src/findings.stet](src/findings.stet), in the terms of [src/rules.stet](src/rules.stet), and on
-`suppliers` in [src/unmatched.stet](src/unmatched.stet). Where the proofs stop:
+[src/findings.stet](src/findings.stet), in the terms of [src/rules.stet](src/rules.stet), on
+`early_starts` in [src/notice.stet](src/notice.stet), and on `suppliers` in
+[src/unmatched.stet](src/unmatched.stet). Where the proofs stop:
 - They begin with the rows that were read, and end before anything is printed. A row that's missing
   from a file, or misread, is beyond them.
 - "Every number" is one that's dialed in full, so that no sheet has a longer prefix that starts with
@@ -189,7 +193,10 @@ Only tested:
   notice ends, and that the call shown is the first sample that would do. The plain checker covers
   these too. The order of findings and the joining of prefixes into ranges have their own tests.
 - That each rate sheet gets its warning of undated rows, with the right count and first line. The
-  plain checker covers that as well.
+  plain checker covers that as well, and what else the warning of no earlier price counts, and that
+  each unmatched supplier's warning is printed.
+- That a row that's hidden between quotes gets a refusal or a warning, and the warning's count and
+  line. These are tried with quotes and line breaks in every part of a sheet.
 - Which rows a repricing adds and keeps, their dates, destinations and notes, and how they're
   printed. The output on generated sheets has to match a plain repricer's, with and without
   `--decimals`, and a check of it has to find as many problems as were said to be left, of just the

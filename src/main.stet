@@ -116,7 +116,7 @@ fn print_report(found: [Finding], carrier: Carrier, settings: Settings, as_csv: 
 
 // A sheet of nothing but new rows would otherwise pass the check of notice in silence.
 fn warn_of_early_starts(rates: Sheet<Tariff>, rule: NoticeRule, today: Date) {
-  count = rule.count_early_starts(rates, today)
+  count = rule.early_starts(rates, today).size
   if count == 0 { return }
   io.print_error(
     "ratecheck: notice wasn't checked for {count.with_noun("prefix", "prefixes")} with no earlier "

@@ -171,6 +171,28 @@ pub spec fn NoticeRule.leaves_unchecked(
   }
 }
 
+spec fn is_first_day(day: Date, rates: Sheet<Tariff>, number: Prefix) -> Bool {
+  tariff_on(rates, number, day) is not none and every earlier: Date {
+    if earlier < day { tariff_on(rates, number, earlier) is none }
+  }
+}
+
+// Whether an undated row first puts the number on sale on `day`, within the notice period of today.
+spec fn NoticeRule.starts_undated(
+  self,
+  rates: Sheet<Tariff>,
+  number: Prefix,
+  day: Date,
+  today: Date,
+) -> Bool {
+  opaque
+  is_first_day(day, rates, number)
+    and -@days < time.epoch_day(day) - time.epoch_day(today) < @days
+    and any row: Row<Tariff> {
+      row.effective == day and row.announced is none and is_behind_price(row, rates, number)
+    }
+}
+
 // Whether the number has a late change on `effective` that's still to be reported.
 spec fn NoticeRule.is_short(
   self,
@@ -346,14 +368,45 @@ fn price_before(rates: Sheet<Tariff>, number: Prefix, dates: [Date], at: Size) -
   none
 }
 
-// Counts the prefixes that go on sale with no earlier price to compare, either too soon for a
-// change of price or by an undated row within the notice period of today. They're either new
-// destinations or a sign that the sheet leaves out the rows in force.
-pub fn NoticeRule.count_early_starts(self, rates: Sheet<Tariff>, today: Date) -> Int {
-  rates.prefixes().count(prefix => @starts_early(rates, prefix, today))
+// The prefixes that go on sale with no earlier price to compare, either too soon for a change of
+// price or by an undated row within the notice period of today. They're either new destinations or
+// a sign that the sheet leaves out the rows in force.
+pub fn NoticeRule.early_starts(self, rates: Sheet<Tariff>, today: Date) -> List<Prefix> {
+  // Rule 16. Each such number has a prefix here that goes on sale with it.
+  claim every number: Prefix {
+    every day: Date {
+      if @starts_undated(rates, number, day, today) {
+        any prefix in result {
+          number.starts_with(prefix) and is_first_day(day, rates, prefix)
+        }
+      }
+    }
+  } by {
+    some_prefix_leads(self, rates, number, day, today)
+  }
+
+  // A prefix with a row of its own that day is here itself.
+  claim every prefix: Prefix {
+    every day: Date {
+      if @starts_undated(rates, prefix, day, today)
+          and rates.latest(prefix, day)?.effective == day {
+        result.has(prefix)
+      }
+    }
+  } by {
+    prove if rates.latest(prefix, day)?.effective == day {
+      rates.lists(prefix) and leads(prefix, rates, day)
+    }
+  }
+
+  rates.prefixes().filter(prefix => @starts_early(rates, prefix, today))
 }
 
 fn NoticeRule.starts_early(self, rates: Sheet<Tariff>, prefix: Prefix, today: Date) -> Bool {
+  claim every day: Date {
+    if @starts_undated(rates, prefix, day, today) and leads(prefix, rates, day) { result }
+  }
+
   (start, first) = first_price(rates, prefix) else return false
   is_undated = @is_near(start, today) and not undated_rows(rates, prefix, start).is_empty()
 
@@ -369,7 +422,19 @@ fn NoticeRule.starts_early(self, rates: Sheet<Tariff>, prefix: Prefix, today: Da
 
 // The day on which the number first goes on sale, and its price then.
 fn first_price(rates: Sheet<Tariff>, number: Prefix) -> (Date, Price)? {
-  for date in rates.change_dates(number) {
+  claim if result is some((day, first)) {
+    is_first_day(day, rates, number) and first.applies(rates, number, day)
+  }
+
+  claim if result is none {
+    every day: Date { tariff_on(rates, number, day) is none }
+  }
+
+  dates = rates.change_dates(number)
+  proof sale_starts_with_a_row(rates, number, dates)
+  for at, date in dates {
+    invariant every done in dates[..at] { tariff_on(rates, number, done) is none }
+
     if price(rates, number, date) is some(first) { return (date, first) }
   }
 
