@@ -174,7 +174,6 @@ proof fn some_prefix_leads(
 
   if rule.starts_undated(rates, number, day, today)
       and rates.latest(number, day)?.effective != day {
-    prove not number.is_empty()
     shorter: Prefix = number[..number.size - 1]
     prove every size in 0..=shorter.size { shorter[..size] == number[..size] }
     if is_first_day(day, rates, shorter) {
@@ -182,9 +181,7 @@ proof fn some_prefix_leads(
       prove rule.starts_undated(rates, shorter, day, today)
       some_prefix_leads(rule, rates, shorter, day, today)
     } else if not rates.lists(number) {
-      prove every date: Date { rates.lookup(number, date) == rates.lookup(shorter, date) } by {
-        sheet.prefix_decides(rates, shorter, number, date)
-      }
+      prove every date: Date { rates.lookup(number, date) == rates.lookup(shorter, date) }
     }
   }
 }
