@@ -81,6 +81,9 @@ price would be short notice if it were a rise:
 
     ratecheck: notice wasn't checked for 1 prefix with no earlier price in alpha.csv. Add the rows that are in force, if there are any.
 
+A prefix that just goes on sale along with a shorter one, with no row of its own that day, isn't
+counted beside it.
+
 ## Repricing
 The example has two rows for 49 that conflict, which have to be settled first. Without the cheaper,
 
@@ -208,7 +211,8 @@ Only tested:
   prefix is tried on every longer one beneath it, so 100 changes above 160,000 prefixes take about 7
   to 15 seconds. If each of those changes is a loss, that can grow to 45 seconds, or to 1.3 GB.
   Rows that repeat a prefix and a date are one change, so 160,000 of them take a second or two.
+  Spread over 600 dates they take about 17 seconds, or a minute if half of those are still to come.
   Undated rows within the notice period add about a fifth to the time, or two thirds if the period
   takes in every row. Repricing those five sheets takes up to half as long again as checking them,
-  and 390 MB with 310,000 new rows. With 100 changes above 160,000 prefixes, it takes three or four
+  and 400 MB with 310,000 new rows. With 100 changes above 160,000 prefixes, it takes three or four
   times as long as the check.
