@@ -52,7 +52,7 @@ pub fn check(carrier: Carrier, settings: Settings) -> List<Finding> {
   // Rule 3, and the same for the other kinds: all that's found is real, and its example shows it.
   claim every finding in result { finding.is_right(carrier, settings) }
 
-  // Rule 17.
+  // Rule 15.
   claim every finding in result {
     finding.has_its_price_on(finding.example_date(settings.today), carrier)
   } by {

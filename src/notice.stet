@@ -372,7 +372,7 @@ fn price_before(rates: Sheet<Tariff>, number: Prefix, dates: [Date], at: Size) -
 // price or by an undated row within the notice period of today. They're either new destinations or
 // a sign that the sheet leaves out the rows in force.
 pub fn NoticeRule.early_starts(self, rates: Sheet<Tariff>, today: Date) -> List<Prefix> {
-  // Rule 16. Each such number has a prefix here that goes on sale with it.
+  // Rule 8. Each such number has a prefix here that goes on sale with it.
   claim every number: Prefix {
     every day: Date {
       if @starts_undated(rates, number, day, today) {
