@@ -296,29 +296,6 @@ test "the longest notice period takes in undated rows at both ends of the calend
   })
 }
 
-test "a prefix that's repeated is one conflict, and its last row prices all beneath it"
-    with scenarios {
-  with_tool(() => {
-    result = check_rows(
-      customer: ["1212,0.02,6/6,2026-01-01,", "1213,0.03,6/6,2026-01-01,"],
-      alpha: [
-        "1,0.004,6/6,2026-01-01,",
-        "1,0.5,6/6,2026-01-01,",
-        "1,0.004,6/6,2026-01-01,",
-        "1,0.025,6/6,2026-01-01,",
-      ],
-      options: "--csv",
-    )
-    expect result.exit_code == 1
-    expect result.stdout.lines()[1..] == [
-      "conflict,1,,2026-01-01,,1,2027-01-08,,,,,"
-        + "in/alpha.csv:2 in/alpha.csv:3 in/alpha.csv:4 in/alpha.csv:5",
-      "below_cost,1212,,2026-01-01,,1212,2027-01-08,alpha,60,0.0200000000000,0.0250000000000,"
-        + "customer.csv:2 in/alpha.csv:5",
-    ]
-  })
-}
-
 test "a settled conflict, which could hide a rise, passes with a warning" with scenarios {
   with_tool(() => {
     rows = "44,0.01,60,2026-01-01\n44,0.03,60,2026-01-01\n44,0.02,60,2027-01-08"
@@ -336,97 +313,6 @@ test "a settled conflict, which could hide a rise, passes with a warning" with s
 
     earlier = run_command("{sheets} --date 2020-01-01")
     expect earlier.stdout.ends_with("\n2 problems: conflict 2.\n") and earlier.stderr == ""
-  })
-}
-
-test "the report shortens a long list of exceptions, and the CSV has them all" with scenarios {
-  with_tool(() => {
-    blocked = List.filled_by(12, at => "55{at + 10},blocked,,2027-01-01\n").join("")
-    write_file("customer.csv", header + "55,0.02,60,2027-01-01\n" + blocked)
-    first_ten = "5510, 5511, 5512, 5513, 5514, 5515, 5516, 5517, 5518, 5519"
-    expect check_sheets().stdout.lines()[..2] == [
-      "No route from 2027-01-01: 55 except {first_ten} and 2 more",
-      "  A call to 553... on 2027-01-08 is sold, but no route matches it.",
-    ]
-    expect check_sheets("--csv").stdout.lines()[1]
-      == "no_route,55,{first_ten.replace(",", "")} "
-        + "5520 5521,2027-01-01,,553,2027-01-08,,,,,customer.csv:2"
-  })
-}
-
-test "a loss's example lies outside its range's exceptions" with scenarios {
-  with_tool(() => {
-    write_file("customer.csv", header + "44,0.005,60,2027-01-01\n441,0.02,60,2027-01-01")
-    expect check_sheets().stdout.lines()[..2] == [
-      "Below cost from 2027-01-01: 44 except 441",
-      "  A 60 s call to 442... on 2027-01-08 loses 0.0050 with alpha.",
-    ]
-    expect check_sheets("--csv").stdout.lines()[1]
-      == "below_cost,44,441,2027-01-01,,442,2027-01-08,alpha,60,"
-        + "0.0050000000000,0.0100000000000,customer.csv:2 in/alpha.csv:2"
-  })
-}
-
-test "a backdated rise comes before its notice, with an example that does rise" with scenarios {
-  with_tool(() => {
-    rows = "44,0.02,60,2026-01-01,\n441,0.02,60,2026-01-01,\n44,0.03,60,2027-01-05,2027-01-07"
-    write_file("customer.csv", dated_header + rows)
-    expect check_sheets().stdout.lines()[..2] == [
-      "Short notice from 2027-01-05 through 2027-01-13: 44 except 441",
-      "  A 60 s call to 442... rises on 2027-01-05, 2 days before the notice of 2027-01-07.",
-    ]
-  })
-}
-
-test "in the CSV, a short notice's date is the day of the change, even if it's past"
-    with scenarios {
-  with_tool(() => {
-    result = check_rows(
-      customer: [
-        "44,0.02,1/1,2026-01-01,",
-        "44,0.03,1/1,2027-01-05,2027-01-08",
-        "44,0.02,1/1,2027-01-06,2026-01-08",
-        "33,0.005,1/1,2026-01-01,",
-      ],
-      alpha: ["*,0.01,1/1,2026-01-01,"],
-      options: "--csv",
-    )
-    expect result.exit_code == 1
-    expect result.stdout.lines()[1..] == [
-      "below_cost,33,,2026-01-01,,33,2027-01-08,alpha,60,0.0050000000000,0.0100000000000,"
-        + "customer.csv:5 in/alpha.csv:2",
-      "short_notice,44,,2027-01-05,2027-01-14,44,2027-01-05,,60,0.0300000000000,0.0200000000000,"
-        + "customer.csv:3 customer.csv:2",
-    ]
-  })
-}
-
-test "a backdated rise is found even if no notice is needed" with scenarios {
-  with_tool(() => {
-    rows = "44,0.02,60,2026-01-01,\n44,0.05,60,2026-12-01,2027-01-08"
-    write_file("customer.csv", dated_header + rows)
-    result = check_sheets("--notice-days 0")
-    expect result.exit_code == 1
-    expect result.stdout.starts_with("Short notice from 2026-12-01 through 2027-01-08: 44\n")
-  })
-}
-
-test "a supplier is a fallback if an earlier one on the route carries the number" with scenarios {
-  with_tool(() => {
-    write_file("beta.csv", header + "44,0.03,60,2027-01-01")
-    write_file("routes.csv", "prefix,suppliers,effective\n4,alpha > beta,2027-01-01")
-    expect check_sheets("beta.csv").stdout.contains("loses 0.0100 with the fallback beta.\n")
-
-    write_file("in/alpha.csv", header + "44,blocked,,2027-01-01")
-    expect check_sheets("beta.csv").stdout.contains("loses 0.0100 with beta.\n")
-  })
-}
-
-test "a sheet can't send control characters to the terminal" with scenarios {
-  with_tool(() => {
-    row = "55,0.02,60,2027-01-01,\u{1b}[2J"
-    write_file("customer.csv", "prefix,rate,increment,effective,destination\n{row}")
-    expect check_sheets().stdout.contains("for 55 \u{fffd}[2J (customer.csv:2)")
   })
 }
 

@@ -1,0 +1,58 @@
+// Runs the real command on a simulated machine. Every test of the whole command sets up its sheets
+// here.
+import server/scenarios { CommandResult, run_command, write_file }
+import ../main
+
+pub const header = "prefix,rate,increment,effective\n"
+pub const dated_header = "prefix,rate,increment,effective,announced\n"
+pub const routes_header = "prefix,suppliers,effective\n"
+
+// The text of each file. As they stand, these sheets have no problems.
+pub data Sheets {
+  customer: Text = header + "44,0.02,60/60,1990-01-01\n",
+  alpha: Text = header + "44,0.01,60/60,1990-01-01\n",
+  beta: Text? = none,
+  routes: Text = routes_header + "4,alpha,1990-01-01\n",
+  alpha_path: Text = "in/alpha.csv",
+}
+
+// Sheets with these rows, of which the first is line 2, and with every number routed. Their prices
+// are so far apart that a test can change either without making a loss.
+pub fn Sheets.of_rows(
+  customer: [Str] = ["44,0.90,60/60,2026-01-01,"],
+  alpha: [Str] = ["*,0.001,1/1,2026-01-01,"],
+) -> Sheets {
+  Sheets {
+    customer: dated_header + customer.join("\n"),
+    alpha: dated_header + alpha.join("\n"),
+    routes: routes_header + "*,alpha,2026-01-01",
+  }
+}
+
+// The part of the command line that names the files.
+pub fn Sheets.arguments(self) -> Text {
+  beta = if @beta is none { "" } else { " beta.csv" }
+  "customer.csv {@alpha_path}{beta} --routes routes.csv"
+}
+
+// Runs a scene on a new machine that has these sheets.
+pub fn Sheets.on_a_machine(self, scene: fn()) {
+  scenarios.run(main.main, autostart: false, () => {
+    write_file("customer.csv", @customer)
+    write_file(@alpha_path, @alpha)
+    if @beta is some(text) { write_file("beta.csv", text) }
+    write_file("routes.csv", @routes)
+    scene()
+  })
+}
+
+pub fn Sheets.run(self, options: Str) -> CommandResult {
+  var result = CommandResult {}
+  @on_a_machine(() => { result = run_command("{@arguments()} {options}".trim()) })
+  result
+}
+
+// Runs the command with 2027-01-08 as the day of the check.
+pub fn Sheets.check(self, options: Str = "") -> CommandResult {
+  @run("--date 2027-01-08 {options}")
+}
