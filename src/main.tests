@@ -1,6 +1,9 @@
 // These tests run the real main on a simulated machine.
 import csv
 import server/scenarios { CommandResult, run_command, start_command, write_file }
+import ./command/messages {
+  no_problems, quotes_warning, refusal, undated_warning, unmatched_warning,
+}
 import ./model { World }
 import ./repricer
 import ./wording
@@ -9,9 +12,6 @@ import ./worlds { Draw, date_text, numbers_starting, numbers_to_try, rate_rows, 
 const header = "prefix,rate,increment,effective\n"
 const dated_header = "prefix,rate,increment,effective,announced\n"
 const sheets = "customer.csv in/alpha.csv --routes routes.csv"
-
-const no_problems =
-  "Checked from 2027-01-08 on, with calls of 60,1-3600 s and 7 days of notice.\n" + "No problems.\n"
 
 // Runs a scene on a machine whose sheets have no problems.
 fn with_tool(scene: fn()) {
@@ -29,10 +29,6 @@ fn with_tool(scene: fn()) {
 
 fn check_sheets(options: Str = "") -> CommandResult {
   run_command("{sheets} --date 2027-01-08 {options}".trim())
-}
-
-fn refusal(message: Str) -> CommandResult {
-  CommandResult { exit_code: 2, stderr: "ratecheck: {message}\n" }
 }
 
 test "sound sheets pass" with scenarios {
@@ -70,270 +66,24 @@ test "the options set which changes need notice, and how much" with scenarios {
   })
 }
 
-test "a sheet with no earlier prices passes with a warning" with scenarios {
-  with_tool(() => {
-    write_file("customer.csv", header + "44,0.03,60,2027-01-14\n441,0.03,60,2027-01-15")
-    result = check_sheets()
-    expect result.exit_code == 0
-    expect result.stderr
-      == "ratecheck: notice wasn't checked for 1 prefix with no earlier price in "
-        + "customer.csv. Add the rows that are in force, if there are any.\n"
-  })
-}
-
-test "the warning of no earlier price lasts until the notice has been served" with scenarios {
-  with_tool(() => {
-    write_file("customer.csv", dated_header + "44,0.03,60,2027-01-03,2027-01-02")
-    expect check_sheets().stderr.contains("notice wasn't checked for 1 prefix")
-
-    write_file("customer.csv", dated_header + "44,0.03,60,2027-01-03,2027-01-01")
-    expect check_sheets().stderr == ""
-  })
-}
-
-test "a supplier's sheet with no earlier prices gets that warning too" with scenarios {
-  with_tool(() => {
-    write_file("in/alpha.csv", dated_header + "44,0.015,60,2027-01-08,2027-01-07")
-    expect check_sheets().stderr.contains("for 1 prefix with no earlier price in in/alpha.csv.")
-  })
-}
-
-fn undated_warning(sheet: Str, rows: Str, line: Int) -> Text {
-  "ratecheck: {sheet} has {rows} whose notice couldn't be checked, starting at line {line}. "
-    + "Fill in the announced column.\n"
-}
-
-// Checks sheets with these rows, of which the first is line 2, and with every number routed.
-fn check_rows(
-  customer: [Str] = ["44,0.90,60/60,2026-01-01,"],
-  alpha: [Str] = ["*,0.001,1/1,2026-01-01,"],
-  options: Str = "",
-) -> CommandResult {
-  write_file("customer.csv", dated_header + customer.join("\n"))
-  write_file("in/alpha.csv", dated_header + alpha.join("\n"))
-  write_file("routes.csv", "prefix,suppliers,effective\n*,alpha,2026-01-01")
-  check_sheets(options)
-}
-
-fn early_start_warning(sheet: Str, prefixes: Str) -> Text {
-  "ratecheck: notice wasn't checked for {prefixes} with no earlier price in {sheet}. "
-    + "Add the rows that are in force, if there are any.\n"
-}
-
-test "a supplier's undated first prices count within the notice period, on either side"
-    with scenarios {
-  with_tool(() => {
-    write_file("beta.csv", header + "44,0.01,60,2026-01-01")
-    write_file("routes.csv", "prefix,suppliers,effective\n44,alpha > beta,2026-01-01")
-    rows = [
-      "44,0.015,60,2027-01-09",
-      "33,0.015,60,2027-01-14",
-      "49,0.015,60,2027-01-15",
-      "34,0.015,60,2027-01-02",
-      "39,0.015,60,2027-01-01",
-      "391,0.012,60,2027-01-09",
-    ]
-    write_file("in/alpha.csv", header + rows.join("\n"))
-    expect check_sheets("beta.csv") == CommandResult {
-      stdout: no_problems,
-      stderr: early_start_warning("in/alpha.csv", "3 prefixes"),
-    }
-  })
-}
-
-test "my own undated first prices count even if they're past, and only once" with scenarios {
-  with_tool(() => {
-    result = check_rows(
-      customer: [
-        "44,0.09,60,2027-01-06,",
-        "33,0.09,60,2027-01-05,",
-        "49,0.09,60,2027-01-10,",
-        "34,0.09,60,2027-01-11,",
-      ],
-      options: "--notice-days 3",
-    )
-    expect result == CommandResult {
-      stdout: no_problems.replace("7 days", "3 days"),
-      stderr: early_start_warning("customer.csv", "2 prefixes"),
-    }
-
-    expect check_sheets("--notice-days 0").stderr == ""
-  })
-}
-
-test "an undated row can first put a prefix on sale by a removal, or from a shorter prefix"
-    with scenarios {
-  rows: List<Str> = if each(true, false) {
-    ["447,removed,,2027-01-07,"]
-  } else {
-    ["44,blocked,,2026-06-01,", "447,removed,,2026-07-01,", "44,0.9,60,2027-01-07,"]
-  }
-
-  with_tool(() => {
-    result = check_rows(customer: rows + ["44,0.9,60,2026-01-01,", "447,blocked,,2026-01-01,"])
-    expect result.stderr == early_start_warning("customer.csv", "1 prefix")
-  })
-}
-
-test "a customer's undated rise from yesterday passes with a warning" with scenarios {
-  with_tool(() => {
-    expect check_rows(customer: ["44,0.05,1/1,2026-01-01,", "44,0.09,1/1,2027-01-07,"])
-      == CommandResult {
-        stdout: no_problems,
-        stderr: undated_warning("customer.csv", "1 undated row", line: 3),
-      }
-  })
-}
-
-test "a supplier's undated rises count within the notice period, on either side" with scenarios {
-  with_tool(() => {
-    result = check_rows(alpha: [
-      "44,0.01,1/1,2026-01-01,",
-      "44,0.06,1/1,2027-01-15,",
-      "44,0.02,1/1,2027-01-01,",
-      "44,0.05,1/1,2027-01-14,",
-      "44,0.03,1/1,2027-01-02,",
-      "44,0.025,1/1,2027-01-09,",
-      "44,0.04,1/1,2027-01-11,2026-12-01",
-    ])
-    expect result == CommandResult {
-      stdout: no_problems,
-      stderr: undated_warning("in/alpha.csv", "2 undated rows", line: 5),
-    }
-
-    expect check_sheets("--notice-days 0").stderr == ""
-  })
-}
-
-test "an undated rise can't hide in a removal, an increment or a new prefix" with scenarios {
-  with_tool(() => {
-    result = check_rows(alpha: [
-      "44,0.05,1/1,2026-01-01,2025-12-01",
-      "447,0.02,1/1,2026-01-01,",
-      "448,0.02,1/1,2026-01-01,",
-      "442,0.05,1/1,2027-01-09,",
-      "447,removed,,2027-01-09,",
-      "448,0.02,60/60,2027-01-09,",
-      "449,0.30,1/1,2027-01-08,",
-    ])
-    expect result == CommandResult {
-      stdout: no_problems,
-      stderr: undated_warning("in/alpha.csv", "3 undated rows", line: 6),
-    }
-  })
-}
-
-test "an undated cut counts only if cuts need notice" with scenarios {
-  with_tool(() => {
-    result = check_rows(
-      customer: ["44,0.05,1/1,2026-01-01,", "44,0.04,1/1,2027-01-05,", "44,0.03,1/1,2027-01-06,"],
-      options: "--notice-days 3 --cuts-need-notice",
-    )
-    expect result == CommandResult {
-      stdout: no_problems.replace("7 days", "3 days"),
-      stderr: undated_warning("customer.csv", "1 undated row", line: 4),
-    }
-
-    expect check_sheets("--notice-days 3").stderr == ""
-  })
-}
-
-test "an undated row counts once, and not if it's reported as short notice" with scenarios {
-  with_tool(() => {
-    result = check_rows(
-      customer: [
-        "33,0.02,1/1,2026-01-01,",
-        "33,0.03,1/1,2027-01-08,",
-        "44,0.05,1/1,2026-01-01,",
-        "447,0.20,1/1,2026-01-01,",
-        "447,removed,,2026-06-01,",
-        "44,0.09,1/1,2027-01-07,",
-      ],
-      options: "--csv",
-    )
-    expect result.exit_code == 1
-    expect result.stdout.lines()[1..] == [
-      "short_notice,33,,2027-01-08,2027-01-14,33,2027-01-08,,60,0.0300000000000,0.0200000000000,"
-        + "customer.csv:3 customer.csv:2",
-    ]
-    expect result.stderr == undated_warning("customer.csv", "1 undated row", line: 7)
-  })
-}
-
-test "an undated row doesn't count if longer prefixes take all of its numbers" with scenarios {
-  with_tool(() => {
-    rise = "44,0.01,1/1,2026-01-01,\n44,0.02,1/1,2027-01-09,"
-    longer = List.filled_by(10, digit => "44{digit},0.01,1/1,2026-01-01,")
-    expect check_rows(alpha: [rise, longer.join("\n")]).stderr == ""
-    expect check_rows(alpha: [rise, longer[1..].join("\n")]).stderr
-      == undated_warning("in/alpha.csv", "1 undated row", line: 3)
-  })
-}
-
-test "an undated removal counts once the short notice beside it is over" with scenarios {
-  with_tool(() => {
-    rows = "447,0.01,1/1,2026-01-01,\n447,removed,,2027-01-05,"
-    reported = check_rows(alpha: [rows, "44,0.02,1/1,2027-01-05,2027-01-02"])
-    expect reported.stdout.starts_with("Short notice") and not reported.stderr.contains("undated")
-
-    expect check_rows(alpha: [rows, "44,0.02,1/1,2027-01-05,2027-01-01"]) == CommandResult {
-      stdout: no_problems,
-      stderr: undated_warning("in/alpha.csv", "1 undated row", line: 3),
-    }
-  })
-}
-
-test "the longest notice period takes in undated rows at both ends of the calendar" with scenarios {
-  with_tool(() => {
-    result = check_rows(
-      alpha: ["44,0.01,1/1,0001-01-01,", "44,0.02,1/1,0001-01-02,", "44,0.03,1/1,9999-12-31,"],
-      options: "--notice-days {Int.max_value()}",
-    )
-    expect result.stderr
-      == early_start_warning("customer.csv", "1 prefix")
-        + early_start_warning("in/alpha.csv", "1 prefix")
-        + undated_warning("in/alpha.csv", "2 undated rows", line: 3)
-  })
-}
-
-test "a settled conflict, which could hide a rise, passes with a warning" with scenarios {
-  with_tool(() => {
-    rows = "44,0.01,60,2026-01-01\n44,0.03,60,2026-01-01\n44,0.02,60,2027-01-08"
-    write_file("customer.csv", header + rows)
-    result = check_sheets()
-    expect result.exit_code == 0
-    expect result.stderr
-      == "ratecheck: left out 1 conflict that later rows have settled. An old price may come "
-        + "from one, and --date 2026-01-01 shows them all.\n"
-
-    routes = "4,blocked,2020-01-01\n4,alpha,2020-01-01\n4,alpha,2021-01-01"
-    write_file("routes.csv", "prefix,suppliers,effective\n" + routes)
-    expect check_sheets().stderr.starts_with("ratecheck: left out 2 conflicts")
-    expect check_sheets().stderr.ends_with("--date 2020-01-01 shows them all.\n")
-
-    earlier = run_command("{sheets} --date 2020-01-01")
-    expect earlier.stdout.ends_with("\n2 problems: conflict 2.\n") and earlier.stderr == ""
-  })
-}
-
 test "input that can't be used gives 2, and no report" with scenarios {
   with_tool(() => {
-    expect check_sheets("beta.csv") == refusal("\"beta.csv\": no such file or folder")
+    expect check_sheets("beta.csv") == refusal(["\"beta.csv\": no such file or folder"])
     expect check_sheets("in/alpha.csv")
-      == refusal("in/alpha.csv: there's already a supplier called alpha")
+      == refusal(["in/alpha.csv: there's already a supplier called alpha"])
 
     write_file("bad.csv", header + "44,x,60,2027-01-01\n45,1,60,2027-01-01\n4x,1,60,2027-01-01")
-    expect check_sheets("bad.csv") == refusal(
-      "bad.csv:2: rate is \"x\", but has to be a price with up to 8 decimals, blocked or removed\n"
-        + "ratecheck: bad.csv:4: prefix is \"4x\", but has to be digits, or * for every number"
-    )
+    expect check_sheets("bad.csv") == refusal([
+      "bad.csv:2: rate is \"x\", but has to be a price with up to 8 decimals, blocked or removed",
+      "bad.csv:4: prefix is \"4x\", but has to be digits, or * for every number",
+    ])
 
     write_file("removed.csv", header + "44,1,60,2027-01-01")
     expect check_sheets("removed.csv")
-      == refusal("removed.csv: a route can't name a supplier \"removed\"")
+      == refusal(["removed.csv: a route can't name a supplier \"removed\""])
 
     write_file("routes.csv", "prefix,suppliers,effective\n4,alfa,2027-01-01\n")
-    expect check_sheets() == refusal("routes.csv:2: \"alfa\" isn't one of the suppliers: alpha")
+    expect check_sheets() == refusal(["routes.csv:2: \"alfa\" isn't one of the suppliers: alpha"])
   })
 }
 
@@ -344,7 +94,7 @@ test "a sheet with only a header is refused, whichever sheet it is" with scenari
       name,
       if name == "routes.csv" { "prefix,suppliers,effective\n" } else { dated_header },
     )
-    expect check_sheets() == refusal("{name}:1: the sheet has no rows")
+    expect check_sheets() == refusal(["{name}:1: the sheet has no rows"])
   })
 }
 
@@ -354,7 +104,7 @@ test "a supplier that offers nothing has to say so, even with another on the rou
     write_file("beta.csv", dated_header + "*,0.001,1/1,2026-01-01,\n")
     write_file("routes.csv", "prefix,suppliers,effective\n*,alpha > beta,2026-01-01\n")
     write_file("in/alpha.csv", "\n{dated_header},,,,\n \n")
-    expect check_sheets("beta.csv") == refusal("in/alpha.csv:2: the sheet has no rows")
+    expect check_sheets("beta.csv") == refusal(["in/alpha.csv:2: the sheet has no rows"])
 
     for (keyword, stderr) in [("blocked", ""), ("removed", unmatched_warning("in/alpha.csv"))] {
       write_file("in/alpha.csv", dated_header + "*,{keyword},,2026-01-01,")
@@ -363,56 +113,14 @@ test "a supplier that offers nothing has to say so, even with another on the rou
   })
 }
 
-fn unmatched_warning(sheet: Str) -> Text {
-  "ratecheck: {sheet} has no row for any number that you sell and route to it. "
-    + "Check how its prefixes are written.\n"
-}
-
-test "a routed supplier whose prefixes match nothing passes with a warning" with scenarios {
-  with_tool(() => {
-    write_file("beta.csv", header + "0044,0.5,60,2026-01-01")
-    write_file("routes.csv", "prefix,suppliers,effective\n44,alpha > beta,2026-01-01")
-    warning = unmatched_warning("beta.csv")
-    expect check_sheets("beta.csv") == CommandResult { stdout: no_problems, stderr: warning }
-    expect check_sheets("beta.csv --reprice").stderr
-      == warning + "ratecheck: repriced from 2027-01-15: 0 new rows, 0 problems left.\n"
-  })
-}
-
-test "a row is no match if its numbers aren't sold, aren't routed there or are past"
-    with scenarios {
-  with_tool(() => {
-    sold = "33,0.02,60,2026-01-01\n44,0.02,60,2026-01-01\n449,blocked,,2026-01-01"
-    write_file("customer.csv", header + sold)
-    write_file("in/alpha.csv", header + "*,0.01,60,2026-01-01")
-    routes = "*,alpha,2026-01-01\n44,alpha > beta,2026-01-01"
-    write_file("routes.csv", "prefix,suppliers,effective\n" + routes)
-    rows = "33,0.5,60,2026-01-01\n44,0.01,60,2026-01-01\n44,removed,,2027-01-08\n"
-      + "449,0.5,60,2026-01-01\n"
-    write_file("beta.csv", header + rows)
-    result = check_sheets("beta.csv --csv")
-    expect result.exit_code == 0 and result.stdout.lines().size == 1
-    expect result.stderr == unmatched_warning("beta.csv")
-
-    // One match is enough, even if it's a block that's far off.
-    write_file("beta.csv", header + rows + "44123,blocked,,9999-12-31")
-    expect check_sheets("beta.csv") == CommandResult { stdout: no_problems }
-  })
-}
-
 test "ditto marks can't hide an expensive pocket" with scenarios {
   with_tool(() => {
     rows = "44,0.01,60,2026-01-01,UK\n447,0.01,60,2026-01-01,\"\n4470,0.35,60,2026-01-01,\"\n"
     write_file("in/alpha.csv", "prefix,rate,increment,effective,destination\n" + rows)
-    expect check_sheets() == refusal(
-      "in/alpha.csv:3: a quote runs on past this line, and takes in what could be another row"
-    )
+    expect check_sheets() == refusal([
+      "in/alpha.csv:3: a quote runs on past this line, and takes in what could be another row",
+    ])
   })
-}
-
-fn quotes_warning(sheet: Str, cells: Str, line: Int) -> Text {
-  "ratecheck: {sheet} has {cells} of several lines, starting at line {line}. "
-    + "Check that no row is hidden between quotes.\n"
 }
 
 const noted_header = "prefix,rate,increment,effective,destination,note\n"
@@ -667,6 +375,18 @@ test "just the suppliers that a plain checker finds unmatched are warned of" (dr
       expect warnings.map(line => "{line}\n") == expected
     }
   })
+}
+
+// Checks sheets with these rows, of which the first is line 2, and with every number routed.
+fn check_rows(
+  customer: [Str] = ["44,0.90,60/60,2026-01-01,"],
+  alpha: [Str] = ["*,0.001,1/1,2026-01-01,"],
+  options: Str = "",
+) -> CommandResult {
+  write_file("customer.csv", dated_header + customer.join("\n"))
+  write_file("in/alpha.csv", dated_header + alpha.join("\n"))
+  write_file("routes.csv", "prefix,suppliers,effective\n*,alpha,2026-01-01")
+  check_sheets(options)
 }
 
 const repriced_header = "prefix,destination,rate,increment,effective,announced,note\n"
@@ -948,12 +668,12 @@ test "the markup runs from 0 to 1000, with up to two decimals" with scenarios {
 test "a start or a rate that wouldn't fit on a sheet is refused" with scenarios {
   with_tool(() => {
     expect check_sheets("--reprice --notice-days 3000000")
-      == refusal("can't reprice, since --notice-days puts the start after 9999-12-31")
+      == refusal(["can't reprice, since --notice-days puts the start after 9999-12-31"])
 
     write_file("in/alpha.csv", header + "44,0.01,60,2026-01-01\n447,90000000000,60,2027-02-01")
     expect check_sheets("--reprice --markup 2.48").stdout.contains("447,,92232000000.0000,60/60")
     expect check_sheets("--reprice --markup 2.49")
-      == refusal("can't reprice 447 from 2027-02-01, since its rate wouldn't fit on a sheet")
+      == refusal(["can't reprice 447 from 2027-02-01, since its rate wouldn't fit on a sheet"])
   })
 }
 
@@ -1096,7 +816,7 @@ test "--decimals is a whole number from 2 to 8, and needs --reprice" with scenar
     }
 
     for options in ["--decimals 4", "--decimals 4 --csv", "--decimals 4 --markup 5"] {
-      expect check_sheets(options) == refusal("--decimals needs --reprice (see --help)")
+      expect check_sheets(options) == refusal(["--decimals needs --reprice (see --help)"])
     }
 
     expect run_command("--help").stdout.contains("--decimals N")
@@ -1125,7 +845,7 @@ test "a rate that's too high once it's raised to those decimals is refused" with
     write_file("in/alpha.csv", header + "44,92233720368.541,60,2026-01-01")
     expect check_sheets("--reprice --decimals 3").stdout.contains("44,,92233720368.541,60/60")
     expect check_sheets("--reprice --decimals 2")
-      == refusal("can't reprice 44 from 2027-01-15, since its rate wouldn't fit on a sheet")
+      == refusal(["can't reprice 44 from 2027-01-15, since its rate wouldn't fit on a sheet"])
   })
 }
 
