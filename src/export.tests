@@ -1,6 +1,4 @@
-import ./fixtures { rates, written }
-
-const written_header = "prefix,destination,rate,increment,effective,announced,note\n"
+import ./fixtures { rates, written, written_header }
 
 fn rewritten(text: Str) -> Text { written(parse.rate_sheet("rates.csv", text)) }
 

@@ -1,9 +1,7 @@
-import ./fixtures { carrier_of, day }
+import ./fixtures { by_alpha, carrier_of, day }
 import ./model
 import ./samples { Lengths }
 import ./worlds { Draw, date_text, numbers_starting, numbers_to_try, rate_rows, route_rows }
-
-const by_alpha: List<Str> = ["*,alpha,2020-01-01"]
 
 // One line for each finding on 2027-01-08: its kind, its range and its dates.
 fn summary(carrier: Carrier, covers_cuts: Bool = false) -> List<Text> {

@@ -4,9 +4,19 @@ import ./carrier { Carrier }
 import ./export
 import ./parse
 import ./sheet { Sheet }
-import ./tariff { Decimals, Tariff }
+import ./tariff { Decimals, Increment, Rate, Seconds, Tariff }
+
+// Routes every number to alpha.
+pub const by_alpha: List<Str> = ["*,alpha,2020-01-01"]
+
+// The header of a sheet that the program writes.
+pub const written_header = "prefix,destination,rate,increment,effective,announced,note\n"
 
 pub fn day(text: Str) -> Date { Date.parse(text) else panic("that's a date") }
+
+pub fn priced(per_minute: Rate, first: Seconds, next: Seconds) -> Tariff {
+  Tariff { per_minute, increment: Increment { first, next } }
+}
 
 // Each row is a line of prefix, rate, increment, effective and announced. The first is line 2.
 pub fn rates(name: Str, rows: [Str]) -> Sheet<Tariff> {

@@ -1,8 +1,4 @@
-import ./tariff { Seconds }
-
-fn priced(per_minute: Rate, first: Seconds, next: Seconds) -> Tariff {
-  Tariff { per_minute, increment: Increment { first, next } }
-}
+import ./fixtures { priced }
 
 fn covering(
   sold: Tariff,

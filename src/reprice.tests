@@ -1,8 +1,7 @@
-import ./fixtures { carrier_of, day, written }
+import ./fixtures { by_alpha, carrier_of, day, written }
 import ./notice { NoticeRule }
 import ./samples { Samples }
 
-const by_alpha: List<Str> = ["*,alpha,2020-01-01"]
 const cheap: List<Str> = ["*,0.001,1/1,2020-01-01,"]
 
 // The rows of the sheet that's sent on 2027-01-08.

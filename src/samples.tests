@@ -1,8 +1,5 @@
-import ./tariff { Money, Rate }
-
-fn priced(per_minute: Rate, first: Seconds, next: Seconds) -> Tariff {
-  Tariff { per_minute, increment: Increment { first, next } }
-}
+import ./fixtures { priced }
+import ./tariff { Money }
 
 test "a dearer rate is shown on a call of one minute" {
   expect Samples.standard().dearer_call(priced(0.02, 1, 1), than: priced(0.01, 1, 1)) == 60

@@ -29,6 +29,16 @@ pub fn Sheets.of_rows(
   }
 }
 
+// The usual sheets, but for the one at this path.
+pub fn Sheets.with_file(path: Str, text: Str) -> Sheets {
+  match path {
+    "customer.csv" => Sheets { customer: text }
+    "in/alpha.csv" => Sheets { alpha: text }
+    "routes.csv" => Sheets { routes: text }
+    else => panic("it's one of the usual sheets")
+  }
+}
+
 // The part of the command line that names the files.
 pub fn Sheets.arguments(self) -> Text {
   beta = if @beta is none { "" } else { " beta.csv" }
