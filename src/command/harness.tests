@@ -6,6 +6,7 @@ import ../main
 pub const header = "prefix,rate,increment,effective\n"
 pub const dated_header = "prefix,rate,increment,effective,announced\n"
 pub const routes_header = "prefix,suppliers,effective\n"
+pub const all_to_alpha = routes_header + "*,alpha,2026-01-01"
 
 // The text of each file. As they stand, these sheets have no problems.
 pub data Sheets {
@@ -25,7 +26,7 @@ pub fn Sheets.of_rows(
   Sheets {
     customer: dated_header + customer.join("\n"),
     alpha: dated_header + alpha.join("\n"),
-    routes: routes_header + "*,alpha,2026-01-01",
+    routes: all_to_alpha,
   }
 }
 

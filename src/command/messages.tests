@@ -1,5 +1,6 @@
 // What the command has to print, for the tests that share a message.
 import server/scenarios { CommandResult }
+import ../fixtures { written_header }
 
 pub const no_problems =
   "Checked from 2027-01-08 on, with calls of 60,1-3600 s and 7 days of notice.\n" + "No problems.\n"
@@ -26,4 +27,20 @@ pub fn quotes_warning(sheet: Str, cells: Str, line: Int) -> Text {
 
 pub fn refusal(messages: [Text]) -> CommandResult {
   CommandResult { exit_code: 2, stderr: messages.map(message => "ratecheck: {message}\n").join("") }
+}
+
+pub fn unsettled(first_row: Str) -> Text {
+  "{first_row}: can't reprice until this conflict is settled"
+}
+
+pub fn too_many_decimals(line: Int) -> Text {
+  "customer.csv:{line}: can't reprice, since this rate has more decimals than --decimals allows"
+}
+
+pub fn repriced(rows: Str, summary: Str, exit_code: u8) -> CommandResult {
+  CommandResult {
+    exit_code,
+    stdout: "{written_header}{rows}\n",
+    stderr: "ratecheck: repriced from {summary} left.\n",
+  }
 }
