@@ -2,6 +2,8 @@
 // here.
 import server/scenarios { CommandResult, run_command, write_file }
 import ../main
+import ../model { World }
+import ../worlds { date_text, rate_rows, route_rows }
 
 pub const header = "prefix,rate,increment,effective\n"
 pub const dated_header = "prefix,rate,increment,effective,announced\n"
@@ -38,6 +40,23 @@ pub fn Sheets.with_file(path: Str, text: Str) -> Sheets {
     "routes.csv" => Sheets { routes: text }
     else => panic("it's one of the usual sheets")
   }
+}
+
+pub fn Sheets.of_world(world: World) -> Sheets {
+  Sheets {
+    customer: dated_header + rate_rows(world.customer),
+    alpha: dated_header + rate_rows(world.alpha),
+    beta: dated_header + rate_rows(world.beta),
+    routes: routes_header + route_rows(world.routes),
+    alpha_path: "alpha.csv",
+  }
+}
+
+// The options that give a world's day, calls and notice.
+pub fn world_options(world: World) -> Text {
+  "--date {date_text(world.today)} --lengths 1-{model.longest_call} "
+    + "--notice-days {world.notice_days}"
+    + if world.cuts_need_notice { " --cuts-need-notice" } else { "" }
 }
 
 // The part of the command line that names the files.
