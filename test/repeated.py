@@ -1,17 +1,7 @@
 #!/usr/bin/env python3
 """Checks full-size decks in which a sheet has 160,000 rows for one prefix, with $PROGRAM."""
-import os
-import subprocess
-import time
-
-from deck import exchanges, rate_header, write
-
-
-def run(*options, limit=None):
-    return subprocess.run(
-        [os.environ["PROGRAM"], "customer.csv", "alpha.csv", "--routes", "routes.csv",
-         "--date", "2027-01-08", *options],
-        capture_output=True, text=True, timeout=limit)
+from deck import RATE_HEADER, ROUTE_HEADER, exchanges, write
+from program import expect_repriced, run
 
 
 def sold(at): return f"0.02{at % 1000:03},6/6"
@@ -20,9 +10,9 @@ def routed(at): return "blocked" if at % 1000 == 0 else "alpha"
 
 
 SHEETS = {
-    "customer": (rate_header, sold),
-    "alpha": (rate_header, bought),
-    "routes": ("prefix,suppliers,effective", routed),
+    "customer": (RATE_HEADER, sold),
+    "alpha": (RATE_HEADER, bought),
+    "routes": (ROUTE_HEADER, routed),
 }
 
 
@@ -34,16 +24,16 @@ def write_sound(name):
 # The limit goes by how long this machine takes with the right prefixes.
 for name in SHEETS:
     write_sound(name)
-start = time.monotonic()
-assert run().returncode == 0
-limit = 10 * (time.monotonic() - start)
+sound = run(["alpha"])
+assert sound.returncode == 0
+limit = 10 * sound.seconds
 
 # Each sheet in turn repeats 1, on one date and then on several that are out of order.
 for name, (header, terms) in SHEETS.items():
     for dates in [["2026-01-01"], ["2026-03-01", "2026-01-01", "2026-02-01"]]:
         row_dates = [dates[at % len(dates)] for at in range(len(exchanges))]
         write(name, header, [f"1,{terms(at)},{date}" for at, date in enumerate(row_dates)])
-        checked = run("--csv", limit=limit)
+        checked = run(["alpha"], "--csv", limit=limit)
         places = " ".join(
             f"{name}.csv:{at + 2}" for at, date in enumerate(row_dates) if date == dates[0])
         assert checked.returncode == 1, (name, dates, checked.stderr)
@@ -52,7 +42,5 @@ for name, (header, terms) in SHEETS.items():
 
     # Rows that agree are no conflict, so they're repriced too.
     write(name, header, [f"1,{terms(1)},2026-01-01"] * len(exchanges))
-    repriced = run("--reprice", limit=limit)
-    summary = "ratecheck: repriced from 2027-01-15: 0 new rows, 0 problems left.\n"
-    assert (repriced.returncode, repriced.stderr) == (0, summary), (name, repriced.stderr)
+    expect_repriced(run(["alpha"], "--reprice", limit=limit), 0)
     write_sound(name)
