@@ -3,7 +3,7 @@ part rules, proofs/findings
 
 import time { Date }
 import ./carrier { Carrier, Loss, NoRoute, Price }
-import ./notice { LateChange, NoticeRule, Repricing }
+import ./notice { PriceChange, NoticeRule, ShortNotice }
 import ./ranges { Range, is_longest }
 import ./samples { Samples }
 import ./sheet { Conflict, Prefix, Route, Sheet, is_rising }
@@ -18,7 +18,7 @@ pub fn Settings.customer_notice(self) -> NoticeRule { NoticeRule { ..@notice, se
 pub type Problem =
   | below_cost(Loss)
   | no_route(NoRoute)
-  | short_notice(Repricing)
+  | short_notice(ShortNotice)
   | rate_conflict(Conflict<Tariff>)
   | route_conflict(Conflict<Route>)
 
@@ -63,9 +63,9 @@ pub fn check(carrier: Carrier, settings: Settings) -> List<Finding> {
   claim has_every_harm(result, carrier, settings)
 
   // Rule 6.
-  claim has_every_late_change(result, carrier.customer, customer_rule(settings), settings)
+  claim has_every_short_notice(result, carrier.customer, customer_rule(settings), settings)
   claim every _, rates in carrier.suppliers {
-    has_every_late_change(result, rates, settings.notice, settings)
+    has_every_short_notice(result, rates, settings.notice, settings)
   }
 
   // Rule 7, with `settled_conflicts`.
@@ -73,7 +73,7 @@ pub fn check(carrier: Carrier, settings: Settings) -> List<Finding> {
 
   on_routes = routing_findings(carrier, settings)
   too_soon = short_notice_findings(carrier, settings)
-  conflicts = conflict_findings(carrier, settings.today, are_over: false)
+  conflicts = conflict_findings(carrier, settings.today, are_settled: false)
   spec parts = (on_routes, too_soon, conflicts)
 
   var findings = on_routes
@@ -95,7 +95,7 @@ pub fn open_conflicts(carrier: Carrier, today: Date) -> List<Finding> {
   claim every finding in result { finding.is_real_conflict(carrier) }
   claim has_every_conflict(result, carrier, today, are_settled: false)
 
-  var findings = conflict_findings(carrier, today, are_over: false)
+  var findings = conflict_findings(carrier, today, are_settled: false)
   put_in_order(edit findings)
   findings
 }
@@ -105,11 +105,11 @@ pub fn settled_conflicts(carrier: Carrier, today: Date) -> List<Finding> {
   claim every finding in result { finding.is_real_conflict(carrier) }
   claim has_every_conflict(result, carrier, today, are_settled: true)
 
-  conflict_findings(carrier, today, are_over: true)
+  conflict_findings(carrier, today, are_settled: true)
 }
 
 // The lines of a sheet's undated rows whose notice `check` can't judge. The walk leaves out a row
-// that reprices no number, since longer prefixes take them all.
+// that changes no number's price, since longer prefixes take them all.
 pub fn unchecked_lines(rates: Sheet<Tariff>, rule: NoticeRule, settings: Settings) -> Set<Size> {
   // Rule 8. The claims on `check` say that the changes that are left out here are reported.
   claim every number: Prefix {
@@ -121,7 +121,7 @@ pub fn unchecked_lines(rates: Sheet<Tariff>, rule: NoticeRule, settings: Setting
     }
   }
 
-  // Each row that's counted reprices all the numbers that start with some digits.
+  // Each row that's counted changes the price of all the numbers that start with some digits.
   claim every line in result {
     any example: Prefix { is_unchecked_beneath(example, line, rates, rule, settings) }
   }
@@ -194,9 +194,9 @@ fn routing_findings(carrier: Carrier, settings: Settings) -> List<Finding> {
 
 fn short_notice_findings(carrier: Carrier, settings: Settings) -> List<Finding> {
   claim every finding in result { finding.is_right(carrier, settings) }
-  claim has_every_late_change(result, carrier.customer, customer_rule(settings), settings)
+  claim has_every_short_notice(result, carrier.customer, customer_rule(settings), settings)
   claim every _, rates in carrier.suppliers {
-    has_every_late_change(result, rates, settings.notice, settings)
+    has_every_short_notice(result, rates, settings.notice, settings)
   }
 
   var findings = notice_findings(carrier.customer, settings.customer_notice(), settings)
@@ -214,7 +214,7 @@ fn notice_findings(rates: Sheet<Tariff>, rule: NoticeRule, settings: Settings) -
     finding.has_example(settings.today) and finding.is_real_notice(rates, rule, settings.samples)
   }
 
-  claim has_every_late_change(result, rates, rule, settings)
+  claim has_every_short_notice(result, rates, rule, settings)
 
   prefixes = rates.prefixes()
   spec listed = prefixes
@@ -224,7 +224,7 @@ fn notice_findings(rates: Sheet<Tariff>, rule: NoticeRule, settings: Settings) -
   found
 }
 
-// A repricing is a problem from its effective date until its notice has been given and served.
+// Short notice is a problem from the day of the change until the notice has been given and served.
 fn notice_spells(
   rates: Sheet<Tariff>,
   rule: NoticeRule,
@@ -233,62 +233,64 @@ fn notice_spells(
 ) -> List<Spell> {
   claim are_notice_spells(result, rates, rule, number, settings)
 
-  rule.early_repricings(rates, number, settings.samples)
-    .map(early => Spell {
-      problem: :short_notice(early),
-      begins: early.effective,
-      ends: rule.closes_on(early.announced),
+  rule.short_notices(rates, number, settings.samples)
+    .map(short => Spell {
+      problem: :short_notice(short),
+      begins: short.effective,
+      ends: rule.closes_on(short.announced),
     })
     .filter(spell => not is_over(spell.ends, settings.today))
 }
 
 // A conflict is a fault in its sheet, so it's reported even if no call depends on it.
-fn conflict_findings(carrier: Carrier, today: Date, are_over: Bool) -> List<Finding> {
+fn conflict_findings(carrier: Carrier, today: Date, are_settled: Bool) -> List<Finding> {
   claim every finding in result {
-    finding.is_real_conflict(carrier) and (are_over or finding.has_example(today))
+    finding.is_real_conflict(carrier) and (are_settled or finding.has_example(today))
   }
 
-  claim has_every_conflict(result, carrier, today, are_settled: are_over)
+  claim has_every_conflict(result, carrier, today, are_settled)
 
-  var findings = conflicts_on(carrier.customer, today, are_over, each => :rate_conflict(each))
+  var findings = conflicts_on(carrier.customer, today, are_settled, each => :rate_conflict(each))
   for _, rates in carrier.suppliers {
     invariant every finding in findings {
-      finding.is_real_conflict(carrier) and (are_over or finding.has_example(today))
+      finding.is_real_conflict(carrier) and (are_settled or finding.has_example(today))
     }
 
-    invariant has_conflicts_of(findings, carrier.customer, today, are_over)
+    invariant has_conflicts_of(findings, carrier.customer, today, are_settled)
     invariant every name, done in carrier.suppliers {
-      _rest.has(name) or has_conflicts_of(findings, done, today, are_over)
+      _rest.has(name) or has_conflicts_of(findings, done, today, are_settled)
     }
 
-    findings.append(conflicts_on(rates, today, are_over, each => :rate_conflict(each)))
+    findings.append(conflicts_on(rates, today, are_settled, each => :rate_conflict(each)))
   }
 
-  findings.append(conflicts_on(carrier.routes, today, are_over, each => :route_conflict(each)))
+  findings.append(conflicts_on(carrier.routes, today, are_settled, each => :route_conflict(each)))
   findings
 }
 
 fn conflicts_on<T: Copy + Equal>(
   rows: Sheet<T>,
   today: Date,
-  are_over: Bool,
+  are_settled: Bool,
   problem_of: fn(Conflict<T>) -> Problem,
 ) -> List<Finding> {
   claim every finding in result {
-    (are_over or finding.has_example(today)) and any conflict: Conflict<T> {
+    (are_settled or finding.has_example(today)) and any conflict: Conflict<T> {
       finding.spell.problem == problem_of(conflict) and finding.shows(conflict, rows)
     }
   }
 
-  claim has_conflicts_of(result, rows, today, are_over)
+  claim has_conflicts_of(result, rows, today, are_settled)
 
-  rows.conflicts().filter(conflict => is_over(conflict.ends, today) == are_over).map(conflict => {
-    row = conflict.rows[0]
-    Finding {
-      range: Range { prefix: row.prefix, except: [], example: row.prefix },
-      spell: Spell { problem: problem_of(conflict), begins: row.effective, ends: conflict.ends },
-    }
-  })
+  rows.conflicts()
+    .filter(conflict => is_over(conflict.ends, today) == are_settled)
+    .map(conflict => {
+      row = conflict.rows[0]
+      Finding {
+        range: Range { prefix: row.prefix, except: [], example: row.prefix },
+        spell: Spell { problem: problem_of(conflict), begins: row.effective, ends: conflict.ends },
+      }
+    })
 }
 
 fn is_over(ends: Date?, today: Date) -> Bool { ends is some(end) and end <= today }

@@ -99,8 +99,8 @@ fn Spell.outline(self) -> Text {
     :below_cost(loss) => "loss: {loss.sold.row.line} {loss.supplier} {loss.bought.row.line} "
       + "{loss.is_fallback} {loss.length} s"
     :no_route(gap) => "no route: {gap.sold.row.line} {gap.route?.line else 0}"
-    :short_notice(early) => "repricing: {early.after.sheet} {early.before.row.line} "
-      + "{early.after.row.line} {early.length} s, announced {early.announced.day}"
+    :short_notice(short) => "short notice: {short.after.sheet} {short.before.row.line} "
+      + "{short.after.row.line} {short.length} s, announced {short.announced.day}"
     :rate_conflict(each) => "conflict: {each.sheet} {each.rows.map(row => row.line)}"
     :route_conflict(each) => "conflict: {each.sheet} {each.rows.map(row => row.line)}"
   }
@@ -113,8 +113,8 @@ fn model_outline(spell: model.Spell) -> Text {
     :loss(loss) => "loss: {loss.sold.line} {loss.bought.sheet} {loss.bought.line} "
       + "{loss.is_fallback} {loss.length} s"
     :no_route(sold, route) => "no route: {sold.line} {route?.line else 0}"
-    :repricing(early) => "repricing: {early.after.sheet}.csv {early.before.line} "
-      + "{early.after.line} {early.length} s, announced {early.announced}"
+    :short_notice(short) => "short notice: {short.after.sheet}.csv {short.before.line} "
+      + "{short.after.line} {short.length} s, announced {short.announced}"
     :rate_conflict(rows) => "conflict: {rows[0].sheet}.csv {rows.map(row => row.line)}"
     :route_conflict(rows) => "conflict: {rows[0].sheet}.csv {rows.map(row => row.line)}"
   }

@@ -1,7 +1,7 @@
 // Helpers that the tests of several modules share.
 import time { Date }
 import ./carrier { Carrier }
-import ./export
+import ./sheet_csv
 import ./parse
 import ./sheet { Sheet }
 import ./tariff { Decimals, Increment, Rate, Seconds, Tariff }
@@ -42,6 +42,6 @@ pub fn carrier_of(
 
 pub fn written(sheet: Sheet<Tariff>, decimals: Decimals? = none) -> Text {
   var bytes = List<u8>()
-  export.rate_sheet(sheet, decimals, piece => bytes.extend(piece))
+  sheet_csv.rate_sheet(sheet, decimals, piece => bytes.extend(piece))
   bytes.utf8_lossy()
 }

@@ -6,7 +6,7 @@ import io
 import system
 import time { Date }
 import ./carrier { Carrier }
-import ./export
+import ./sheet_csv
 import ./findings { Finding, Settings }
 import ./markup { Markup }
 import ./notice { Days, NoticeRule }
@@ -15,7 +15,7 @@ import ./report
 import ./reprice { Refusal }
 import ./samples { Samples }
 import ./sheet { Sheet }
-import ./spreadsheet
+import ./findings_csv
 import ./tariff { Decimals, Tariff }
 import ./unmatched
 
@@ -104,7 +104,9 @@ fn print_report(found: [Finding], carrier: Carrier, settings: Settings, as_csv: 
   proved require carrier.has_no_empty_sheet()  // Rule 9.
 
   io.with_stdout(add => {
-    if as_csv { return add(spreadsheet.text(found, carrier, settings.today)) }
+    if as_csv {
+      return add(findings_csv.text(found, carrier, settings.today))
+    }
 
     for finding in found {
       add("{report.paragraph(finding, carrier, settings.today)}\n\n")
@@ -115,8 +117,8 @@ fn print_report(found: [Finding], carrier: Carrier, settings: Settings, as_csv: 
 }
 
 // A sheet of nothing but new rows would otherwise pass the check of notice in silence.
-fn warn_of_early_starts(rates: Sheet<Tariff>, rule: NoticeRule, today: Date) {
-  count = rule.early_starts(rates, today).size
+fn warn_of_first_prices(rates: Sheet<Tariff>, rule: NoticeRule, today: Date) {
+  count = rule.unchecked_first_prices(rates, today).size
   if count == 0 { return }
   io.print_error(
     "ratecheck: notice wasn't checked for {count.with_noun("prefix", "prefixes")} with no earlier "
@@ -164,8 +166,8 @@ fn warn_of_multiline_cells<T>(rows: Sheet<T>) {
 }
 
 fn warn(carrier: Carrier, settings: Settings) {
-  warn_of_early_starts(carrier.customer, settings.customer_notice(), settings.today)
-  for _, rates in carrier.suppliers { warn_of_early_starts(rates, settings.notice, settings.today) }
+  warn_of_first_prices(carrier.customer, settings.customer_notice(), settings.today)
+  for _, rates in carrier.suppliers { warn_of_first_prices(rates, settings.notice, settings.today) }
   warn_of_undated_rows(carrier.customer, settings.customer_notice(), settings)
   for _, rates in carrier.suppliers { warn_of_undated_rows(rates, settings.notice, settings) }
   warn_of_settled_conflicts(carrier, settings.today)
@@ -219,7 +221,7 @@ fn print_repriced(
     return refuse(refusal_messages(refusal))
   }
 
-  io.with_stdout(add => export.rate_sheet(repriced.rates, decimals, add)) catch e {
+  io.with_stdout(add => sheet_csv.rate_sheet(repriced.rates, decimals, add)) catch e {
     return io.report(3, "ratecheck: the sheet is incomplete: {e}")
   }
 

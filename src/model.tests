@@ -49,12 +49,12 @@ pub data World {
 }
 
 pub data Loss { sold: Line<Offer>, bought: Line<Offer>, is_fallback: Bool, length: Int }
-pub data Repricing { before: Line<Offer>, after: Line<Offer>, announced: Int, length: Int }
+pub data ShortNotice { before: Line<Offer>, after: Line<Offer>, announced: Int, length: Int }
 
 pub type Problem =
   | loss(Loss)
   | no_route(sold: Line<Offer>, route: Line<Path>?)
-  | repricing(Repricing)
+  | short_notice(ShortNotice)
   | rate_conflict(List<Line<Offer>>)
   | route_conflict(List<Line<Path>>)
 
@@ -196,7 +196,7 @@ pub fn World.unchecked_prefixes(self, rows: [Line<Offer>]) -> Int {
   })
 }
 
-fn World.repricings(self, rows: [Line<Offer>], number: Str) -> List<Spell> {
+fn World.short_notices(self, rows: [Line<Offer>], number: Str) -> List<Spell> {
   var found = List<Spell>(), last: Line<Offer>? = none
   for day in 1..=8 {
     after = matching(rows, number, day) else continue
@@ -207,7 +207,7 @@ fn World.repricings(self, rows: [Line<Offer>], number: Str) -> List<Spell> {
     if last is some(before) and before.offer is some(was) and day < served {
       cut = if @cuts_need_notice { first_dearer(was, offer) } else { none }
       if (first_dearer(offer, was) else cut) is some(length) {
-        problem: Problem = :repricing(Repricing { before, after, announced, length })
+        problem: Problem = :short_notice(ShortNotice { before, after, announced, length })
         found.push(Spell { problem, begins: day, ends: max(served, announced + 1) })
       }
     }
@@ -218,9 +218,9 @@ fn World.repricings(self, rows: [Line<Offer>], number: Str) -> List<Spell> {
   found
 }
 
-// The lines of the undated rows that reprice the number close to today, with no finding to show it.
+// The lines of the undated rows near today whose change needs notice, with no finding to show it.
 pub fn World.undated_lines(self, rows: [Line<Offer>], number: Str) -> List<Int> {
-  reported = @repricings(rows, number).filter(spell => (spell.ends else 99) > @today)
+  reported = @short_notices(rows, number).filter(spell => (spell.ends else 99) > @today)
   var lines = List<Int>(), last: Offer? = none
   for day in 1..=8 {
     after = matching(rows, number, day) else continue
@@ -266,7 +266,7 @@ fn conflicts<T: Copy + Equal>(
 pub fn World.spells(self, number: Str) -> List<Spell> {
   var found = @routing_spells(number) + conflicts(@routes, number, rows => :route_conflict(rows))
   for sheet in [@customer, @alpha, @beta] {
-    found.append(@repricings(sheet, number))
+    found.append(@short_notices(sheet, number))
     found.append(conflicts(sheet, number, rows => :rate_conflict(rows)))
   }
 

@@ -14,8 +14,8 @@ pub type Days = Int where 0 <= it
 // then. Any other row with no date is never late, and is left to `unchecked_lines`.
 pub data NoticeRule { days: Days, covers_cuts: Bool, sent: Date? = none }
 
-// The charge for a call of `length` changes on `effective`.
-pub data Repricing {
+// The charge for a call of `length` changes on `effective`, too soon after it was announced.
+pub data ShortNotice {
   before: Price,
   after: Price,
   announced: Date,
@@ -23,11 +23,12 @@ pub data Repricing {
   length: Seconds,
 }
 
-// A change that needs notice, and whose notice came too late. Rows don't come into it, apart from
-// their dates of announcement.
-pub spec data LateChange { last_sold: Date, effective: Date, announced: Date, length: Seconds }
+// A change of price as the claims describe it. Rows don't come into it, apart from their dates of
+// announcement.
+pub spec data PriceChange { last_sold: Date, effective: Date, announced: Date, length: Seconds }
 
-pub spec fn LateChange.happens(
+// Whether the number does have this change, it needs notice, and that came too late.
+pub spec fn PriceChange.has_short_notice(
   self,
   rule: NoticeRule,
   rates: Sheet<Tariff>,
@@ -42,7 +43,7 @@ pub spec fn LateChange.happens(
 }
 
 // A change that's only now being announced can still be put right, whatever the notice period.
-pub spec fn LateChange.is_open(self, rule: NoticeRule, today: Date) -> Bool {
+pub spec fn PriceChange.is_open(self, rule: NoticeRule, today: Date) -> Bool {
   today <= @announced or time.epoch_day(today) < time.epoch_day(@announced) + rule.days
 }
 
@@ -91,8 +92,8 @@ spec fn NoticeRule.is_announced(self, latest: Row<Tariff>?, on: Date) -> Bool {
     and (row.announced == on or row.announced is none and @sent == on and row.effective >= on)
 }
 
-// Whether all that the repricing says is true of the number.
-pub spec fn Repricing.is_real(
+// Whether all that the short notice says is true of the number.
+pub spec fn ShortNotice.is_real(
   self,
   rule: NoticeRule,
   rates: Sheet<Tariff>,
@@ -102,21 +103,21 @@ pub spec fn Repricing.is_real(
   opaque
   @after.applies(rates, number, @effective) and any last_sold: Date {
     @before.applies(rates, number, last_sold)
-      and LateChange {
+      and PriceChange {
         last_sold,
         effective: @effective,
         announced: @announced,
         length: @length,
-      }.happens(rule, rates, number, samples)
+      }.has_short_notice(rule, rates, number, samples)
   }
 }
 
-pub spec fn Repricing.reports(self, change: LateChange) -> Bool {
+pub spec fn ShortNotice.reports(self, change: PriceChange) -> Bool {
   @effective == change.effective and @announced >= change.announced
 }
 
 // Whether any sample call to the number has a change on `effective` that needs notice.
-spec fn NoticeRule.reprices(
+spec fn NoticeRule.needs_notice_on(
   self,
   rates: Sheet<Tariff>,
   number: Prefix,
@@ -140,8 +141,8 @@ spec fn is_behind_price(row: Row<Tariff>, rates: Sheet<Tariff>, number: Prefix) 
     }
 }
 
-// Whether it's an undated row that reprices the number within the notice period of today, and that
-// isn't short notice.
+// Whether it's an undated row within the notice period of today, whose change to the number's price
+// needs notice and isn't reported as short.
 spec fn NoticeRule.is_unchecked(
   self,
   row: Row<Tariff>,
@@ -152,7 +153,7 @@ spec fn NoticeRule.is_unchecked(
 ) -> Bool {
   row.announced is none
     and -@days < time.epoch_day(row.effective) - time.epoch_day(today) < @days
-    and @reprices(rates, number, row.effective, samples)
+    and @needs_notice_on(rates, number, row.effective, samples)
     and is_behind_price(row, rates, number)
     and not @is_short(rates, number, row.effective, samples, today)
 }
@@ -193,7 +194,7 @@ spec fn NoticeRule.starts_undated(
     }
 }
 
-// Whether the number has a late change on `effective` that's still to be reported.
+// Whether the number has short notice of a change on `effective` that's still to be reported.
 spec fn NoticeRule.is_short(
   self,
   rates: Sheet<Tariff>,
@@ -203,32 +204,33 @@ spec fn NoticeRule.is_short(
   today: Date,
 ) -> Bool {
   opaque
-  any late: LateChange {
-    late.effective == effective
-      and late.happens(self, rates, number, samples)
-      and late.is_open(self, today)
+  any change: PriceChange {
+    change.effective == effective
+      and change.has_short_notice(self, rates, number, samples)
+      and change.is_open(self, today)
   }
 }
 
-pub fn NoticeRule.early_repricings(
+pub fn NoticeRule.short_notices(
   self,
   rates: Sheet<Tariff>,
   number: Prefix,
   samples: Samples,
-) -> List<Repricing> {
-  claim every early in result { early.is_real(self, rates, number, samples) }
-  claim every change: LateChange {
-    if change.happens(self, rates, number, samples) {
-      any early in result { early.reports(change) }
+) -> List<ShortNotice> {
+  claim every short in result { short.is_real(self, rates, number, samples) }
+  claim every change: PriceChange {
+    if change.has_short_notice(self, rates, number, samples) {
+      any short in result { short.reports(change) }
     }
   }
 
-  var found = List<Repricing>()
+  var found = List<ShortNotice>()
   dates = rates.change_dates(number)
   for at, effective in dates {
-    invariant every change: LateChange {
-      if change.happens(self, rates, number, samples) and dates[..at].has(change.effective) {
-        any early in found { early.reports(change) }
+    invariant every change: PriceChange {
+      if change.has_short_notice(self, rates, number, samples)
+          and dates[..at].has(change.effective) {
+        any short in found { short.reports(change) }
       }
     }
 
@@ -239,8 +241,8 @@ pub fn NoticeRule.early_repricings(
     after = price(rates, number, effective) else continue
     if @late_announcement(rates, number, effective, after) is some(announced)
         and price_before(rates, number, dates, at) is some(before)
-        and @repriced_call(before.tariff, after.tariff, samples) is some(length) {
-      found.push(Repricing { before, after, announced, effective, length })
+        and @call_needing_notice(before.tariff, after.tariff, samples) is some(length) {
+      found.push(ShortNotice { before, after, announced, effective, length })
     }
   }
 
@@ -248,8 +250,8 @@ pub fn NoticeRule.early_repricings(
   found
 }
 
-// The lines of the undated rows that reprice the number within the notice period of today, on
-// either side. A change that's reported as short notice is left out.
+// The lines of the undated rows within the notice period of today, on either side, whose change to
+// the number's price needs notice. A change that's reported as short notice is left out.
 pub fn NoticeRule.unchecked_lines(
   self,
   rates: Sheet<Tariff>,
@@ -297,18 +299,18 @@ fn NoticeRule.has_unreported_change(
   proved require is_rising(dates), rates.changes_only_on(dates, number), at < dates.size
 
   claim result
-    == (@reprices(rates, number, dates[at], samples)
+    == (@needs_notice_on(rates, number, dates[at], samples)
       and not @is_short(rates, number, dates[at], samples, today))
 
   after = price(rates, number, dates[at]) else return false
   before = price_before(rates, number, dates, at) else return false
-  if @repriced_call(before.tariff, after.tariff, samples) is none { return false }
+  if @call_needing_notice(before.tariff, after.tariff, samples) is none { return false }
   announced = @late_announcement(rates, number, dates[at], after) else return true
 
   prove every last_sold: Date {
     every length: Seconds {
       if samples.has(length) and @needs_notice(rates, number, last_sold, dates[at], length) {
-        LateChange { last_sold, effective: dates[at], announced, length }.happens(
+        PriceChange { last_sold, effective: dates[at], announced, length }.has_short_notice(
           self, rates, number, samples,
         )
       }
@@ -371,7 +373,7 @@ fn price_before(rates: Sheet<Tariff>, number: Prefix, dates: [Date], at: Size) -
 // The prefixes that go on sale with no earlier price to compare, either too soon for a change of
 // price or by an undated row within the notice period of today. They're either new destinations or
 // a sign that the sheet leaves out the rows in force.
-pub fn NoticeRule.early_starts(self, rates: Sheet<Tariff>, today: Date) -> List<Prefix> {
+pub fn NoticeRule.unchecked_first_prices(self, rates: Sheet<Tariff>, today: Date) -> List<Prefix> {
   // Rule 8. Each such number has a prefix here that goes on sale with it.
   claim every number: Prefix {
     every day: Date {
@@ -399,10 +401,15 @@ pub fn NoticeRule.early_starts(self, rates: Sheet<Tariff>, today: Date) -> List<
     }
   }
 
-  rates.prefixes().filter(prefix => @starts_early(rates, prefix, today))
+  rates.prefixes().filter(prefix => @has_unchecked_first_price(rates, prefix, today))
 }
 
-fn NoticeRule.starts_early(self, rates: Sheet<Tariff>, prefix: Prefix, today: Date) -> Bool {
+fn NoticeRule.has_unchecked_first_price(
+  self,
+  rates: Sheet<Tariff>,
+  prefix: Prefix,
+  today: Date,
+) -> Bool {
   claim every day: Date {
     if @starts_undated(rates, prefix, day, today) and leads(prefix, rates, day) { result }
   }
@@ -441,7 +448,7 @@ fn first_price(rates: Sheet<Tariff>, number: Prefix) -> (Date, Price)? {
   none
 }
 
-// The day on which a late change stops being reported, or none if that's past the calendar's end.
+// The day on which a short notice stops being reported, or none if that's past the calendar's end.
 pub fn NoticeRule.closes_on(self, announced: Date) -> Date? {
   claim every date: Date {
     (result is some(closes) and closes <= date)
@@ -506,7 +513,12 @@ fn NoticeRule.announcement(self, row: Row<Tariff>) -> Date? {
   row.announced else if @sent is some(sent) and row.effective >= sent { sent } else { none }
 }
 
-fn NoticeRule.repriced_call(self, before: Tariff, after: Tariff, samples: Samples) -> Seconds? {
+fn NoticeRule.call_needing_notice(
+  self,
+  before: Tariff,
+  after: Tariff,
+  samples: Samples,
+) -> Seconds? {
   samples.dearer_call(after, than: before)
     else if @covers_cuts { samples.dearer_call(before, than: after) } else { none }
 }

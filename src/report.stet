@@ -3,7 +3,7 @@ import printf
 import time { Date }
 import ./carrier { Carrier, Loss, NoRoute, Price }
 import ./findings { Finding, Settings, Spell }
-import ./notice { Repricing }
+import ./notice { ShortNotice }
 import ./ranges { Range }
 import ./sheet { Conflict, Prefix, Row }
 import ./tariff { Seconds, charge_text }
@@ -17,7 +17,7 @@ pub fn paragraph(finding: Finding, carrier: Carrier, today: Date) -> Text {
   details = match finding.spell.problem {
     :below_cost(loss) => loss_lines(loss, example)
     :no_route(gap) => no_route_lines(gap, example, carrier.routes.name)
-    :short_notice(early) => notice_lines(early, finding.range.example)
+    :short_notice(short) => notice_lines(short, finding.range.example)
     :rate_conflict(conflict) => conflict_lines(conflict, tariff => "{tariff}")
     :route_conflict(conflict) => conflict_lines(conflict, route => route.join(" > "))
   }
@@ -80,15 +80,15 @@ fn no_route_reason(gap: NoRoute) -> Text {
   "it isn't offered by {route.join(" or ")}"
 }
 
-fn notice_lines(early: Repricing, example: Prefix) -> List<Text> {
-  is_rise = early.after.tariff.charge(early.length) > early.before.tariff.charge(early.length)
-  change = "{if is_rise { "rises" } else { "falls" }} on {early.effective}"
-  days = time.days_between(early.announced, early.effective)
+fn notice_lines(short: ShortNotice, example: Prefix) -> List<Text> {
+  is_rise = short.after.tariff.charge(short.length) > short.before.tariff.charge(short.length)
+  change = "{if is_rise { "rises" } else { "falls" }} on {short.effective}"
+  days = time.days_between(short.announced, short.effective)
   gap = "{days.abs().with_noun("day", "days")} {if days < 0 { "before" } else { "after" }}"
   [
-    "A {early.length} s call to {numbers_text(example)} {change}, {gap} the notice of {early.announced}.",
-    "from {call_text(early.before, early.length)}",
-    "to   {call_text(early.after, early.length)}",
+    "A {short.length} s call to {numbers_text(example)} {change}, {gap} the notice of {short.announced}.",
+    "from {call_text(short.before, short.length)}",
+    "to   {call_text(short.after, short.length)}",
   ]
 }
 

@@ -3,10 +3,10 @@ part proofs/reprice
 
 import time { Date }
 import ./carrier { Carrier, offer, tariff_on }
-import ./export { row_fits_in, sheet_fits_in }
+import ./sheet_csv { row_fits_in, sheet_fits_in }
 import ./findings { Finding, Settings, are_alike }
 import ./markup { Markup, covering_tariff, earns_enough }
-import ./notice { LateChange }
+import ./notice { PriceChange }
 import ./ranges
 import ./samples { Samples }
 import ./sheet { Prefix, Row, Sheet, Terms, are_sent, is_rising }
@@ -143,8 +143,13 @@ pub fn corrected(
 
   claim if succeeds {
     every number: Prefix {
-      every change: LateChange {
-        if change.happens(settings.customer_notice(), result.rates, number, settings.samples) {
+      every change: PriceChange {
+        if change.has_short_notice(
+          settings.customer_notice(),
+          result.rates,
+          number,
+          settings.samples,
+        ) {
           change.effective < result.start
         }
       }
@@ -192,7 +197,7 @@ pub fn corrected(
   proof listed_stand_for_all(
     start, rates, carrier, all_listed, prefixes, settings.samples, markup, raised_decimals,
   )
-  proof notice.late_changes_come_soon(
+  proof notice.short_notices_come_soon(
     settings.customer_notice(),
     rates,
     settings.samples,

@@ -1,5 +1,6 @@
-// A slow, plain repricer for the plain checker's worlds, written from the ticket's words. It tries
-// every day and every call. Like that checker, it must call nothing of the program's.
+// A slow, plain repricer for the plain checker's worlds, which follows the rules of repricing in
+// README.md and NOTES.md. It tries every day and every call. Like that checker, it must call
+// nothing of the program's.
 import ./model { Line, Offer, World, longest_call, matching }
 import ./worlds { date_text, numbers_of_every_kind, prefix_text }
 

@@ -44,8 +44,8 @@ spec fn Finding.has_its_price_on(self, date: Date, carrier: Carrier) -> Bool {
   opaque
   match @spell.problem {
     :below_cost(loss) => prices_range(loss.sold, carrier.customer, @range, date)
-    :short_notice(early) => prices_range(early.after, carrier.customer, @range, date)
-      or any _, rates in carrier.suppliers { prices_range(early.after, rates, @range, date) }
+    :short_notice(short) => prices_range(short.after, carrier.customer, @range, date)
+      or any _, rates in carrier.suppliers { prices_range(short.after, rates, @range, date) }
     else => true
   }
 }
@@ -94,9 +94,9 @@ spec fn Spell.is_real_notice(
   samples: Samples,
 ) -> Bool {
   opaque
-  @problem is :short_notice(early)
-    and @begins == early.effective
-    and early.is_real(rule, rates, number, samples)
+  @problem is :short_notice(short)
+    and @begins == short.effective
+    and short.is_real(rule, rates, number, samples)
 }
 
 spec fn Finding.is_real_notice(
@@ -111,11 +111,11 @@ spec fn Finding.is_real_notice(
   }
 }
 
-spec fn Spell.reports_change(self, change: LateChange, rates: Sheet<Tariff>) -> Bool {
-  @problem is :short_notice(early) and early.after.sheet == rates.name and early.reports(change)
+spec fn Spell.reports_change(self, change: PriceChange, rates: Sheet<Tariff>) -> Bool {
+  @problem is :short_notice(short) and short.after.sheet == rates.name and short.reports(change)
 }
 
-spec fn has_every_late_change(
+spec fn has_every_short_notice(
   found: [Finding],
   rates: Sheet<Tariff>,
   rule: NoticeRule,
@@ -123,9 +123,9 @@ spec fn has_every_late_change(
 ) -> Bool {
   opaque
   every number: Prefix {
-    every change: LateChange {
+    every change: PriceChange {
       if rates.is_whole(number)
-          and change.happens(rule, rates, number, settings.samples)
+          and change.has_short_notice(rule, rates, number, settings.samples)
           and change.is_open(rule, settings.today) {
         any finding in found {
           finding.range.covers(number) and finding.spell.reports_change(change, rates)

@@ -1,6 +1,6 @@
 // What the command has to print for a problem that the plain checker found. Like that checker, it
 // must call nothing of the program's.
-import ./model { Line, Loss, Offer, Path, Repricing, Spell }
+import ./model { Line, Loss, Offer, Path, ShortNotice, Spell }
 import ./worlds { amount_text, date_text, keyword, prefix_text }
 
 // The CSV's cells for a spell, without the three that give its range and example.
@@ -12,13 +12,14 @@ pub fn cells(spell: Spell, today: Int) -> List<Text> {
       routed = route.map(row => " {place(row)}") else ""
       ("no_route", ["", "", "", "", place(sold) + routed])
     }
-    :repricing(early) => ("short_notice", [""] + compared(early.after, early.before, early.length))
+    :short_notice(short) =>
+      ("short_notice", [""] + compared(short.after, short.before, short.length))
     :rate_conflict(rows) => ("conflict", ["", "", "", "", rows.map(row => place(row)).join(" ")])
     :route_conflict(rows) => ("conflict", ["", "", "", "", rows.map(row => place(row)).join(" ")])
   }
 
   through = spell.ends.map(end => date_text(end - 1)) else ""
-  day = if spell.problem is :repricing(_) { spell.begins } else { max(spell.begins, today) }
+  day = if spell.problem is :short_notice(_) { spell.begins } else { max(spell.begins, today) }
   [kind, date_text(spell.begins), through, date_text(day)] + evidence
 }
 
@@ -38,7 +39,7 @@ pub fn paragraph(spell: Spell, today: Int, range: Str, example: Str) -> Text {
   (title, lines): (Text, List<Text>) = match spell.problem {
     :loss(loss) => ("Below cost", loss_lines(loss, call))
     :no_route(sold, route) => ("No route", no_route_lines(sold, route, call))
-    :repricing(early) => ("Short notice", notice_lines(early, numbers, spell.begins))
+    :short_notice(short) => ("Short notice", notice_lines(short, numbers, spell.begins))
     :rate_conflict(rows) => ("Conflict", conflict_lines(rows, offer => tariff_text(offer)))
     :route_conflict(rows) => ("Conflict", conflict_lines(rows, path => "{path.suppliers}"))
   }
@@ -73,19 +74,19 @@ fn no_route_lines(sold: Line<Offer>, route: Line<Path>?, call: Str) -> List<Text
   ["{opening} {reason else "its route is blocked"}.", price, "routed by {row_text(row)}"]
 }
 
-fn notice_lines(early: Repricing, numbers: Str, day: Int) -> List<Text> {
-  is_cut = charge(early.after, early.length) < charge(early.before, early.length)
-  gap = if day >= early.announced {
-    "{(day - early.announced).with_noun("day", "days")} after"
+fn notice_lines(short: ShortNotice, numbers: Str, day: Int) -> List<Text> {
+  is_cut = charge(short.after, short.length) < charge(short.before, short.length)
+  gap = if day >= short.announced {
+    "{(day - short.announced).with_noun("day", "days")} after"
   } else {
-    "{(early.announced - day).with_noun("day", "days")} before"
+    "{(short.announced - day).with_noun("day", "days")} before"
   }
 
   [
-    "A {early.length} s call to {numbers} {if is_cut { "falls" } else { "rises" }} on "
-      + "{date_text(day)}, {gap} the notice of {date_text(early.announced)}.",
-    "from {working(early.before, early.length)}",
-    "to   {working(early.after, early.length)}",
+    "A {short.length} s call to {numbers} {if is_cut { "falls" } else { "rises" }} on "
+      + "{date_text(day)}, {gap} the notice of {date_text(short.announced)}.",
+    "from {working(short.before, short.length)}",
+    "to   {working(short.after, short.length)}",
   ]
 }
 

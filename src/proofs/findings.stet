@@ -292,8 +292,8 @@ spec fn are_notice_spells(
   (every spell in spells {
     spell.is_current(settings.today) and spell.is_real_notice(rates, rule, number, settings.samples)
   })
-    and every change: LateChange {
-      if change.happens(rule, rates, number, settings.samples)
+    and every change: PriceChange {
+      if change.has_short_notice(rule, rates, number, settings.samples)
           and change.is_open(rule, settings.today) {
         any spell in spells { spell.reports_change(change, rates) }
       }
@@ -324,7 +324,7 @@ proof fn notice_is_checked_everywhere(
   }
 
   claim every finding in found { finding.is_real_notice(rates, rule, settings.samples) }
-  claim has_every_late_change(found, rates, rule, settings)
+  claim has_every_short_notice(found, rates, rule, settings)
 
   prove every prefix in listed {
     every number: Prefix {
@@ -370,11 +370,12 @@ spec fn keeps_changes(
   number: Prefix,
   samples: Samples,
 ) -> Bool {
-  (every change: LateChange {
-    change.happens(rule, rates, number, samples) == change.happens(rule, rates, prefix, samples)
+  (every change: PriceChange {
+    change.has_short_notice(rule, rates, number, samples)
+      == change.has_short_notice(rule, rates, prefix, samples)
   })
-    and every early: Repricing {
-      if early.is_real(rule, rates, prefix, samples) { early.is_real(rule, rates, number, samples) }
+    and every short: ShortNotice {
+      if short.is_real(rule, rates, prefix, samples) { short.is_real(rule, rates, number, samples) }
     }
 }
 
@@ -437,13 +438,13 @@ proof fn more_findings_lose_nothing(
   require has_all_of(more, fewer)
 
   claim if has_every_harm(fewer, carrier, settings) { has_every_harm(more, carrier, settings) }
-  claim if has_every_late_change(fewer, carrier.customer, customer_rule(settings), settings) {
-    has_every_late_change(more, carrier.customer, customer_rule(settings), settings)
+  claim if has_every_short_notice(fewer, carrier.customer, customer_rule(settings), settings) {
+    has_every_short_notice(more, carrier.customer, customer_rule(settings), settings)
   }
 
   claim every _, rates in carrier.suppliers {
-    if has_every_late_change(fewer, rates, settings.notice, settings) {
-      has_every_late_change(more, rates, settings.notice, settings)
+    if has_every_short_notice(fewer, rates, settings.notice, settings) {
+      has_every_short_notice(more, rates, settings.notice, settings)
     }
   }
 

@@ -37,8 +37,8 @@ proof fn prices_change_with_rows(
 ) {
   require is_rising(dates), rates.changes_only_on(dates, number)
 
-  claim every change: LateChange {
-    if change.happens(rule, rates, number, samples) { dates.has(change.effective) }
+  claim every change: PriceChange {
+    if change.has_short_notice(rule, rates, number, samples) { dates.has(change.effective) }
   } by {
     price_changes_with_a_row(rates, number, dates, change.last_sold, change.effective)
   }
@@ -73,12 +73,13 @@ pub proof fn prefix_has_the_same_changes(
 ) {
   require rates.stops_at(prefix, number)
 
-  claim every change: LateChange {
-    change.happens(rule, rates, number, samples) == change.happens(rule, rates, prefix, samples)
+  claim every change: PriceChange {
+    change.has_short_notice(rule, rates, number, samples)
+      == change.has_short_notice(rule, rates, prefix, samples)
   }
 
-  claim every early: Repricing {
-    if early.is_real(rule, rates, prefix, samples) { early.is_real(rule, rates, number, samples) }
+  claim every short: ShortNotice {
+    if short.is_real(rule, rates, prefix, samples) { short.is_real(rule, rates, number, samples) }
   }
 
   prove every date: Date { rates.lookup(number, date) == rates.lookup(prefix, date) } by {
@@ -132,7 +133,8 @@ pub proof fn prefix_has_the_same_unchecked_lines(
   }
 
   prove every date: Date {
-    rule.reprices(rates, number, date, samples) == rule.reprices(rates, prefix, date, samples)
+    rule.needs_notice_on(rates, number, date, samples)
+      == rule.needs_notice_on(rates, prefix, date, samples)
   }
 }
 
@@ -187,7 +189,7 @@ proof fn some_prefix_leads(
 }
 
 // If no row is announced after today, every change from a notice period later has its notice.
-pub proof fn late_changes_come_soon(
+pub proof fn short_notices_come_soon(
   rule: NoticeRule,
   rates: Sheet<Tariff>,
   samples: Samples,
@@ -196,8 +198,8 @@ pub proof fn late_changes_come_soon(
   require rule.sent == today, rates.is_announced_by(today)
 
   claim every number: Prefix {
-    every change: LateChange {
-      if change.happens(rule, rates, number, samples) {
+    every change: PriceChange {
+      if change.has_short_notice(rule, rates, number, samples) {
         time.epoch_day(change.effective) < time.epoch_day(today) + rule.days
       }
     }

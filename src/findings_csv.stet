@@ -56,7 +56,7 @@ fn evidence(finding: Finding, routes_name: Str) -> Evidence {
       if gap.route is some(row) { rows.push("{routes_name}:{row.line}") }
       Evidence { rows }
     }
-    :short_notice(early) => comparison(early.after, early.before, early.length)
+    :short_notice(short) => comparison(short.after, short.before, short.length)
     :rate_conflict(conflict) => conflicting_rows(conflict)
     :route_conflict(conflict) => conflicting_rows(conflict)
   }
