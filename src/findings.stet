@@ -3,7 +3,7 @@ part rules, proofs/findings
 
 import time { Date }
 import ./carrier { Carrier, Loss, NoRoute, Price }
-import ./notice { PriceChange, NoticeRule, ShortNotice }
+import ./notice { NoticeRule, PriceChange, ShortNotice }
 import ./ranges { Range, is_longest }
 import ./samples { Samples }
 import ./sheet { Conflict, Prefix, Route, Sheet, is_rising }
@@ -106,56 +106,6 @@ pub fn settled_conflicts(carrier: Carrier, today: Date) -> List<Finding> {
   claim has_every_conflict(result, carrier, today, are_settled: true)
 
   conflict_findings(carrier, today, are_settled: true)
-}
-
-// The lines of a sheet's undated rows whose notice `check` can't judge. The walk leaves out a row
-// that changes no number's price, since longer prefixes take them all.
-pub fn unchecked_lines(rates: Sheet<Tariff>, rule: NoticeRule, settings: Settings) -> Set<Size> {
-  // Rule 8. The claims on `check` say that the changes that are left out here are reported.
-  claim every number: Prefix {
-    every line: Size {
-      if rates.is_whole(number)
-          and rule.leaves_unchecked(line, rates, number, settings.samples, settings.today) {
-        result.has(line)
-      }
-    }
-  }
-
-  // Each row that's counted changes the price of all the numbers that start with some digits.
-  claim every line in result {
-    any example: Prefix { is_unchecked_beneath(example, line, rates, rule, settings) }
-  }
-
-  if not rates.any_row(
-    row => row.announced is none and rule.is_near(row.effective, settings.today)
-  ) {
-    return Set()
-  }
-
-  prefixes = rates.prefixes()
-  spec listed = prefixes
-  found = ranges.walk(prefixes, number => {
-    rule.unchecked_lines(rates, number, settings.samples, settings.today)
-  })
-
-  proof listed_have_the_unchecked_lines(listed, rates, rule, settings)
-  prove every (range, line) in found {
-    is_unchecked_beneath(range.example, line, rates, rule, settings)
-  }
-
-  prove every prefix in listed {
-    every number: Prefix {
-      every line: Size {
-        if is_longest(listed, prefix, number)
-            and ranges.is_whole(listed, number)
-            and rule.leaves_unchecked(line, rates, prefix, settings.samples, settings.today) {
-          any (_, its) in found { its == line }
-        }
-      }
-    }
-  }
-
-  Set.of(found.map(((_, line)) => line))
 }
 
 // The first day of the problem that isn't already past. For short notice it's the day of the

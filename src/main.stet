@@ -17,7 +17,9 @@ import ./samples { Samples }
 import ./sheet { Sheet }
 import ./findings_csv
 import ./tariff { Decimals, Tariff }
-import ./unmatched
+import ./warnings/first_prices
+import ./warnings/undated
+import ./warnings/unmatched
 
 // Finds number ranges sold below cost, sold without a route or repriced too soon, and conflicts.
 // Exits with 0 if there are none, 1 if there are some, and 2 if the input can't be used.
@@ -118,7 +120,7 @@ fn print_report(found: [Finding], carrier: Carrier, settings: Settings, as_csv: 
 
 // A sheet of nothing but new rows would otherwise pass the check of notice in silence.
 fn warn_of_first_prices(rates: Sheet<Tariff>, rule: NoticeRule, today: Date) {
-  count = rule.unchecked_first_prices(rates, today).size
+  count = first_prices.unchecked_prefixes(rates, rule, today).size
   if count == 0 { return }
   io.print_error(
     "ratecheck: notice wasn't checked for {count.with_noun("prefix", "prefixes")} with no earlier "
@@ -128,7 +130,7 @@ fn warn_of_first_prices(rates: Sheet<Tariff>, rule: NoticeRule, today: Date) {
 
 // The sheet can't say whether these rows had their notice, so they neither pass nor fail.
 fn warn_of_undated_rows(rates: Sheet<Tariff>, rule: NoticeRule, settings: Settings) {
-  lines = findings.unchecked_lines(rates, rule, settings)
+  lines = undated.unchecked_lines(rates, rule, settings)
   first = lines.keys().min() else return
   io.print_error(
     "ratecheck: {rates.name} has {lines.size.with_noun("undated row")} whose notice couldn't be "

@@ -11,7 +11,7 @@ import ./tariff { Seconds, Tariff }
 pub type Days = Int where 0 <= it
 
 // If `sent` is given, a row that takes effect on or after it, with no date of its own, is announced
-// then. Any other row with no date is never late, and is left to `unchecked_lines`.
+// then. Any other row with no date is never late, and is left to warnings/undated.stet.
 pub data NoticeRule { days: Days, covers_cuts: Bool, sent: Date? = none }
 
 // The charge for a call of `length` changes on `effective`, too soon after it was announced.
@@ -48,7 +48,7 @@ pub spec fn PriceChange.is_open(self, rule: NoticeRule, today: Date) -> Bool {
 }
 
 // Whether a call's charge rises from its last price on `effective`, or falls if that counts.
-spec fn NoticeRule.needs_notice(
+pub spec fn NoticeRule.needs_notice(
   self,
   rates: Sheet<Tariff>,
   number: Prefix,
@@ -116,101 +116,6 @@ pub spec fn ShortNotice.reports(self, change: PriceChange) -> Bool {
   @effective == change.effective and @announced >= change.announced
 }
 
-// Whether any sample call to the number has a change on `effective` that needs notice.
-spec fn NoticeRule.needs_notice_on(
-  self,
-  rates: Sheet<Tariff>,
-  number: Prefix,
-  effective: Date,
-  samples: Samples,
-) -> Bool {
-  opaque
-  any last_sold: Date {
-    any length: Seconds {
-      samples.has(length) and @needs_notice(rates, number, last_sold, effective, length)
-    }
-  }
-}
-
-// Whether, on its first day, the row sets the number's price or removes a longer prefix.
-spec fn is_behind_price(row: Row<Tariff>, rates: Sheet<Tariff>, number: Prefix) -> Bool {
-  opaque
-  rates.lookup(number, row.effective) is some(deciding)
-    and any size in deciding.prefix.size..=number.size {
-      rates.latest(number[..size], row.effective) == row
-    }
-}
-
-// Whether it's an undated row within the notice period of today, whose change to the number's price
-// needs notice and isn't reported as short.
-spec fn NoticeRule.is_unchecked(
-  self,
-  row: Row<Tariff>,
-  rates: Sheet<Tariff>,
-  number: Prefix,
-  samples: Samples,
-  today: Date,
-) -> Bool {
-  row.announced is none
-    and -@days < time.epoch_day(row.effective) - time.epoch_day(today) < @days
-    and @needs_notice_on(rates, number, row.effective, samples)
-    and is_behind_price(row, rates, number)
-    and not @is_short(rates, number, row.effective, samples, today)
-}
-
-pub spec fn NoticeRule.leaves_unchecked(
-  self,
-  line: Size,
-  rates: Sheet<Tariff>,
-  number: Prefix,
-  samples: Samples,
-  today: Date,
-) -> Bool {
-  opaque
-  any row: Row<Tariff> {
-    row.line == line and @is_unchecked(row, rates, number, samples, today)
-  }
-}
-
-spec fn is_first_day(day: Date, rates: Sheet<Tariff>, number: Prefix) -> Bool {
-  tariff_on(rates, number, day) is not none and every earlier: Date {
-    if earlier < day { tariff_on(rates, number, earlier) is none }
-  }
-}
-
-// Whether an undated row first puts the number on sale on `day`, within the notice period of today.
-spec fn NoticeRule.starts_undated(
-  self,
-  rates: Sheet<Tariff>,
-  number: Prefix,
-  day: Date,
-  today: Date,
-) -> Bool {
-  opaque
-  is_first_day(day, rates, number)
-    and -@days < time.epoch_day(day) - time.epoch_day(today) < @days
-    and any row: Row<Tariff> {
-      row.effective == day and row.announced is none and is_behind_price(row, rates, number)
-    }
-}
-
-// Whether the number has short notice of a change on `effective` that's still to be reported.
-spec fn NoticeRule.is_short(
-  self,
-  rates: Sheet<Tariff>,
-  number: Prefix,
-  effective: Date,
-  samples: Samples,
-  today: Date,
-) -> Bool {
-  opaque
-  any change: PriceChange {
-    change.effective == effective
-      and change.has_short_notice(self, rates, number, samples)
-      and change.is_open(self, today)
-  }
-}
-
 pub fn NoticeRule.short_notices(
   self,
   rates: Sheet<Tariff>,
@@ -250,110 +155,9 @@ pub fn NoticeRule.short_notices(
   found
 }
 
-// The lines of the undated rows within the notice period of today, on either side, whose change to
-// the number's price needs notice. A change that's reported as short notice is left out.
-pub fn NoticeRule.unchecked_lines(
-  self,
-  rates: Sheet<Tariff>,
-  number: Prefix,
-  samples: Samples,
-  today: Date,
-) -> List<Size> {
-  claim every line: Size {
-    result.has(line) == @leaves_unchecked(line, rates, number, samples, today)
-  }
-
-  var lines = List<Size>()
-  dates = rates.change_dates(number)
-  for at, effective in dates {
-    invariant every line in lines { @leaves_unchecked(line, rates, number, samples, today) }
-    invariant every row: Row<Tariff> {
-      if dates[..at].has(row.effective) and @is_unchecked(row, rates, number, samples, today) {
-        lines.has(row.line)
-      }
-    }
-
-    if @is_near(effective, today)
-        and @has_unreported_change(rates, number, dates, at, samples, today) {
-      lines.append(undated_rows(rates, number, effective).map(row => row.line))
-    }
-  }
-
-  prove every row: Row<Tariff> {
-    if is_behind_price(row, rates, number) { dates.has(row.effective) }
-  }
-
-  lines
-}
-
-// Whether the number has a change on `dates[at]` that needs notice, and isn't reported as short.
-fn NoticeRule.has_unreported_change(
-  self,
-  rates: Sheet<Tariff>,
-  number: Prefix,
-  dates: [Date],
-  at: Size,
-  samples: Samples,
-  today: Date,
-) -> Bool {
-  proved require is_rising(dates), rates.changes_only_on(dates, number), at < dates.size
-
-  claim result
-    == (@needs_notice_on(rates, number, dates[at], samples)
-      and not @is_short(rates, number, dates[at], samples, today))
-
-  after = price(rates, number, dates[at]) else return false
-  before = price_before(rates, number, dates, at) else return false
-  if @call_needing_notice(before.tariff, after.tariff, samples) is none { return false }
-  announced = @late_announcement(rates, number, dates[at], after) else return true
-
-  prove every last_sold: Date {
-    every length: Seconds {
-      if samples.has(length) and @needs_notice(rates, number, last_sold, dates[at], length) {
-        PriceChange { last_sold, effective: dates[at], announced, length }.has_short_notice(
-          self, rates, number, samples,
-        )
-      }
-    }
-  }
-
-  not @is_open(announced, today)
-}
-
-// The undated rows that take effect on this day, and give the number its price.
-fn undated_rows(rates: Sheet<Tariff>, number: Prefix, effective: Date) -> List<Row<Tariff>> {
-  claim every row: Row<Tariff> {
-    result.has(row)
-      == (row.effective == effective
-        and row.announced is none
-        and is_behind_price(row, rates, number))
-  }
-
-  deciding = rates.lookup(number, effective) else return []
-  var rows = List<Row<Tariff>>()
-  for size in deciding.prefix.size..number.size + 1 {
-    invariant every row in rows {
-      row.effective == effective and row.announced is none and is_behind_price(row, rates, number)
-    }
-
-    invariant every done in deciding.prefix.size..size {
-      if rates.latest(number[..done], effective) is some(row)
-          and row.effective == effective
-          and row.announced is none {
-        rows.has(row)
-      }
-    }
-
-    row = rates.latest(number[..size], effective) else continue
-    if row.effective == effective and row.announced is none { rows.push(row) }
-  }
-
-  rows
-}
-
 // The price that the number last had before `dates[at]`. It outlives a gap, or blocking a prefix
 // for a day would hide a rise.
-fn price_before(rates: Sheet<Tariff>, number: Prefix, dates: [Date], at: Size) -> Price? {
+pub fn price_before(rates: Sheet<Tariff>, number: Prefix, dates: [Date], at: Size) -> Price? {
   proved require is_rising(dates), rates.changes_only_on(dates, number), at < dates.size
 
   claim is_last_price(result, rates, number, dates[at])
@@ -365,84 +169,6 @@ fn price_before(rates: Sheet<Tariff>, number: Prefix, dates: [Date], at: Size) -
 
     proof price_stands(rates, number, dates, earlier)
     if price(rates, number, dates[earlier]) is some(last) { return last }
-  }
-
-  none
-}
-
-// The prefixes that go on sale with no earlier price to compare, either too soon for a change of
-// price or by an undated row within the notice period of today. They're either new destinations or
-// a sign that the sheet leaves out the rows in force.
-pub fn NoticeRule.unchecked_first_prices(self, rates: Sheet<Tariff>, today: Date) -> List<Prefix> {
-  // Rule 8. Each such number has a prefix here that goes on sale with it.
-  claim every number: Prefix {
-    every day: Date {
-      if @starts_undated(rates, number, day, today) {
-        any prefix in result {
-          number.starts_with(prefix) and is_first_day(day, rates, prefix)
-        }
-      }
-    }
-  } by {
-    some_prefix_leads(self, rates, number, day, today)
-  }
-
-  // A prefix with a row of its own that day is here itself.
-  claim every prefix: Prefix {
-    every day: Date {
-      if @starts_undated(rates, prefix, day, today)
-          and rates.latest(prefix, day)?.effective == day {
-        result.has(prefix)
-      }
-    }
-  } by {
-    prove if rates.latest(prefix, day)?.effective == day {
-      rates.lists(prefix) and leads(prefix, rates, day)
-    }
-  }
-
-  rates.prefixes().filter(prefix => @has_unchecked_first_price(rates, prefix, today))
-}
-
-fn NoticeRule.has_unchecked_first_price(
-  self,
-  rates: Sheet<Tariff>,
-  prefix: Prefix,
-  today: Date,
-) -> Bool {
-  claim every day: Date {
-    if @starts_undated(rates, prefix, day, today) and leads(prefix, rates, day) { result }
-  }
-
-  (start, first) = first_price(rates, prefix) else return false
-  is_undated = @is_near(start, today) and not undated_rows(rates, prefix, start).is_empty()
-
-  // With no row of its own that day, it isn't counted beside a shorter prefix that starts then.
-  if rates.latest(prefix, start)?.effective != start {
-    return is_undated and first_price(rates, prefix[..prefix.size - 1])?.0 != start
-  }
-
-  is_undated
-    or @late_announcement(rates, prefix, start, first) is some(announced)
-      and @is_open(announced, today)
-}
-
-// The day on which the number first goes on sale, and its price then.
-fn first_price(rates: Sheet<Tariff>, number: Prefix) -> (Date, Price)? {
-  claim if result is some((day, first)) {
-    is_first_day(day, rates, number) and first.applies(rates, number, day)
-  }
-
-  claim if result is none {
-    every day: Date { tariff_on(rates, number, day) is none }
-  }
-
-  dates = rates.change_dates(number)
-  proof sale_starts_with_a_row(rates, number, dates)
-  for at, date in dates {
-    invariant every done in dates[..at] { tariff_on(rates, number, done) is none }
-
-    if price(rates, number, date) is some(first) { return (date, first) }
   }
 
   none
@@ -463,14 +189,14 @@ pub fn NoticeRule.is_near(self, date: Date, today: Date) -> Bool {
   time.days_between(today, date).abs() < @days
 }
 
-fn NoticeRule.is_open(self, announced: Date, today: Date) -> Bool {
+pub fn NoticeRule.is_open(self, announced: Date, today: Date) -> Bool {
   closes = @closes_on(announced) else return true
   today < closes
 }
 
 // Returns when a number's price was announced, if that was too late for `effective`. A price is
 // only known once its row is, and the removal of each longer prefix too.
-fn NoticeRule.late_announcement(
+pub fn NoticeRule.late_announcement(
   self,
   rates: Sheet<Tariff>,
   number: Prefix,
@@ -513,7 +239,8 @@ fn NoticeRule.announcement(self, row: Row<Tariff>) -> Date? {
   row.announced else if @sent is some(sent) and row.effective >= sent { sent } else { none }
 }
 
-fn NoticeRule.call_needing_notice(
+// A sample call that rises, or that falls if cuts need notice.
+pub fn NoticeRule.call_needing_notice(
   self,
   before: Tariff,
   after: Tariff,

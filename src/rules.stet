@@ -135,20 +135,6 @@ spec fn has_every_short_notice(
   }
 }
 
-spec fn is_unchecked_beneath(
-  example: Prefix,
-  line: Size,
-  rates: Sheet<Tariff>,
-  rule: NoticeRule,
-  settings: Settings,
-) -> Bool {
-  every number: Prefix {
-    if number.starts_with(example) {
-      rule.leaves_unchecked(line, rates, number, settings.samples, settings.today)
-    }
-  }
-}
-
 // A customer's row with no date of announcement is announced on the day of the check.
 spec fn customer_rule(settings: Settings) -> NoticeRule {
   NoticeRule {

@@ -379,44 +379,6 @@ spec fn keeps_changes(
     }
 }
 
-proof fn listed_have_the_unchecked_lines(
-  listed: [Prefix],
-  rates: Sheet<Tariff>,
-  rule: NoticeRule,
-  settings: Settings,
-) {
-  require every each: Prefix { listed.has(each) == rates.lists(each) }
-
-  claim every prefix in listed {
-    every number: Prefix {
-      if is_longest(listed, prefix, number) {
-        every line: Size {
-          rule.leaves_unchecked(line, rates, number, settings.samples, settings.today)
-            == rule.leaves_unchecked(line, rates, prefix, settings.samples, settings.today)
-        }
-      }
-    }
-  } by {
-    notice.prefix_has_the_same_unchecked_lines(
-      rule, rates, prefix, number, settings.samples, settings.today,
-    )
-  }
-
-  claim every number: Prefix {
-    every line: Size {
-      if rule.leaves_unchecked(line, rates, number, settings.samples, settings.today) {
-        any prefix in listed { is_longest(listed, prefix, number) }
-      }
-    }
-  } by {
-    ranges.there_is_a_longest(listed, number)
-  }
-
-  claim every number: Prefix {
-    if rates.is_whole(number) { ranges.is_whole(listed, number) }
-  }
-}
-
 // Putting the kinds together
 
 proof fn right_finding_has_its_price(finding: Finding, carrier: Carrier, settings: Settings) {

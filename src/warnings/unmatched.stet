@@ -3,10 +3,10 @@
 part proofs/unmatched
 
 import time { Date }
-import ./carrier { Carrier, offer, tariff_on }
-import ./findings
-import ./ranges
-import ./sheet { Prefix, Route, Sheet }
+import ../carrier { Carrier, offer, tariff_on }
+import ../findings
+import ../ranges
+import ../sheet { Prefix, Route, Sheet }
 
 spec fn is_on_route(supplier: Text, routes: Sheet<Route>, number: Prefix, date: Date) -> Bool {
   routes.lookup(number, date)?.terms is some(:offered(route)) and route.has(supplier)
