@@ -20,7 +20,7 @@ pub fn priced(per_minute: Rate, first: Seconds, next: Seconds) -> Tariff {
 
 // Each row is a line of prefix, rate, increment, effective and announced. The first is line 2.
 pub fn rates(name: Str, rows: [Str]) -> Sheet<Tariff> {
-  parse.rate_sheet(name, "prefix,rate,increment,effective,announced\n{rows.join("\n")}")
+  parse.rate_sheet(name, "prefix,rate,increment,effective,announced\n{rows.join("\n")}").sheet
 }
 
 pub fn carrier_of(
@@ -32,7 +32,7 @@ pub fn carrier_of(
   routes_text = "prefix,suppliers,effective\n{routes.join("\n")}"
   Carrier {
     customer: rates("customer.csv", customer),
-    routes: parse.route_sheet("routes.csv", routes_text, ["alpha", "beta"]),
+    routes: parse.route_sheet("routes.csv", routes_text, ["alpha", "beta"]).sheet,
     suppliers: Map.of_pairs([
       ("alpha", rates("alpha.csv", alpha)),
       ("beta", rates("beta.csv", beta)),

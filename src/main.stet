@@ -10,16 +10,15 @@ import ./sheet_csv
 import ./findings { Finding, Settings }
 import ./markup { Markup }
 import ./notice { Days, NoticeRule }
-import ./parse
+import ./parse { Parsed }
 import ./report
 import ./reprice { Refusal }
 import ./samples { Samples }
 import ./sheet { Sheet }
 import ./findings_csv
 import ./tariff { Decimals, Tariff }
-import ./warnings/first_prices
-import ./warnings/undated
-import ./warnings/unmatched
+import ./warnings
+import ./warnings/multiline { MultilineCells }
 
 // Finds number ranges sold below cost, sold without a route or repriced too soon, and conflicts.
 // Exits with 0 if there are none, 1 if there are some, and 2 if the input can't be used.
@@ -51,13 +50,16 @@ Options is cli.Cli {
   markup as "--markup PERCENT"
 }
 
+// All that the files hold. `multiline_cells` has an entry for each, in the order they were read.
+type Input { carrier: Carrier, multiline_cells: List<MultilineCells> }
+
 type BadInput { messages: List<Text> }
 
 // Only names can hold anything but ASCII, so a sheet in an older encoding still gives its prices.
 fn read_sheet<T: Owned>(
   file: cli.File,
-  parse_text: fn(Str) -> Sheet<T> fails parse.Refused,
-) -> Sheet<T> {
+  parse_text: fn(Str) -> Parsed<T> fails parse.Refused,
+) -> Parsed<T> {
   bytes = io.read(file.path()) catch e { fail BadInput { messages: ["{e}"] } }
   parse_text(bytes.utf8_lossy()) catch refused {
     fail BadInput {
@@ -66,7 +68,7 @@ fn read_sheet<T: Owned>(
   }
 }
 
-fn read_rates(file: cli.File) -> Sheet<Tariff> {
+fn read_rates(file: cli.File) -> Parsed<Tariff> {
   read_sheet(file, text => parse.rate_sheet(file.text(), text))
 }
 
@@ -76,10 +78,11 @@ fn supplier_name(path: Str) -> Text {
   file_name.cut_last('.').0
 }
 
-fn read_carrier(options: Options) -> Carrier {
-  claim if succeeds { result.has_no_empty_sheet() }
+fn read_input(options: Options) -> Input {
+  claim if succeeds { result.carrier.has_no_empty_sheet() }
 
   customer = read_rates(options.customer)
+  var multiline_cells: List<MultilineCells> = [customer.multiline_cells]
   var suppliers = Map<Text, Sheet<Tariff>>()
   for file in options.suppliers {
     rates = read_rates(file)
@@ -92,14 +95,19 @@ fn read_carrier(options: Options) -> Carrier {
       fail BadInput { messages: ["{file.text()}: a route can't name a supplier \"{name}\""] }
     }
 
-    suppliers[name] = rates
+    multiline_cells.push(rates.multiline_cells)
+    suppliers[name] = take rates.sheet
   }
 
   routes = read_sheet(options.routes, text => {
     parse.route_sheet(options.routes.text(), text, suppliers.keys())
   })
 
-  Carrier { customer, routes, suppliers }
+  multiline_cells.push(routes.multiline_cells)
+  Input {
+    carrier: Carrier { customer: take customer.sheet, routes: take routes.sheet, suppliers },
+    multiline_cells,
+  }
 }
 
 fn print_report(found: [Finding], carrier: Carrier, settings: Settings, as_csv: Bool) {
@@ -118,65 +126,10 @@ fn print_report(found: [Finding], carrier: Carrier, settings: Settings, as_csv: 
   })
 }
 
-// A sheet of nothing but new rows would otherwise pass the check of notice in silence.
-fn warn_of_first_prices(rates: Sheet<Tariff>, rule: NoticeRule, today: Date) {
-  count = first_prices.unchecked_prefixes(rates, rule, today).size
-  if count == 0 { return }
-  io.print_error(
-    "ratecheck: notice wasn't checked for {count.with_noun("prefix", "prefixes")} with no earlier "
-      + "price in {rates.name}. Add the rows that are in force, if there are any."
-  )
-}
-
-// The sheet can't say whether these rows had their notice, so they neither pass nor fail.
-fn warn_of_undated_rows(rates: Sheet<Tariff>, rule: NoticeRule, settings: Settings) {
-  lines = undated.unchecked_lines(rates, rule, settings)
-  first = lines.keys().min() else return
-  io.print_error(
-    "ratecheck: {rates.name} has {lines.size.with_noun("undated row")} whose notice couldn't be "
-      + "checked, starting at line {first}. Fill in the announced column."
-  )
-}
-
-// A rise is measured from the last of a conflict's rows, so even one that's over can hide a rise.
-fn warn_of_settled_conflicts(carrier: Carrier, today: Date) {
-  settled = findings.settled_conflicts(carrier, today)
-  earliest = settled.map(finding => finding.spell.begins).min() else return
-  io.print_error(
-    "ratecheck: left out {settled.size.with_noun("conflict", "conflicts")} that later rows have "
-      + "settled. An old price may come from one, and --date {earliest} shows them all."
-  )
-}
-
-// A sheet whose prefixes are all written another way would otherwise pass in silence.
-fn warn_of_unmatched_suppliers(carrier: Carrier, today: Date) {
-  for supplier in unmatched.suppliers(carrier, today) {
-    io.print_error(
-      "ratecheck: {carrier.supplier_sheet(supplier).name} has no row for any number that you sell "
-        + "and route to it. Check how its prefixes are written."
-    )
+fn print_warnings(input: Input, settings: Settings) {
+  for message in warnings.messages(input.carrier, input.multiline_cells, settings) {
+    io.print_error("ratecheck: {message}")
   }
-}
-
-// Such a cell may be a real note, or may be all that lies between two ditto marks.
-fn warn_of_multiline_cells<T>(rows: Sheet<T>) {
-  first = rows.multiline_cells.first() else return
-  io.print_error(
-    "ratecheck: {rows.name} has {rows.multiline_cells.size.with_noun("cell")} of several lines, "
-      + "starting at line {first}. Check that no row is hidden between quotes."
-  )
-}
-
-fn warn(carrier: Carrier, settings: Settings) {
-  warn_of_first_prices(carrier.customer, settings.customer_notice(), settings.today)
-  for _, rates in carrier.suppliers { warn_of_first_prices(rates, settings.notice, settings.today) }
-  warn_of_undated_rows(carrier.customer, settings.customer_notice(), settings)
-  for _, rates in carrier.suppliers { warn_of_undated_rows(rates, settings.notice, settings) }
-  warn_of_settled_conflicts(carrier, settings.today)
-  warn_of_unmatched_suppliers(carrier, settings.today)
-  warn_of_multiline_cells(carrier.customer)
-  for _, rates in carrier.suppliers { warn_of_multiline_cells(rates) }
-  warn_of_multiline_cells(carrier.routes)
 }
 
 fn refuse(messages: [Text]) -> u8 {
@@ -212,14 +165,14 @@ fn refusal_messages(refusal: Refusal) -> List<Text> {
 
 // Returns the exit code.
 fn print_repriced(
-  take carrier: Carrier,
+  take input: Input,
   settings: Settings,
   markup: Markup,
   decimals: Decimals?,
 ) -> u8 {
-  proved require carrier.has_no_empty_sheet()  // Rule 9.
+  proved require input.carrier.has_no_empty_sheet()  // Rule 9.
 
-  repriced = reprice.corrected(carrier, settings, markup, decimals) catch refusal {
+  repriced = reprice.corrected(input.carrier, settings, markup, decimals) catch refusal {
     return refuse(refusal_messages(refusal))
   }
 
@@ -227,9 +180,9 @@ fn print_repriced(
     return io.report(3, "ratecheck: the sheet is incomplete: {e}")
   }
 
-  warn(carrier, settings)
-  carrier.customer = take repriced.rates
-  left = findings.check(carrier, settings).size
+  print_warnings(input, settings)
+  input.carrier.customer = take repriced.rates
+  left = findings.check(input.carrier, settings).size
   io.print_error(
     "ratecheck: repriced from {repriced.start}: {repriced.new_rows.with_noun("new row")}, "
       + "{left.with_noun("problem")} left."
@@ -246,16 +199,16 @@ fn main() -> u8 {
     notice: NoticeRule { days: options.notice_days, covers_cuts: options.cuts_need_notice },
   }
 
-  carrier = read_carrier(options) catch bad { return refuse(bad.messages) }
+  input = read_input(options) catch bad { return refuse(bad.messages) }
   if options.reprice {
-    return print_repriced(carrier, settings, options.markup else 0, options.decimals)
+    return print_repriced(input, settings, options.markup else 0, options.decimals)
   }
 
-  found = findings.check(carrier, settings)
-  print_report(found, carrier, settings, as_csv: options.csv) catch e {
+  found = findings.check(input.carrier, settings)
+  print_report(found, input.carrier, settings, as_csv: options.csv) catch e {
     return io.report(3, "ratecheck: the report is incomplete: {e}")
   }
 
-  warn(carrier, settings)
+  print_warnings(input, settings)
   if found.is_empty() { 0 } else { 1 }
 }

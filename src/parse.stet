@@ -4,11 +4,16 @@ import csv
 import time { Date }
 import ./sheet { Prefix, Route, Row, Sheet, Terms }
 import ./tariff { Increment, Money, Rate, Tariff, parse_seconds }
+import ./warnings/multiline { MultilineCells }
 
+pub data Parsed<T> { sheet: Sheet<T>, multiline_cells: MultilineCells }
 pub data Mistake { line: Size, message: Text }
 pub data Refused { mistakes: List<Mistake> }
 
 type BadRow { message: Text }
+
+// Skips blank rows, and notes the cells of several lines in every row that it passes.
+type RowReader { csv: csv.Reader, multiline_cells: MultilineCells }
 
 // The cells of one row, beneath the names of their columns.
 type Cells { names: [Text], row: [Text], line: Size }
@@ -28,13 +33,13 @@ const route_columns = Columns {
 
 const separators: List<csv.Separator> = [',', ';', '|', '\t']
 
-pub fn rate_sheet(name: Str, text: Str) -> Sheet<Tariff> {
+pub fn rate_sheet(name: Str, text: Str) -> Parsed<Tariff> {
   read_sheet(name, text, rate_columns, cells => {
     keyword<Tariff>(cell(cells, "rate")) else :offered(read_tariff(cells))
   })
 }
 
-pub fn route_sheet(name: Str, text: Str, suppliers: [Text]) -> Sheet<Route> {
+pub fn route_sheet(name: Str, text: Str, suppliers: [Text]) -> Parsed<Route> {
   read_sheet(name, text, route_columns, cells => {
     keyword<Route>(cell(cells, "suppliers")) else :offered(read_route(cells, suppliers))
   })
@@ -50,25 +55,24 @@ fn read_sheet<T: Copy + Equal + Owned>(
   text: Str,
   columns: Columns,
   read_terms: fn(Cells) -> Terms<T> fails BadRow,
-) -> Sheet<T> {
-  claim if succeeds { result.has_rows() }
+) -> Parsed<T> {
+  claim if succeeds { result.sheet.has_rows() }
 
-  separator = separator_of(text, columns)
-  var sheet = Sheet<T>.new(name), rows = List<Row<T>>(), mistakes = List<Mistake>()
+  separator = separator_of(name, text, columns)
+  var reader = RowReader(name, text, separator), rows = List<Row<T>>(), mistakes = List<Mistake>()
   {
-    var reader = csv.reader(text, separator)
-    names = read_header(edit reader, edit sheet.multiline_cells)
-    header_line = reader.line
+    names = reader.read_header()
+    header_line = reader.csv.line
     mistakes = header_faults(names, columns).map(message => Mistake { line: header_line, message })
     if not mistakes.is_empty() { fail Refused { mistakes } }
 
-    while next_row(edit reader, edit sheet.multiline_cells) {
-      cells = Cells { names, row: reader.row, line: reader.line }
+    while reader.next() {
+      cells = Cells { names, row: reader.csv.row, line: reader.csv.line }
       {
         require_one_row(cells, separator)
         rows.push(read_row(cells, read_terms(cells)))
       } catch BadRow { message } {
-        mistakes.push(Mistake { line: reader.line, message })
+        mistakes.push(Mistake { line: reader.csv.line, message })
       }
     }
 
@@ -83,38 +87,39 @@ fn read_sheet<T: Copy + Equal + Owned>(
 
   // In this order no row has to move its prefix's others aside, and those of one day keep theirs.
   rows.sort_by(row => (row.prefix[..], row.effective))
+  var sheet = Sheet<T>.new(name)
   for row in take rows { sheet.add(row) }
-  sheet
+  Parsed { sheet, multiline_cells: reader.multiline_cells }
 }
 
 // Only the header decides, since a note can be full of any separator.
-fn separator_of(text: Str, columns: Columns) -> csv.Separator {
+fn separator_of(name: Str, text: Str, columns: Columns) -> csv.Separator {
   separators.max_by(separator => {
-    var reader = csv.reader(text, separator), unused = List<Size>()
+    var reader = RowReader(name, text, separator)
 
     // If this fails, it isn't CSV with this separator.
-    names = read_header(edit reader, edit unused) catch _ { return 0 }
-    names.count(name => columns.required.has(name))
+    names = reader.read_header() catch _ { return 0 }
+    names.count(each => columns.required.has(each))
   }) else panic("there are separators")
 }
 
-// Moves on to the next row that isn't blank, and says whether there is one. It notes each cell of
-// several lines on the way, since a row could be hidden in one.
-fn next_row(edit reader: csv.Reader, edit multiline_cells: List<Size>) -> Bool {
-  while reader.next() {
-    for each in reader.row {
-      if each.has('\n') or each.has('\r') { multiline_cells.push(reader.line) }
-    }
+fn RowReader.new(name: Str, text: Str, separator: csv.Separator) -> RowReader {
+  RowReader { csv: csv.reader(text, separator), multiline_cells: MultilineCells(name) }
+}
 
-    if not reader.row.all(each => each.is_blank()) { return true }
+// Moves on to the next row that isn't blank, and says whether there is one.
+fn RowReader.next(edit self) -> Bool {
+  while @csv.next() {
+    @multiline_cells.note_row(@csv.row, @csv.line)
+    if not @csv.row.all(each => each.is_blank()) { return true }
   }
 
   false
 }
 
-fn read_header(edit reader: csv.Reader, edit multiline_cells: List<Size>) -> List<Text> {
-  if not next_row(edit reader, edit multiline_cells) { return [] }
-  reader.row.map(name => name.trim().lower_ascii())
+fn RowReader.read_header(edit self) -> List<Text> {
+  if not @next() { return [] }
+  @csv.row.map(name => name.trim().lower_ascii())
 }
 
 fn header_faults(names: [Text], columns: Columns) -> List<Text> {

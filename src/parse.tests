@@ -13,7 +13,7 @@ fn mistakes_in(text: Str) -> List<Text> {
 test "columns are found by name, however a spreadsheet wrote them" {
   text = "\u{feff}Destination; Effective ;Prefix;Rate;Increment;Announced\r\n"
     + "\"UK; mobile\";2027-02-01;+447; 0.0125 ;30/6;2027-01-02\r\n;;;;;\r\n"
-  expect rate_sheet("rates.csv", text).history("447") == [
+  expect rate_sheet("rates.csv", text).sheet.history("447") == [
     Row {
       prefix: "447",
       effective: day("2027-02-01"),
@@ -26,7 +26,7 @@ test "columns are found by name, however a spreadsheet wrote them" {
 }
 
 test "a prefix can be blocked or removed, and * is every number" {
-  sheet = rate_sheet("rates.csv", header + "*,Blocked,,2027-01-01\n01,removed,,2027-01-01")
+  sheet = rate_sheet("rates.csv", header + "*,Blocked,,2027-01-01\n01,removed,,2027-01-01").sheet
   expect sheet.history("")[0].terms is :blocked
   expect sheet.history("01")[0].terms is :removed
 }
@@ -89,7 +89,7 @@ test "a missing or unknown column is refused" {
 
 fn route_of(names: Str) -> Terms<Route> {
   text = "prefix,suppliers,effective\n44,{names},2027-01-01"
-  route_sheet("routes.csv", text, ["alpha", "beta two"]).history("44")[0].terms
+  route_sheet("routes.csv", text, ["alpha", "beta two"]).sheet.history("44")[0].terms
 }
 
 test "a route names known suppliers, once each" {
@@ -131,7 +131,7 @@ test "no row is lost or given another's rate, whatever is typed beside it" (
     text.add("\n{cells.join(separator)}")
   }
 
-  sheet = rate_sheet("rates.csv", text) catch _ {
+  sheet = rate_sheet("rates.csv", text).sheet catch _ {
     expect not typed.all(((note, destination)) => note.is_sound and destination.is_sound)
     return
   }
@@ -198,7 +198,7 @@ test "just the bad lines are named, and each sound one is read" (lines: List<Lin
     return
   }
 
-  sheet = rate_sheet("rates.csv", text) catch refused {
+  sheet = rate_sheet("rates.csv", text).sheet catch refused {
     expect refused.mistakes.map(mistake => mistake.line) == bad
     return
   }

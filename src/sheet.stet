@@ -22,11 +22,7 @@ pub data Row<T> {
   line: Size,
 }
 
-pub type Sheet<T> {
-  pub readonly name: Text,
-  pub multiline_cells: List<Size> = [],  // for each cell with an LF or a CR, its row's first line
-  histories: Map<Prefix, List<Row<T>>>,
-}
+pub type Sheet<T> { pub readonly name: Text, histories: Map<Prefix, List<Row<T>>> }
   claim every prefix, rows in @histories {
     rows.size > 0 and every row in rows { row.prefix == prefix }
   }

@@ -1,6 +1,6 @@
 import ./fixtures { rates, written, written_header }
 
-fn rewritten(text: Str) -> Text { written(parse.rate_sheet("rates.csv", text)) }
+fn rewritten(text: Str) -> Text { written(parse.rate_sheet("rates.csv", text).sheet) }
 
 test "rows go by prefix as text, then by date, and then as they were given" {
   rows = [
