@@ -6,7 +6,7 @@ import ./carrier { Carrier, Loss, NoRoute, Price }
 import ./notice { NoticeRule, PriceChange, ShortNotice }
 import ./ranges { Range, is_longest }
 import ./samples { Samples }
-import ./sheet { Conflict, Prefix, Route, Sheet, is_rising }
+import ./sheet { Conflict, Place, Prefix, Route, Sheet, is_rising }
 import ./tariff { Seconds, Tariff }
 
 // A problem that's over before `today` isn't reported.
@@ -35,6 +35,15 @@ pub fn Problem.kind(self) -> Kind {
     :no_route(_) => :no_route
     :short_notice(_) => :short_notice
     :rate_conflict(_) | :route_conflict(_) => :conflict
+  }
+}
+
+// This is none for any problem but a conflict.
+pub fn Problem.first_conflicting_row(self) -> Place? {
+  match self {
+    :rate_conflict(conflict) => conflict.first_row()
+    :route_conflict(conflict) => conflict.first_row()
+    :below_cost(_) | :no_route(_) | :short_notice(_) => none
   }
 }
 

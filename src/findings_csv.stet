@@ -3,8 +3,7 @@ import csv
 import time { Date }
 import ./carrier { Carrier, Price }
 import ./findings { Finding }
-import ./report { prefix_text }
-import ./sheet { Conflict }
+import ./sheet { Conflict, prefix_text }
 import ./tariff { Seconds, charge_digits }
 
 const header: List<Text> = [

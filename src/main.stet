@@ -12,7 +12,7 @@ import ./markup { Markup }
 import ./notice { Days, NoticeRule }
 import ./parse { Parsed }
 import ./report
-import ./reprice { Refusal }
+import ./reprice
 import ./samples { Samples }
 import ./sheet { Sheet }
 import ./findings_csv
@@ -140,29 +140,6 @@ fn refuse(messages: [Text]) -> u8 {
   2
 }
 
-fn first_row(finding: Finding) -> Text {
-  match finding.spell.problem {
-    :rate_conflict(conflict) => "{conflict.sheet}:{conflict.rows[0].line}"
-    :route_conflict(conflict) => "{conflict.sheet}:{conflict.rows[0].line}"
-    else => panic("it's a conflict")
-  }
-}
-
-fn refusal_messages(refusal: Refusal) -> List<Text> {
-  match refusal {
-    :conflicts(found) => found.map(finding => {
-      "{first_row(finding)}: can't reprice until this conflict is settled"
-    })
-    :start_too_late => ["can't reprice, since --notice-days puts the start after 9999-12-31"]
-    :rate_too_high(prefix, date) => [
-      "can't reprice {report.prefix_text(prefix)} from {date}, since its rate wouldn't fit on a sheet",
-    ]
-    :too_many_decimals(sheet, lines) => lines.map(line => {
-      "{sheet}:{line}: can't reprice, since this rate has more decimals than --decimals allows"
-    })
-  }
-}
-
 // Returns the exit code.
 fn print_repriced(
   take input: Input,
@@ -173,7 +150,7 @@ fn print_repriced(
   proved require input.carrier.has_no_empty_sheet()  // Rule 9.
 
   repriced = reprice.corrected(input.carrier, settings, markup, decimals) catch refusal {
-    return refuse(refusal_messages(refusal))
+    return refuse(refusal.messages())
   }
 
   io.with_stdout(add => sheet_csv.rate_sheet(repriced.rates, decimals, add)) catch e {

@@ -5,7 +5,7 @@ import ./carrier { Carrier, Loss, NoRoute, Price }
 import ./findings { Finding, Settings, Spell }
 import ./notice { ShortNotice }
 import ./ranges { Range }
-import ./sheet { Conflict, Prefix, Row }
+import ./sheet { Conflict, Prefix, Row, prefix_text }
 import ./tariff { Seconds, charge_text }
 
 const exceptions_shown = 10
@@ -142,10 +142,6 @@ fn range_text(range: Range) -> Text {
   }
 
   text
-}
-
-pub fn prefix_text(prefix: Prefix) -> Text {
-  if prefix.is_empty() { "*" } else { prefix }
 }
 
 fn numbers_text(prefix: Prefix) -> Text {

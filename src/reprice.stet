@@ -4,22 +4,36 @@ part proofs/reprice
 import time { Date }
 import ./carrier { Carrier, offer, tariff_on }
 import ./sheet_csv { row_fits_in, sheet_fits_in }
-import ./findings { Finding, Settings, are_alike }
+import ./findings { Settings, are_alike }
 import ./markup { Markup, covering_tariff, earns_enough }
 import ./notice { PriceChange }
 import ./ranges
 import ./samples { Samples }
-import ./sheet { Prefix, Row, Sheet, Terms, are_sent, is_rising }
+import ./sheet { Place, Prefix, Row, Sheet, Terms, are_sent, is_rising, prefix_text }
 import ./tariff { Decimals, Rate, Tariff, fits_in, needs_more_decimals }
 
 // No price on `rates` differs from the given sheet's before `start`.
 pub data Repriced { rates: Sheet<Tariff>, start: Date, new_rows: Int }
 
 pub type Refusal =
-  | conflicts(List<Finding>)
+  | conflicts(first_rows: List<Place>)
   | start_too_late
   | rate_too_high(prefix: Prefix, date: Date)
   | too_many_decimals(sheet: Text, lines: List<Size>)
+
+pub fn Refusal.messages(self) -> List<Text> {
+  match self {
+    :conflicts(first_rows) =>
+      first_rows.map(place => { "{place}: can't reprice until this conflict is settled" })
+    :start_too_late => ["can't reprice, since --notice-days puts the start after 9999-12-31"]
+    :rate_too_high(prefix, date) => [
+      "can't reprice {prefix_text(prefix)} from {date}, since its rate wouldn't fit on a sheet",
+    ]
+    :too_many_decimals(name, lines) => lines.map(line => {
+      "{name}:{line}: can't reprice, since this rate has more decimals than --decimals allows"
+    })
+  }
+}
 
 const usual_decimals = 4
 const no_line = 0  // A new row isn't in any file yet.
@@ -159,7 +173,11 @@ pub fn corrected(
   // Rule 12, without any rounding.
   claim if succeeds { sheet_fits_in(result.rates, decimals) }
 
+  // Every conflict that the check reports stops the repricing.
+  claim if succeeds { findings.open_conflicts(carrier, settings.today).is_empty() }
+
   conflicts = findings.open_conflicts(carrier, settings.today)
+    .filter_map(finding => finding.spell.problem.first_conflicting_row())
   if not conflicts.is_empty() { fail Refusal.conflicts(conflicts) }
 
   start = settings.today.plus_days(settings.notice.days) else fail Refusal.start_too_late

@@ -4,6 +4,10 @@ import time { Date }
 // The first digits of a number. The empty prefix, which is written *, matches every number.
 pub type Prefix = Text where it.bytes.all(digit => '0' <= digit <= '9')
 
+pub fn prefix_text(prefix: Prefix) -> Text {
+  if prefix.is_empty() { "*" } else { prefix }
+}
+
 // A blocked prefix matches its numbers and offers them nothing. A removed one no longer matches, so
 // its numbers fall back on a shorter prefix.
 pub type Terms<T> = offered(T) | blocked | removed
@@ -251,6 +255,15 @@ pub proof fn holds_until_next_change<T: Equal>(
 // Rows for one prefix and effective date that disagree, in the order they were added. `lookup` uses
 // the last of them, until the prefix's next row `ends` the conflict.
 pub data Conflict<T> { sheet: Text, rows: List<Row<T>>, ends: Date? }
+
+// Where a row is, which is written as rates.csv:2.
+pub data Place { sheet: Text, line: Size }
+
+pub Place is Shown {
+  fn text(self) -> Text { "{@sheet}:{@line}" }
+}
+
+pub fn Conflict.first_row<T>(self) -> Place { Place { sheet: @sheet, line: @rows[0].line } }
 
 pub spec fn Row.contradicts<T: Equal>(self, other: Row<T>) -> Bool {
   @prefix == other.prefix

@@ -1,8 +1,7 @@
 // Writes a rate sheet as CSV that `parse` reads back.
 import csv
 import ./parse
-import ./report { prefix_text }
-import ./sheet { Row, Sheet }
+import ./sheet { Row, Sheet, prefix_text }
 import ./tariff { Decimals, Tariff, fits_in, fixed_rate_text, rate_text }
 
 const header: List<Text> = [
