@@ -145,15 +145,15 @@ fn print_repriced(
   take input: Input,
   settings: Settings,
   markup: Markup,
-  decimals: Decimals?,
+  decimal_limit: Decimals?,
 ) -> u8 {
   proved require input.carrier.has_no_empty_sheet()  // Rule 9.
 
-  repriced = reprice.corrected(input.carrier, settings, markup, decimals) catch refusal {
+  repriced = reprice.corrected(input.carrier, settings, markup, decimal_limit) catch refusal {
     return refuse(refusal.messages())
   }
 
-  io.with_stdout(add => sheet_csv.rate_sheet(repriced.rates, decimals, add)) catch e {
+  io.with_stdout(add => sheet_csv.rate_sheet(repriced.rates, decimal_limit, add)) catch e {
     return io.report(3, "ratecheck: the sheet is incomplete: {e}")
   }
 

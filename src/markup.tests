@@ -8,7 +8,7 @@ fn covering(
   decimals: Decimals = 4,
 ) -> Tariff {
   samples = Samples.read(lengths) else panic("those are lengths")
-  covering_tariff(sold, costs, samples, markup, decimals)
+  covering_tariff(sold, costs, Target { samples, markup, raised_decimals: decimals })
 }
 
 test "a price that earns exactly its cost plus the markup stays" {

@@ -3,13 +3,12 @@ part proofs/reprice
 
 import time { Date }
 import ./carrier { Carrier, offer, tariff_on }
-import ./sheet_csv { row_fits_in, sheet_fits_in }
 import ./findings { Settings, are_alike }
-import ./markup { Markup, covering_tariff, earns_enough }
+import ./markup { Markup, Target, covering_tariff, earns_enough }
 import ./notice { PriceChange }
 import ./ranges
-import ./samples { Samples }
 import ./sheet { Place, Prefix, Row, Sheet, Terms, are_sent, is_rising, prefix_text }
+import ./sheet_csv { row_fits_in, sheet_fits_in }
 import ./tariff { Decimals, Rate, Tariff, fits_in, needs_more_decimals }
 
 // No price on `rates` differs from the given sheet's before `start`.
@@ -40,46 +39,35 @@ const no_line = 0  // A new row isn't in any file yet.
 
 // Whether the number may have this price on the date, going by the given sheets. It's on sale just
 // if it was sold and has a route. It then earns enough, and is as it was if that did. Its rate
-// is as it was too, or else the lowest of these decimals that earns enough.
+// is as it was too, or else the lowest of the target's decimals that earns enough.
 spec fn is_due(
   price: Tariff?,
   carrier: Carrier,
   number: Prefix,
   date: Date,
-  samples: Samples,
-  markup: Markup,
-  decimals: Decimals,
+  target: Target,
 ) -> Bool {
   opaque
   sold = tariff_on(carrier.customer, number, date) else return price is none
   if carrier.lacks_route(number, date) { return price is none }
   price is some(tariff)
-    and covers_route(tariff, carrier, number, date, samples, markup)
-    and (tariff == sold or not covers_route(sold, carrier, number, date, samples, markup))
-    and (tariff.per_minute == sold.per_minute
-      or is_lowest(tariff, carrier, number, date, samples, markup, decimals))
+    and covers_route(tariff, carrier, number, date, target)
+    and (tariff == sold or not covers_route(sold, carrier, number, date, target))
+    and (tariff.per_minute == sold.per_minute or is_lowest(tariff, carrier, number, date, target))
 }
 
-// Whether its rate has these decimals, and no lower one that has would do with its increment.
+// Whether its rate has the target's decimals, and no lower one that has would do with its
+// increment.
 spec fn is_lowest(
   tariff: Tariff,
   carrier: Carrier,
   number: Prefix,
   date: Date,
-  samples: Samples,
-  markup: Markup,
-  decimals: Decimals,
+  target: Target,
 ) -> Bool {
-  fits_in(tariff.per_minute, decimals) and every lower: Rate {
-    if lower < tariff.per_minute and fits_in(lower, decimals) {
-      not covers_route(
-        Tariff { ..tariff, per_minute: lower },
-        carrier,
-        number,
-        date,
-        samples,
-        markup,
-      )
+  fits_in(tariff.per_minute, target.raised_decimals) and every lower: Rate {
+    if lower < tariff.per_minute and fits_in(lower, target.raised_decimals) {
+      not covers_route(Tariff { ..tariff, per_minute: lower }, carrier, number, date, target)
     }
   }
 }
@@ -89,13 +77,10 @@ spec fn covers_route(
   carrier: Carrier,
   number: Prefix,
   date: Date,
-  samples: Samples,
-  markup: Markup,
+  target: Target,
 ) -> Bool {
   every supplier: Text {
-    if carrier.cost(supplier, number, date) is some(bought) {
-      earns_enough(sold, bought, samples, markup)
-    }
+    if carrier.cost(supplier, number, date) is some(bought) { earns_enough(sold, bought, target) }
   }
 }
 
@@ -114,24 +99,22 @@ spec fn is_right_from(
   rates: Sheet<Tariff>,
   carrier: Carrier,
   number: Prefix,
-  samples: Samples,
-  markup: Markup,
-  decimals: Decimals,
+  target: Target,
 ) -> Bool {
   every date: Date {
     if date >= start {
-      is_due(tariff_on(rates, number, date), carrier, number, date, samples, markup, decimals)
+      is_due(tariff_on(rates, number, date), carrier, number, date, target)
     }
   }
 }
 
-// If `decimals` is given, no rate on the new sheet needs more. Otherwise a raised rate has the
-// usual number, and a given one may have any.
+// If there's a limit, no rate on the new sheet needs more decimals than that. Otherwise a raised
+// rate has the usual number, and a given one may have any.
 pub fn corrected(
   carrier: Carrier,
   settings: Settings,
   markup: Markup,
-  decimals: Decimals?,
+  decimal_limit: Decimals?,
 ) -> Repriced {
   claim if succeeds {
     time.epoch_day(result.start) == time.epoch_day(settings.today) + settings.notice.days
@@ -142,15 +125,11 @@ pub fn corrected(
   claim if succeeds {
     every number: Prefix {
       if carrier.is_whole(number) {
-        is_right_from(
-          result.start,
-          result.rates,
-          carrier,
-          number,
-          settings.samples,
+        is_right_from(result.start, result.rates, carrier, number, Target {
+          samples: settings.samples,
           markup,
-          decimals else 4,
-        )
+          raised_decimals: decimal_limit else 4,
+        })
       }
     }
   }
@@ -171,7 +150,7 @@ pub fn corrected(
   }
 
   // Rule 12, without any rounding.
-  claim if succeeds { sheet_fits_in(result.rates, decimals) }
+  claim if succeeds { sheet_fits_in(result.rates, decimal_limit) }
 
   // Every conflict that the check reports stops the repricing.
   claim if succeeds { findings.open_conflicts(carrier, settings.today).is_empty() }
@@ -185,36 +164,29 @@ pub fn corrected(
   rates.send_on(settings.today)
   proof sending_changes_no_price(rates, carrier.customer, settings.today)
 
-  raised_decimals: Decimals = decimals else usual_decimals
+  target = Target {
+    samples: settings.samples,
+    markup,
+    raised_decimals: decimal_limit else usual_decimals,
+  }
+
   listed = carrier.prefixes()
   spec all_listed = listed
   prefixes = ranges.with_own_numbers(listed)
   for at, prefix in prefixes {
     // A prefix sorts before those that go on from it, so a row never upsets one that's been done.
-    invariant every done in prefixes[..at] {
-      is_right_from(start, rates, carrier, done, settings.samples, markup, raised_decimals)
-    }
+    invariant every done in prefixes[..at] { is_right_from(start, rates, carrier, done, target) }
 
-    new_rows += correct_prefix(
-      edit rates,
-      carrier,
-      prefix,
-      start,
-      settings,
-      markup,
-      raised_decimals,
-    )
+    new_rows += correct_prefix(edit rates, carrier, prefix, start, settings.today, target)
   }
 
   // Rounding a given rate would break rule 11. This comes last, since a new row may replace it.
-  if decimals is some(count) {
-    lines = lines_with_more_decimals(count, rates, carrier.customer)
+  if decimal_limit is some(decimals) {
+    lines = lines_with_more_decimals(decimals, rates, carrier.customer)
     if not lines.is_empty() { fail Refusal.too_many_decimals(rates.name, lines) }
   }
 
-  proof listed_stand_for_all(
-    start, rates, carrier, all_listed, prefixes, settings.samples, markup, raised_decimals,
-  )
+  proof listed_stand_for_all(start, rates, carrier, all_listed, prefixes, target)
   proof notice.short_notices_come_soon(
     settings.customer_notice(),
     rates,
@@ -268,46 +240,34 @@ fn correct_prefix(
   carrier: Carrier,
   prefix: Prefix,
   start: Date,
-  settings: Settings,
-  markup: Markup,
-  decimals: Decimals,
+  today: Date,
+  target: Target,
 ) -> Int {
-  claim if succeeds {
-    is_right_from(start, rates, carrier, prefix, settings.samples, markup, decimals)
-  }
+  claim if succeeds { is_right_from(start, rates, carrier, prefix, target) }
 
-  claim changes_only(prefix, start, rates, old rates, settings.today)
+  claim changes_only(prefix, start, rates, old rates, today)
 
   dates = days_to_try(carrier, rates, prefix, start)
   var new_rows = 0
   for at, date in dates {
-    invariant changes_only(prefix, start, rates, old rates, settings.today),
+    invariant changes_only(prefix, start, rates, old rates, today),
       rates.changes_only_on(dates, prefix)
     invariant every done in dates[..at] {
-      done < start
-        or is_due(
-          tariff_on(rates, prefix, done),
-          carrier,
-          prefix,
-          done,
-          settings.samples,
-          markup,
-          decimals,
-        )
+      done < start or is_due(tariff_on(rates, prefix, done), carrier, prefix, done, target)
     }
 
     if date < start { continue }
-    due = due_tariff(carrier, prefix, date, settings.samples, markup, decimals)
+    due = due_tariff(carrier, prefix, date, target)
     if offer(rates, prefix, date) == due { continue }
 
-    row = new_row(carrier.customer, rates, prefix, date, due, settings.today)
+    row = new_row(carrier.customer, rates, prefix, date, due, today)
     spec (before, added) = (rates, row)
     rates.replace(row)
-    proof row_has_its_effect(rates, before, added, due, settings.today)
+    proof row_has_its_effect(rates, before, added, due, today)
     new_rows += 1
   }
 
-  proof days_stand_for_all(start, rates, carrier, prefix, dates, settings.samples, markup, decimals)
+  proof days_stand_for_all(start, rates, carrier, prefix, dates, target)
   new_rows
 }
 
@@ -324,25 +284,14 @@ fn days_to_try(carrier: Carrier, rates: Sheet<Tariff>, prefix: Prefix, start: Da
 }
 
 // What the number has to be sold at, going by the given sheets, or none if it's to be off sale.
-fn due_tariff(
-  carrier: Carrier,
-  number: Prefix,
-  date: Date,
-  samples: Samples,
-  markup: Markup,
-  decimals: Decimals,
-) -> Tariff? {
-  claim if succeeds {
-    is_due(result, carrier, number, date, samples, markup, decimals)
-  }
+fn due_tariff(carrier: Carrier, number: Prefix, date: Date, target: Target) -> Tariff? {
+  claim if succeeds { is_due(result, carrier, number, date, target) }
 
   sold = try offer(carrier.customer, number, date)
   costs = carrier.costs(number, date)
   if costs.is_empty() { return none }
 
-  covering_tariff(sold, costs, samples, markup, decimals) catch _ {
-    fail Refusal.rate_too_high(number, date)
-  }
+  covering_tariff(sold, costs, target) catch _ { fail Refusal.rate_too_high(number, date) }
 }
 
 // The row that gives the prefix's own numbers what's due on `rates`, the sheet so far.

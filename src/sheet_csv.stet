@@ -8,43 +8,43 @@ const header: List<Text> = [
   "prefix", "destination", "rate", "increment", "effective", "announced", "note",
 ]
 
-// Whether the row has no rate that needs more decimals than these, if any are asked for.
-pub spec fn row_fits_in(row: Row<Tariff>, decimals: Decimals?) -> Bool {
-  if decimals is some(count) and row.terms is :offered(tariff) {
-    fits_in(tariff.per_minute, count)
+// Whether the row has no rate that needs more decimals than the limit, if there is one.
+pub spec fn row_fits_in(row: Row<Tariff>, decimal_limit: Decimals?) -> Bool {
+  if decimal_limit is some(decimals) and row.terms is :offered(tariff) {
+    fits_in(tariff.per_minute, decimals)
   } else {
     true
   }
 }
 
-pub spec fn sheet_fits_in(rates: Sheet<Tariff>, decimals: Decimals?) -> Bool {
+pub spec fn sheet_fits_in(rates: Sheet<Tariff>, decimal_limit: Decimals?) -> Bool {
   every prefix: Text {
-    every row in rates.history(prefix) { row_fits_in(row, decimals) }
+    every row in rates.history(prefix) { row_fits_in(row, decimal_limit) }
   }
 }
 
 // Hands `add` the rows by prefix, then by effective date, and then in the order they were added.
-// Without `decimals`, each rate has four, or more if it needs them.
-pub fn rate_sheet<E>(rates: Sheet<Tariff>, decimals: Decimals?, add: fn([u8]) fails E) {
-  proved require sheet_fits_in(rates, decimals)
+// Without a limit, each rate has four, or more if it needs them.
+pub fn rate_sheet<E>(rates: Sheet<Tariff>, decimal_limit: Decimals?, add: fn([u8]) fails E) {
+  proved require sheet_fits_in(rates, decimal_limit)
 
   // A writer for people would put a mark before a destination such as "+44 mobile".
   var writer = csv.Writer.for_programs(',', line_ending: :lf)
   writer.write_row(header)
   add(writer.take_text())
   for prefix in rates.prefixes().sorted() {
-    for row in rates.history(prefix) { writer.write_row(cells(row, decimals)) }
+    for row in rates.history(prefix) { writer.write_row(cells(row, decimal_limit)) }
     add(writer.take_text())
   }
 }
 
-fn cells(row: Row<Tariff>, decimals: Decimals?) -> List<Text> {
-  proved require row_fits_in(row, decimals)
+fn cells(row: Row<Tariff>, decimal_limit: Decimals?) -> List<Text> {
+  proved require row_fits_in(row, decimal_limit)
 
   (rate, increment): (Text, Text) = match row.terms {
     :offered(tariff) => (
-      if decimals is some(count) {
-        fixed_rate_text(tariff.per_minute, count)
+      if decimal_limit is some(decimals) {
+        fixed_rate_text(tariff.per_minute, decimals)
       } else {
         rate_text(tariff.per_minute)
       },

@@ -116,14 +116,12 @@ proof fn alike_are_due_the_same(
   date: Date,
   other: Prefix,
   other_date: Date,
-  samples: Samples,
-  markup: Markup,
-  decimals: Decimals,
+  target: Target,
 ) {
   require are_alike(carrier, number, date, other, other_date)
-  require is_due(price, carrier, number, date, samples, markup, decimals)
+  require is_due(price, carrier, number, date, target)
 
-  claim is_due(price, carrier, other, other_date, samples, markup, decimals)
+  claim is_due(price, carrier, other, other_date, target)
 
   prove every supplier: Text {
     carrier.cost(supplier, number, date) == carrier.cost(supplier, other, other_date)
@@ -136,22 +134,19 @@ proof fn days_stand_for_all(
   carrier: Carrier,
   number: Prefix,
   dates: [Date],
-  samples: Samples,
-  markup: Markup,
-  decimals: Decimals,
+  target: Target,
 ) {
   require is_rising(dates), dates.has(start)
   require carrier.changes_only_on(dates, number), rates.changes_only_on(dates, number)
   require every date in dates {
-    date < start
-      or is_due(tariff_on(rates, number, date), carrier, number, date, samples, markup, decimals)
+    date < start or is_due(tariff_on(rates, number, date), carrier, number, date, target)
   }
 
-  claim is_right_from(start, rates, carrier, number, samples, markup, decimals)
+  claim is_right_from(start, rates, carrier, number, target)
 
   prove every day: Date {
     if day >= start {
-      is_due(tariff_on(rates, number, day), carrier, number, day, samples, markup, decimals)
+      is_due(tariff_on(rates, number, day), carrier, number, day, target)
     }
   } by {
     if dates.last_where(date => date <= day) is some(last) {
@@ -164,9 +159,7 @@ proof fn days_stand_for_all(
         last,
         number,
         day,
-        samples,
-        markup,
-        decimals,
+        target,
       )
     }
   }
@@ -178,18 +171,14 @@ proof fn listed_stand_for_all(
   carrier: Carrier,
   listed: [Prefix],
   done: [Prefix],
-  samples: Samples,
-  markup: Markup,
-  decimals: Decimals,
+  target: Target,
 ) {
   require every each: Prefix { listed.has(each) == carrier.lists(each) }
   require every each: Prefix {
     if rates.lists(each) { carrier.lists(each) }
   }
 
-  require every prefix in done {
-    is_right_from(start, rates, carrier, prefix, samples, markup, decimals)
-  }
+  require every prefix in done { is_right_from(start, rates, carrier, prefix, target) }
 
   require every prefix in listed {
     every number: Prefix {
@@ -200,15 +189,13 @@ proof fn listed_stand_for_all(
   }
 
   claim every number: Prefix {
-    if carrier.is_whole(number) {
-      is_right_from(start, rates, carrier, number, samples, markup, decimals)
-    }
+    if carrier.is_whole(number) { is_right_from(start, rates, carrier, number, target) }
   }
 
   prove every number: Prefix {
     every date: Date {
       if carrier.is_whole(number) and date >= start {
-        is_due(tariff_on(rates, number, date), carrier, number, date, samples, markup, decimals)
+        is_due(tariff_on(rates, number, date), carrier, number, date, target)
       }
     }
   } by {
@@ -224,9 +211,7 @@ proof fn listed_stand_for_all(
         date,
         number,
         date,
-        samples,
-        markup,
-        decimals,
+        target,
       )
     } else {
       prove rates.lookup(number, date) is none and carrier.customer.lookup(number, date) is none
