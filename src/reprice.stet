@@ -6,10 +6,10 @@ import ./carrier { Carrier, offer, tariff_on }
 import ./findings { Settings, are_alike }
 import ./markup { Markup, Target, covering_tariff, earns_enough }
 import ./notice { PriceChange }
+import ./precision { lines_with_more_decimals, sheet_fits_in }
 import ./ranges
 import ./sheet { Place, Prefix, Row, Sheet, Terms, are_sent, is_rising, prefix_text }
-import ./sheet_csv { row_fits_in, sheet_fits_in }
-import ./tariff { Decimals, Rate, Tariff, fits_in, needs_more_decimals }
+import ./tariff { Decimals, Rate, Tariff, fits_in }
 
 // No price on `rates` differs from the given sheet's before `start`.
 pub data Repriced { rates: Sheet<Tariff>, start: Date, new_rows: Int }
@@ -23,7 +23,7 @@ pub type Refusal =
 pub fn Refusal.messages(self) -> List<Text> {
   match self {
     :conflicts(first_rows) =>
-      first_rows.map(place => { "{place}: can't reprice until this conflict is settled" })
+      first_rows.map(place => "{place}: can't reprice until this conflict is settled")
     :start_too_late => ["can't reprice, since --notice-days puts the start after 9999-12-31"]
     :rate_too_high(prefix, date) => [
       "can't reprice {prefix_text(prefix)} from {date}, since its rate wouldn't fit on a sheet",
@@ -35,7 +35,6 @@ pub fn Refusal.messages(self) -> List<Text> {
 }
 
 const usual_decimals = 4
-const no_line = 0  // A new row isn't in any file yet.
 
 // Whether the number may have this price on the date, going by the given sheets. It's on sale just
 // if it was sold and has a route. It then earns enough, and is as it was if that did. Its rate
@@ -182,7 +181,7 @@ pub fn corrected(
 
   // Rounding a given rate would break rule 11. This comes last, since a new row may replace it.
   if decimal_limit is some(decimals) {
-    lines = lines_with_more_decimals(decimals, rates, carrier.customer)
+    lines = lines_with_more_decimals(rates, decimals)
     if not lines.is_empty() { fail Refusal.too_many_decimals(rates.name, lines) }
   }
 
@@ -194,44 +193,6 @@ pub fn corrected(
     settings.today,
   )
   Repriced { rates, start, new_rows }
-}
-
-// The given sheet's lines, in order, whose rates are on `rates` and need more decimals than these.
-fn lines_with_more_decimals(
-  decimals: Decimals,
-  rates: Sheet<Tariff>,
-  given: Sheet<Tariff>,
-) -> List<Size> {
-  claim result.is_empty() == sheet_fits_in(rates, decimals)
-
-  var lines = List<Size>()
-  prefixes = rates.prefixes()
-  for at, prefix in prefixes {
-    invariant lines.is_empty() == every done in prefixes[..at] {
-      every row in rates.history(done) { row_fits_in(row, decimals) }
-    }
-
-    spec was_empty = lines.is_empty()
-    history = rates.history(prefix)
-    for index, row in history {
-      invariant lines.is_empty()
-        == (was_empty and every done in history[..index] { row_fits_in(done, decimals) })
-
-      if row.terms is :offered(tariff) and needs_more_decimals(tariff.per_minute, decimals) {
-        lines.push(given_line(row, given))
-      }
-    }
-  }
-
-  lines.sort()
-  lines.dedup()
-  lines
-}
-
-// The line that a priced row is on, or for a new one, that of the row whose price it began with.
-fn given_line(row: Row<Tariff>, given: Sheet<Tariff>) -> Size {
-  if row.line != no_line { return row.line }
-  given.lookup(row.prefix, row.effective)?.line else panic("only what was sold gets a price")
 }
 
 // Adds the rows that the prefix's own numbers need, and returns how many.
@@ -258,9 +219,7 @@ fn correct_prefix(
 
     if date < start { continue }
     due = due_tariff(carrier, prefix, date, target)
-    if offer(rates, prefix, date) == due { continue }
-
-    row = new_row(carrier.customer, rates, prefix, date, due, today)
+    row = needed_row(carrier.customer, rates, prefix, date, due, today) else continue
     spec (before, added) = (rates, row)
     rates.replace(row)
     proof row_has_its_effect(rates, before, added, due, today)
@@ -286,6 +245,9 @@ fn days_to_try(carrier: Carrier, rates: Sheet<Tariff>, prefix: Prefix, start: Da
 // What the number has to be sold at, going by the given sheets, or none if it's to be off sale.
 fn due_tariff(carrier: Carrier, number: Prefix, date: Date, target: Target) -> Tariff? {
   claim if succeeds { is_due(result, carrier, number, date, target) }
+  claim if succeeds {
+    result is none or carrier.customer.lookup(number, date) is not none
+  }
 
   sold = try offer(carrier.customer, number, date)
   costs = carrier.costs(number, date)
@@ -294,19 +256,33 @@ fn due_tariff(carrier: Carrier, number: Prefix, date: Date, target: Target) -> T
   covering_tariff(sold, costs, target) catch _ { fail Refusal.rate_too_high(number, date) }
 }
 
-// The row that gives the prefix's own numbers what's due on `rates`, the sheet so far.
-fn new_row(
+// The row that gives the prefix's own numbers what's due on `rates`, the sheet so far, or none if
+// they already have that.
+fn needed_row(
   given: Sheet<Tariff>,
   rates: Sheet<Tariff>,
   prefix: Prefix,
   date: Date,
   due: Tariff?,
   today: Date,
-) -> Row<Tariff> {
-  claim result.prefix == prefix, result.effective == date, result.announced == today
-  claim would_give(result, rates, due)
+) -> Row<Tariff>? {
+  proved require due is none or given.lookup(prefix, date) is not none
 
+  claim (result is none) == (tariff_on(rates, prefix, date) == due)
+  claim if result is some(row) {
+    row.prefix == prefix
+      and row.effective == date
+      and row.announced == today
+      and would_give(row, rates, due)
+  }
+
+  if offer(rates, prefix, date) == due { return none }
+
+  // The new row corrects the given one that decides these numbers, or else takes an earlier
+  // correction off sale. It keeps that row's line, so that a refusal of its rate names the row that
+  // it came from.
   deciding = given.lookup(prefix, date)
+  corrects = try (deciding else rates.lookup(prefix, date))
   inherited = if prefix.is_empty() { none } else { offer(rates, prefix[..prefix.size - 1], date) }
   terms: Terms<Tariff> = if inherited == due and deciding?.prefix != prefix {
     :removed
@@ -323,6 +299,6 @@ fn new_row(
     announced: today,
     destination: deciding?.destination else "",
     note: "repriced",
-    line: no_line,
+    line: corrects.line,
   }
 }

@@ -23,7 +23,7 @@ pub data Row<T> {
   announced: Date? = none,
   destination: Text = "",
   note: Text = "",
-  line: Size,
+  line: Size,  // where it was read, or for a row that repricing adds, where the one it corrects was
 }
 
 pub type Sheet<T> { pub readonly name: Text, histories: Map<Prefix, List<Row<T>>> }

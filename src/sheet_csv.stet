@@ -1,27 +1,13 @@
 // Writes a rate sheet as CSV that `parse` reads back.
 import csv
 import ./parse
+import ./precision { row_fits_in, sheet_fits_in }
 import ./sheet { Row, Sheet, prefix_text }
-import ./tariff { Decimals, Tariff, fits_in, fixed_rate_text, rate_text }
+import ./tariff { Decimals, Tariff, fixed_rate_text, rate_text }
 
 const header: List<Text> = [
   "prefix", "destination", "rate", "increment", "effective", "announced", "note",
 ]
-
-// Whether the row has no rate that needs more decimals than the limit, if there is one.
-pub spec fn row_fits_in(row: Row<Tariff>, decimal_limit: Decimals?) -> Bool {
-  if decimal_limit is some(decimals) and row.terms is :offered(tariff) {
-    fits_in(tariff.per_minute, decimals)
-  } else {
-    true
-  }
-}
-
-pub spec fn sheet_fits_in(rates: Sheet<Tariff>, decimal_limit: Decimals?) -> Bool {
-  every prefix: Text {
-    every row in rates.history(prefix) { row_fits_in(row, decimal_limit) }
-  }
-}
 
 // Hands `add` the rows by prefix, then by effective date, and then in the order they were added.
 // Without a limit, each rate has four, or more if it needs them.

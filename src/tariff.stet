@@ -17,6 +17,8 @@ pub data Tariff { per_minute: Rate, increment: Increment }
 // those, so a charge is never rounded.
 pub type Charge = i128
 
+const seconds_per_minute = 60
+
 pub fn parse_seconds(text: Str) -> Seconds? { Seconds.of(try text.trim().parse_digits(10)) }
 
 // What a 1 in the last of these decimals is worth, in a Rate's units.
@@ -85,8 +87,9 @@ pub Tariff is Shown {
   fn text(self) -> Text { "{rate_text(@per_minute)}/min {@increment}" }
 }
 
-// Writes a rate with four places, or more if it has them.
-pub fn rate_text(rate: Rate) -> Text { charge_text(i128(rate.units) * 60) }
+// Writes a rate with four places, or more if it has them. A rate is the charge for a minute, so
+// it's written as that charge.
+pub fn rate_text(rate: Rate) -> Text { charge_text(i128(rate.units) * seconds_per_minute) }
 
 // Writes a rate with exactly this many places. Only zeros are left off.
 pub fn fixed_rate_text(rate: Rate, decimals: Decimals) -> Text {
@@ -107,7 +110,7 @@ pub fn fixed_rate_text(rate: Rate, decimals: Decimals) -> Text {
 pub fn charge_digits(charge: Charge) -> Text {
   require charge >= 0
 
-  per_unit: i128 = 60 * 100_000_000
+  per_unit: i128 = seconds_per_minute * 100_000_000
   fraction = charge % per_unit * 10_000_000_000_000 / per_unit
   "{charge / per_unit}.{Int(fraction).zero_pad(13)}"
 }
