@@ -1,5 +1,8 @@
 // Sets what a call earns against what it costs on its route, for one number on one date.
+part proofs/carrier
+
 import time { Date }
+import ./ranges { is_longest }
 import ./samples { Samples }
 import ./sheet { Prefix, Route, Row, Sheet, is_rising }
 import ./tariff { Seconds, Tariff }
@@ -52,10 +55,25 @@ pub spec fn tariff_on(rates: Sheet<Tariff>, number: Prefix, date: Date) -> Tarif
   }
 }
 
+pub spec fn Carrier.is_on_route(self, supplier: Text, number: Prefix, date: Date) -> Bool {
+  @routes.lookup(number, date)?.terms is some(:offered(route)) and route.has(supplier)
+}
+
+// The suppliers that a call to the number may be sent to, with the first choice first.
+pub fn Carrier.route(self, number: Prefix, date: Date) -> [Text] {
+  claim every supplier: Text { result.has(supplier) == @is_on_route(supplier, number, date) }
+
+  suppliers_of(@routes.lookup(number, date))
+}
+
+// A route that's missing or blocked has no suppliers.
+fn suppliers_of(row: read Row<Route>?) -> [Text] {
+  if row is some(found) and found.terms is :offered(route) { route } else { [] }
+}
+
 // What the supplier charges for the number, if it's on the number's route and will carry it.
 pub spec fn Carrier.cost(self, supplier: Text, number: Prefix, date: Date) -> Tariff? {
-  row = try @routes.lookup(number, date)
-  if row.terms is :offered(route) and route.has(supplier) {
+  if @is_on_route(supplier, number, date) {
     tariff_on(try @suppliers.get(supplier), number, date)
   } else {
     none
@@ -137,8 +155,8 @@ pub fn Carrier.judge(self, number: Prefix, date: Date, samples: Samples) -> Verd
   }
 
   sold = price(@customer, number, date) else return :not_sold
-  row = @routes.lookup(number, date) else return :no_route(NoRoute { sold, route: none })
-  :offered(route) = row.terms else return :no_route(NoRoute { sold, route: row })
+  row = @routes.lookup(number, date)
+  route = suppliers_of(row)
 
   var losses = List<Loss>(), is_carried = false
   for at, supplier in route {
@@ -173,9 +191,7 @@ pub fn Carrier.costs(self, number: Prefix, date: Date) -> List<Tariff> {
     if @cost(supplier, number, date) is some(bought) { result.has(bought) }
   }
 
-  row = @routes.lookup(number, date) else return []
-  :offered(route) = row.terms else return []
-  route.filter_map(supplier => offer(@supplier_sheet(supplier), number, date))
+  @route(number, date).filter_map(supplier => offer(@supplier_sheet(supplier), number, date))
 }
 
 pub fn Carrier.supplier_sheet(self, supplier: Str) -> read Sheet<Tariff> {

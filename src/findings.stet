@@ -2,7 +2,9 @@
 part rules, proofs/findings
 
 import time { Date }
-import ./carrier { Carrier, Loss, NoRoute, Price }
+import ./carrier {
+  Carrier, Loss, NoRoute, Price, alike_until_next_change, are_alike, longest_is_alike,
+}
 import ./notice { NoticeRule, PriceChange, ShortNotice }
 import ./ranges { Range, is_longest }
 import ./samples { Samples }

@@ -2,8 +2,8 @@
 part proofs/reprice
 
 import time { Date }
-import ./carrier { Carrier, offer, tariff_on }
-import ./findings { Settings, are_alike }
+import ./carrier { Carrier, alike_until_next_change, are_alike, longest_is_alike, offer, tariff_on }
+import ./findings { Settings }
 import ./markup { Markup, Target, covering_tariff, earns_enough }
 import ./notice { PriceChange }
 import ./precision { lines_with_more_decimals, sheet_fits_in }

@@ -65,42 +65,6 @@ spec fn Spell.comes_from(
   }
 }
 
-// Whether the same rows decide both numbers on their dates, on every sheet.
-pub spec fn are_alike(
-  carrier: Carrier,
-  number: Prefix,
-  date: Date,
-  other: Prefix,
-  other_date: Date,
-) -> Bool {
-  carrier.customer.lookup(number, date) == carrier.customer.lookup(other, other_date)
-    and carrier.routes.lookup(number, date) == carrier.routes.lookup(other, other_date)
-    and every _, rates in carrier.suppliers {
-      rates.lookup(number, date) == rates.lookup(other, other_date)
-    }
-}
-
-pub proof fn alike_until_next_change(
-  carrier: Carrier,
-  number: Prefix,
-  dates: [Date],
-  from: Date,
-  to: Date,
-) {
-  require carrier.changes_only_on(dates, number)
-  require from <= to, every date in dates { date <= from or date > to }
-
-  claim are_alike(carrier, number, from, number, to)
-
-  sheet.holds_until_next_change(carrier.customer, number, dates, from, to)
-  sheet.holds_until_next_change(carrier.routes, number, dates, from, to)
-  prove every _, rates in carrier.suppliers {
-    rates.lookup(number, from) == rates.lookup(number, to)
-  } by {
-    sheet.holds_until_next_change(rates, number, dates, from, to)
-  }
-}
-
 proof fn alike_have_the_same_problems(
   carrier: Carrier,
   number: Prefix,
@@ -171,27 +135,6 @@ spec fn are_routing_spells(
         leaves_nothing_out(spells, carrier, number, date, settings.samples)
       }
     }
-}
-
-pub proof fn longest_is_alike(
-  carrier: Carrier,
-  listed: [Prefix],
-  prefix: Prefix,
-  number: Prefix,
-  date: Date,
-) {
-  require every each: Prefix { listed.has(each) == carrier.lists(each) }
-  require is_longest(listed, prefix, number)
-
-  claim are_alike(carrier, prefix, date, number, date)
-
-  sheet.prefix_decides(carrier.customer, prefix, number, date)
-  sheet.prefix_decides(carrier.routes, prefix, number, date)
-  prove every _, rates in carrier.suppliers {
-    rates.lookup(number, date) == rates.lookup(prefix, date)
-  } by {
-    sheet.prefix_decides(rates, prefix, number, date)
-  }
 }
 
 proof fn routes_are_checked_everywhere(

@@ -151,7 +151,7 @@ proof fn days_stand_for_all(
   } by {
     if dates.last_where(date => date <= day) is some(last) {
       sheet.holds_until_next_change(rates, number, dates, last, day)
-      findings.alike_until_next_change(carrier, number, dates, last, day)
+      alike_until_next_change(carrier, number, dates, last, day)
       alike_are_due_the_same(
         tariff_on(rates, number, last),
         carrier,
@@ -203,7 +203,7 @@ proof fn listed_stand_for_all(
     if listed.first_where(each => ranges.is_longest(listed, each, number)) is some(prefix) {
       prove ranges.is_whole(listed, number)
       sheet.prefix_decides(rates, prefix, number, date)
-      findings.longest_is_alike(carrier, listed, prefix, number, date)
+      longest_is_alike(carrier, listed, prefix, number, date)
       alike_are_due_the_same(
         tariff_on(rates, prefix, date),
         carrier,

@@ -3,19 +3,14 @@
 part proofs/unmatched
 
 import time { Date }
-import ../carrier { Carrier, offer, tariff_on }
-import ../findings
+import ../carrier { Carrier, are_alike, longest_is_alike, offer, tariff_on }
 import ../ranges
-import ../sheet { Prefix, Route, Sheet }
-
-spec fn is_on_route(supplier: Text, routes: Sheet<Route>, number: Prefix, date: Date) -> Bool {
-  routes.lookup(number, date)?.terms is some(:offered(route)) and route.has(supplier)
-}
+import ../sheet { Prefix, Sheet }
 
 // Whether the number is sold on the date, with the supplier on its route.
 spec fn sends(carrier: Carrier, supplier: Text, number: Prefix, date: Date) -> Bool {
   tariff_on(carrier.customer, number, date) is not none
-    and is_on_route(supplier, carrier.routes, number, date)
+    and carrier.is_on_route(supplier, number, date)
 }
 
 spec fn is_sent(carrier: Carrier, supplier: Text, number: Prefix, today: Date) -> Bool {
@@ -66,7 +61,7 @@ pub fn suppliers(carrier: Carrier, today: Date) -> List<Text> {
     }
 
     if names.all(name => matched.has(name)) { return [] }
-    routed = on_route(carrier.routes, prefix, today)
+    routed = ever_on_route(carrier, prefix, today)
     spec (sent_before, matched_before) = (sent_to, matched)
     for index, supplier in routed {
       invariant every name: Text {
@@ -95,26 +90,24 @@ pub fn suppliers(carrier: Carrier, today: Date) -> List<Text> {
 }
 
 // The suppliers that are on the number's route on any day from today on.
-fn on_route(routes: Sheet<Route>, number: Prefix, today: Date) -> List<Text> {
+fn ever_on_route(carrier: Carrier, number: Prefix, today: Date) -> List<Text> {
   claim every name: Text {
     every date: Date {
-      if date >= today and is_on_route(name, routes, number, date) { result.has(name) }
+      if date >= today and carrier.is_on_route(name, number, date) { result.has(name) }
     }
   }
 
   var found = List<Text>()
-  days = days_from(today, routes.change_dates(number))
-  proof days_stand_for_all(days, routes, number, today)
+  days = days_from(today, carrier.routes.change_dates(number))
+  proof days_stand_for_all(days, carrier.routes, number, today)
   for at, date in days {
     invariant every name: Text {
       every done in days[..at] {
-        if is_on_route(name, routes, number, done) { found.has(name) }
+        if carrier.is_on_route(name, number, done) { found.has(name) }
       }
     }
 
-    row = routes.lookup(number, date) else continue
-    :offered(route) = row.terms else continue
-    for supplier in route { found.push_unique(supplier) }
+    for supplier in carrier.route(number, date) { found.push_unique(supplier) }
   }
 
   found
@@ -150,10 +143,7 @@ fn days_sent(carrier: Carrier, supplier: Text, number: Prefix, today: Date) -> L
   proof days_stand_for_all(days, carrier.routes, number, today)
   proof days_stand_for_all(days, carrier.supplier_sheet(supplier), number, today)
   days.filter(date => {
-    carrier.routes.lookup(number, date) is some(row)
-      and row.terms is :offered(route)
-      and route.has(supplier)
-      and offer(carrier.customer, number, date) is not none
+    carrier.route(number, date).has(supplier) and offer(carrier.customer, number, date) is not none
   })
 }
 

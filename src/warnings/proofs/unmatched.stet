@@ -49,8 +49,8 @@ proof fn longest_is_sent_alike(
 
   claim are_sent_alike(carrier, prefix, number, today)
 
-  prove every date: Date { findings.are_alike(carrier, prefix, date, number, date) } by {
-    findings.longest_is_alike(carrier, listed, prefix, number, date)
+  prove every date: Date { are_alike(carrier, prefix, date, number, date) } by {
+    longest_is_alike(carrier, listed, prefix, number, date)
   }
 }
 
