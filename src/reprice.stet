@@ -3,12 +3,13 @@ part proofs/reprice
 
 import time { Date }
 import ./carrier { Carrier, alike_until_next_change, are_alike, longest_is_alike, offer, tariff_on }
+import ./days { are_days_from, days_from, last_by }
 import ./findings { Settings }
 import ./markup { Markup, Target, covering_tariff, earns_enough }
 import ./notice { PriceChange }
 import ./precision { lines_with_more_decimals, sheet_fits_in }
 import ./ranges
-import ./sheet { Place, Prefix, Row, Sheet, Terms, are_sent, is_rising, prefix_text }
+import ./sheet { Place, Prefix, Row, Sheet, Terms, are_sent, prefix_text }
 import ./tariff { Decimals, Rate, Tariff, fits_in }
 
 // No price on `rates` differs from the given sheet's before `start`.
@@ -208,16 +209,18 @@ fn correct_prefix(
 
   claim changes_only(prefix, start, rates, old rates, today)
 
-  dates = days_to_try(carrier, rates, prefix, start)
+  // The price that's due can change, and so can the one on `rates`.
+  changes = carrier.change_dates(prefix) + rates.change_dates(prefix)
+  spec all_changes = changes + [start]
+  days = days_from(start, changes)
   var new_rows = 0
-  for at, date in dates {
+  for at, date in days {
     invariant changes_only(prefix, start, rates, old rates, today),
-      rates.changes_only_on(dates, prefix)
-    invariant every done in dates[..at] {
-      done < start or is_due(tariff_on(rates, prefix, done), carrier, prefix, done, target)
+      rates.changes_only_on(all_changes, prefix)
+    invariant every done in days[..at] {
+      is_due(tariff_on(rates, prefix, done), carrier, prefix, done, target)
     }
 
-    if date < start { continue }
     due = due_tariff(carrier, prefix, date, target)
     row = needed_row(carrier.customer, rates, prefix, date, due, today) else continue
     spec (before, added) = (rates, row)
@@ -226,20 +229,8 @@ fn correct_prefix(
     new_rows += 1
   }
 
-  proof days_stand_for_all(start, rates, carrier, prefix, dates, target)
+  proof right_days_are_enough(start, rates, carrier, prefix, days, all_changes, target)
   new_rows
-}
-
-// The start, and each day on which the price that's due or the one on `rates` could change.
-fn days_to_try(carrier: Carrier, rates: Sheet<Tariff>, prefix: Prefix, start: Date) -> List<Date> {
-  claim is_rising(result), result.has(start)
-  claim carrier.changes_only_on(result, prefix), rates.changes_only_on(result, prefix)
-
-  var dates = carrier.change_dates(prefix) + rates.change_dates(prefix)
-  dates.push(start)
-  dates.sort()
-  dates.dedup()
-  dates
 }
 
 // What the number has to be sold at, going by the given sheets, or none if it's to be off sale.

@@ -128,18 +128,19 @@ proof fn alike_are_due_the_same(
   }
 }
 
-proof fn days_stand_for_all(
+proof fn right_days_are_enough(
   start: Date,
   rates: Sheet<Tariff>,
   carrier: Carrier,
   number: Prefix,
-  dates: [Date],
+  days: [Date],
+  changes: [Date],
   target: Target,
 ) {
-  require is_rising(dates), dates.has(start)
-  require carrier.changes_only_on(dates, number), rates.changes_only_on(dates, number)
-  require every date in dates {
-    date < start or is_due(tariff_on(rates, number, date), carrier, number, date, target)
+  require are_days_from(start, days, changes)
+  require carrier.changes_only_on(changes, number), rates.changes_only_on(changes, number)
+  require every date in days {
+    is_due(tariff_on(rates, number, date), carrier, number, date, target)
   }
 
   claim is_right_from(start, rates, carrier, number, target)
@@ -149,9 +150,10 @@ proof fn days_stand_for_all(
       is_due(tariff_on(rates, number, day), carrier, number, day, target)
     }
   } by {
-    if dates.last_where(date => date <= day) is some(last) {
-      sheet.holds_until_next_change(rates, number, dates, last, day)
-      alike_until_next_change(carrier, number, dates, last, day)
+    if day >= start {
+      spec last = last_by(days, day)
+      sheet.holds_until_next_change(rates, number, changes, last, day)
+      alike_until_next_change(carrier, number, changes, last, day)
       alike_are_due_the_same(
         tariff_on(rates, number, last),
         carrier,

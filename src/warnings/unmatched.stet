@@ -4,8 +4,9 @@ part proofs/unmatched
 
 import time { Date }
 import ../carrier { Carrier, are_alike, longest_is_alike, offer, tariff_on }
+import ../days { days_from, days_stand_for_all }
 import ../ranges
-import ../sheet { Prefix, Sheet }
+import ../sheet { Prefix }
 
 // Whether the number is sold on the date, with the supplier on its route.
 spec fn sends(carrier: Carrier, supplier: Text, number: Prefix, date: Date) -> Bool {
@@ -98,8 +99,10 @@ fn ever_on_route(carrier: Carrier, number: Prefix, today: Date) -> List<Text> {
   }
 
   var found = List<Text>()
-  days = days_from(today, carrier.routes.change_dates(number))
-  proof days_stand_for_all(days, carrier.routes, number, today)
+  changes = carrier.routes.change_dates(number)
+  spec all_changes = changes
+  days = days_from(today, changes)
+  proof days_stand_for_all(today, days, all_changes, carrier.routes, number)
   for at, date in days {
     invariant every name: Text {
       every done in days[..at] {
@@ -138,21 +141,12 @@ fn days_sent(carrier: Carrier, supplier: Text, number: Prefix, today: Date) -> L
   changes = carrier.customer.change_dates(number)
     + carrier.routes.change_dates(number)
     + carrier.supplier_sheet(supplier).change_dates(number)
+  spec all_changes = changes
   days = days_from(today, changes)
-  proof days_stand_for_all(days, carrier.customer, number, today)
-  proof days_stand_for_all(days, carrier.routes, number, today)
-  proof days_stand_for_all(days, carrier.supplier_sheet(supplier), number, today)
+  proof days_stand_for_all(today, days, all_changes, carrier.customer, number)
+  proof days_stand_for_all(today, days, all_changes, carrier.routes, number)
+  proof days_stand_for_all(today, days, all_changes, carrier.supplier_sheet(supplier), number)
   days.filter(date => {
     carrier.route(number, date).has(supplier) and offer(carrier.customer, number, date) is not none
   })
-}
-
-fn days_from(today: Date, take changes: List<Date>) -> List<Date> {
-  claim every day: Date {
-    result.has(day) == (day == today or day > today and (old changes).has(day))
-  }
-
-  changes.retain(date => date > today)
-  changes.push(today)
-  changes
 }

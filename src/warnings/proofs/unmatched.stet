@@ -1,34 +1,5 @@
-// Why the prefixes and days that are tried stand for all the others.
+// Why the prefixes that are tried stand for all the others.
 part of unmatched
-
-// The last of the days that isn't after the date.
-spec fn last_by(days: [Date], date: Date) -> Date {
-  claim if any day in days { day <= date } {
-    days.has(result) and result <= date and every day in days { day <= result or day > date }
-  }
-
-  days.filter(day => day <= date).max() else date
-}
-
-proof fn days_stand_for_all<T: Equal>(days: [Date], rows: Sheet<T>, number: Prefix, today: Date) {
-  require days.has(today)
-  require every size in 0..=number.size {
-    every row in rows.history(number[..size]) { row.effective <= today or days.has(row.effective) }
-  }
-
-  claim every date: Date {
-    if date >= today {
-      days.has(last_by(days, date))
-        and rows.lookup(number, last_by(days, date)) == rows.lookup(number, date)
-    }
-  } by {
-    if date >= today {
-      prove every size in 0..=number.size {
-        rows.latest(number[..size], last_by(days, date)) == rows.latest(number[..size], date)
-      }
-    }
-  }
-}
 
 spec fn are_sent_alike(carrier: Carrier, prefix: Prefix, number: Prefix, today: Date) -> Bool {
   every name: Text {
