@@ -121,28 +121,16 @@ pub fn Carrier.judge(self, number: Prefix, date: Date, samples: Samples) -> Verd
   claim (result is :not_sold) == (tariff_on(@customer, number, date) is none)
 
   // A number that's sold has no route just when nobody will carry it.
-  claim if result is :no_route(_) {
-    every supplier: Text { @cost(supplier, number, date) is none }
-  }
-
+  claim if result is :no_route(gap) { gap.is_real(self, number, date) }
   claim if result is :carried(_) {
     any supplier: Text { @cost(supplier, number, date) is not none }
   }
 
-  // Every loss is real, and has the tariffs that apply.
+  // Every loss is real, and is on a sample call.
   claim if result is :carried(losses) {
     every loss in losses {
-      samples.has(loss.length)
-        and @loses(loss.supplier, number, date, loss.length)
-        and tariff_on(@customer, number, date) == loss.sold.tariff
-        and @cost(loss.supplier, number, date) == loss.bought.tariff
+      loss.is_real(self, number, date) and samples.has(loss.length)
     }
-  }
-
-  // The rows that are named are the ones that apply, and a fallback is called one.
-  claim if result is :no_route(gap) { gap.is_real(self, number, date) }
-  claim if result is :carried(losses) {
-    every loss in losses { loss.is_real(self, number, date) }
   }
 
   // No sample call loses money unreported.

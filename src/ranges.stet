@@ -152,16 +152,8 @@ pub fn ask<P>(problems_at: fn(Prefix) -> List<P>, prefix: Prefix) -> List<P> { p
 
 // The prefixes that longer ones leave some numbers to, in order and without repeats.
 pub fn with_own_numbers(take prefixes: List<Prefix>) -> List<Prefix> {
-  claim is_ascending(result), every prefix in result { (old prefixes).has(prefix) }
-  claim every prefix in old prefixes {
-    every number: Prefix {
-      if is_longest(old prefixes, prefix, number) and is_whole(old prefixes, number) {
-        result.has(prefix)
-      }
-    }
-  }
-
-  claim every prefix in result { has_whole_number(old prefixes, prefix) }
+  claim is_ascending(result)
+  claim every prefix: Prefix { result.has(prefix) == has_whole_number(old prefixes, prefix) }
 
   prefixes.sort()
   prefixes.dedup()

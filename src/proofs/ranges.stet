@@ -453,11 +453,7 @@ proof fn whole_numbers_are_undivided(given: [Prefix], prefixes: [Prefix]) {
   require is_ascending(prefixes), have_the_same_members(prefixes, given)
 
   claim every at, prefix in prefixes {
-    every number: Prefix {
-      if is_longest(given, prefix, number) and is_whole(given, number) {
-        has_own_numbers(prefix, prefixes[at + 1..])
-      }
-    }
+    if has_whole_number(given, prefix) { has_own_numbers(prefix, prefixes[at + 1..]) }
   }
 }
 

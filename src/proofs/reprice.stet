@@ -183,11 +183,7 @@ proof fn listed_stand_for_all(
   require every prefix in done { is_right_from(start, rates, carrier, prefix, target) }
 
   require every prefix in listed {
-    every number: Prefix {
-      if ranges.is_longest(listed, prefix, number) and ranges.is_whole(listed, number) {
-        done.has(prefix)
-      }
-    }
+    if ranges.has_whole_number(listed, prefix) { done.has(prefix) }
   }
 
   claim every number: Prefix {
