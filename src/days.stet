@@ -3,15 +3,17 @@
 import time { Date }
 import ./sheet { Prefix, Sheet, is_rising }
 
-// Whether they're the start and each change that comes after it, in order.
+// Whether they're the start and each change that comes after it.
 pub spec fn are_days_from(start: Date, days: [Date], changes: [Date]) -> Bool {
-  is_rising(days) and every day: Date {
+  opaque
+  every day: Date {
     days.has(day) == (day == start or day > start and changes.has(day))
   }
 }
 
 pub fn days_from(start: Date, take changes: List<Date>) -> List<Date> {
   claim are_days_from(start, result, old changes)
+  claim is_rising(result), every day in result { day >= start }
 
   changes.retain(date => date > start)
   changes.push(start)
@@ -27,6 +29,15 @@ pub spec fn last_by(days: [Date], date: Date) -> Date {
   }
 
   days.filter(day => day <= date).max() else date
+}
+
+pub proof fn no_change_since_last_day(start: Date, days: [Date], changes: [Date], date: Date) {
+  require are_days_from(start, days, changes), date >= start
+
+  claim days.has(last_by(days, date)), start <= last_by(days, date) <= date
+  claim every change in changes { change <= last_by(days, date) or change > date }
+
+  prove days.has(start)
 }
 
 pub proof fn days_stand_for_all<T: Equal>(
@@ -45,6 +56,7 @@ pub proof fn days_stand_for_all<T: Equal>(
     }
   } by {
     if date >= start {
+      no_change_since_last_day(start, days, changes, date)
       sheet.holds_until_next_change(rows, number, changes, last_by(days, date), date)
     }
   }

@@ -3,7 +3,7 @@ part proofs/reprice
 
 import time { Date }
 import ./carrier { Carrier, alike_until_next_change, are_alike, longest_is_alike, offer, tariff_on }
-import ./days { are_days_from, days_from, last_by }
+import ./days { are_days_from, days_from, last_by, no_change_since_last_day }
 import ./findings { Settings }
 import ./markup { Markup, Target, covering_tariff, earns_enough }
 import ./notice { PriceChange }
@@ -211,12 +211,13 @@ fn correct_prefix(
 
   // The price that's due can change, and so can the one on `rates`.
   changes = carrier.change_dates(prefix) + rates.change_dates(prefix)
-  spec all_changes = changes + [start]
+  spec all_changes = changes
   days = days_from(start, changes)
+  prove every day in days { (all_changes + [start]).has(day) }
   var new_rows = 0
   for at, date in days {
     invariant changes_only(prefix, start, rates, old rates, today),
-      rates.changes_only_on(all_changes, prefix)
+      rates.changes_only_on(all_changes + [start], prefix)
     invariant every done in days[..at] {
       is_due(tariff_on(rates, prefix, done), carrier, prefix, done, target)
     }

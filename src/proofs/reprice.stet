@@ -138,7 +138,7 @@ proof fn right_days_are_enough(
   target: Target,
 ) {
   require are_days_from(start, days, changes)
-  require carrier.changes_only_on(changes, number), rates.changes_only_on(changes, number)
+  require carrier.changes_only_on(changes, number), rates.changes_only_on(changes + [start], number)
   require every date in days {
     is_due(tariff_on(rates, number, date), carrier, number, date, target)
   }
@@ -150,20 +150,19 @@ proof fn right_days_are_enough(
       is_due(tariff_on(rates, number, day), carrier, number, day, target)
     }
   } by {
-    if day >= start {
-      spec last = last_by(days, day)
-      sheet.holds_until_next_change(rates, number, changes, last, day)
-      alike_until_next_change(carrier, number, changes, last, day)
-      alike_are_due_the_same(
-        tariff_on(rates, number, last),
-        carrier,
-        number,
-        last,
-        number,
-        day,
-        target,
-      )
-    }
+    spec last = last_by(days, day)
+    no_change_since_last_day(start, days, changes, day)
+    sheet.holds_until_next_change(rates, number, changes + [start], last, day)
+    alike_until_next_change(carrier, number, changes, last, day)
+    alike_are_due_the_same(
+      tariff_on(rates, number, last),
+      carrier,
+      number,
+      last,
+      number,
+      day,
+      target,
+    )
   }
 }
 

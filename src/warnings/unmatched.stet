@@ -4,7 +4,7 @@ part proofs/unmatched
 
 import time { Date }
 import ../carrier { Carrier, are_alike, longest_is_alike, offer, tariff_on }
-import ../days { days_from, days_stand_for_all }
+import ../days { days_from, days_stand_for_all, last_by }
 import ../ranges
 import ../sheet { Prefix }
 
@@ -146,7 +146,23 @@ fn days_sent(carrier: Carrier, supplier: Text, number: Prefix, today: Date) -> L
   proof days_stand_for_all(today, days, all_changes, carrier.customer, number)
   proof days_stand_for_all(today, days, all_changes, carrier.routes, number)
   proof days_stand_for_all(today, days, all_changes, carrier.supplier_sheet(supplier), number)
-  days.filter(date => {
+  prove every date: Date {
+    if date >= today and sends(carrier, supplier, number, date) {
+      sends(carrier, supplier, number, last_by(days, date))
+    }
+  }
+
+  sent = days.filter(date => {
     carrier.route(number, date).has(supplier) and offer(carrier.customer, number, date) is not none
   })
+
+  prove every date: Date {
+    if date >= today and sends(carrier, supplier, number, date) { sent.has(last_by(days, date)) }
+  }
+
+  prove if sent.is_empty() { not is_sent(carrier, supplier, number, today) } by {
+    unfold is_sent(carrier, supplier, number, today)
+  }
+
+  sent
 }
