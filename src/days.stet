@@ -56,7 +56,6 @@ pub proof fn days_stand_for_all<T: Equal>(
     }
   } by {
     if date >= start {
-      no_change_since_last_day(start, days, changes, date)
       sheet.holds_until_next_change(rows, number, changes, last_by(days, date), date)
     }
   }

@@ -210,8 +210,6 @@ proof fn listed_stand_for_all(
         date,
         target,
       )
-    } else {
-      prove rates.lookup(number, date) is none and carrier.customer.lookup(number, date) is none
     }
   }
 }
