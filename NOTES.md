@@ -36,15 +36,15 @@ of the check.
 - Increments and call lengths run from 1 to 4,294,967,295 seconds. The increment of a blocked or
   removed row isn't read.
 - A row whose cells are all blank is skipped. A sheet with no other rows beneath a sound header is
-  refused at the header's line, even if it's the routes. A `blocked` or `removed` row is a row, and a
-  bad one gets just its own message.
+  refused at the header's line, even if it's the routes. A `blocked` or `removed` row is a row, and
+  a bad one gets just its own message.
 - If a row's cells with an LF take in as many separators as a row has, the sheet is refused, since
   stray quotes could be hiding a row. A lone CR doesn't add to the line numbers.
 
 ### Findings
 - A call that earns exactly what it costs isn't a loss.
-- A call can fall back on any supplier on its route, so a loss on a fallback is reported too. One
-  that has no price for the number is passed over, which is no problem if another has one.
+- A call can fall back on any supplier on its route, so a loss on a fallback is reported too. A
+  supplier that has no price for the number is passed over, which is no problem if another has one.
 - Numbers are taken to be longer than any prefix, so 44 has no numbers of its own if 440 to 449 are
   all listed.
 - A finding is about particular rows. When one of them is replaced, the finding ends, and another
@@ -54,8 +54,9 @@ of the check.
 - The report shows the first ten exceptions to a range, and the CSV has them all.
 
 ### Notice
-- A rise is any change that makes a sample call to a number dearer than at its last price on the same
-  sheet, even if the number was blocked in between. A first price and a withdrawal need no notice.
+- A rise is any change that makes a sample call to a number dearer than at its last price on the
+  same sheet, even if the number was blocked in between. A first price and a withdrawal need no
+  notice.
 - Notice counts calendar days, from the latest announcement of the row that sets the new price and
   of the removal of any longer prefix, even a removal that removes nothing. Short notice is reported
   until the period has been served, and at least on the day that it's announced.
@@ -68,9 +69,9 @@ of the check.
   cheaper, longer prefix is removed the next day with good notice.
 - The warning of undated rows counts a row once, however many ranges it raises, if any of those
   rises isn't reported as short notice. With `--cuts-need-notice`, a cut counts too.
-- The warning of no earlier price counts listed prefixes. One with no row of its own on its first day
-  on sale counts only if an undated row puts it on sale, and not beside a shorter one that goes on
-  sale with it. So 44, and a 441 whose first row comes later, count as one prefix.
+- The warning of no earlier price counts listed prefixes. One with no row of its own on its first
+  day on sale counts only if an undated row puts it on sale, and not beside a shorter one that goes
+  on sale with it. So 44, and a 441 whose first row comes later, count as one prefix.
 - The warning of cells of several lines counts those in the header and in blank rows too, and a line
   break at either end of a cell.
 
@@ -91,8 +92,8 @@ of the check.
   `removed`.
 - If a row's cells of several lines hold so many commas that the check would refuse the new sheet,
   their line breaks become spaces. Only a sheet with another separator can have such a row.
-- A refusal for conflicts names each one's first row, in the report's order. A conflict that's settled
-  doesn't stop the repricing, and its rows are kept.
+- A refusal for conflicts names each one's first row, in the report's order. A conflict that's
+  settled doesn't stop the repricing, and its rows are kept.
 - A refusal for `--decimals` comes only if there's no other reason to refuse. It names each row of
   mine once, in the file's order, whether the new sheet would have its rate in that row or in a new
   one. Zeros at a rate's end don't count.

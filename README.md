@@ -1,8 +1,15 @@
 # ratecheck
-Checks a wholesale carrier's proposed rate sheet against its suppliers' sheets and its routes. It
-finds number ranges that are sold below cost, sold without a route or repriced with too little
-notice, and rows that conflict, and says when each problem begins. It can also
-[reprice the sheet](#repricing), so that it covers its costs.
+A wholesale carrier prices calls by the first digits of the number, and each of its suppliers
+divides those digits differently. So a rate sheet that looks sound can lose money on a few numbers,
+or on a later date.
+
+ratecheck is a command that checks the sheet that you propose to send a customer against your
+suppliers' sheets and your routes. It finds ranges of numbers that are sold below cost or without a
+route, prices that rise with too little notice, and rows that conflict, and it says when each
+problem begins. It can also [reprice the sheet](#repricing), so that it covers its costs.
+
+## Checking a sheet
+These commands, run from the top of the project, build the program and check the example sheets:
 
     stet build -o tmp/ratecheck
     cd example
@@ -20,20 +27,24 @@ Any number that starts with the digits before `...` shows the problem. Amounts a
 that ends in `...` repeats its last digit forever. The exit code is 0 for no problems, 1 for some,
 2 for input that can't be used, and 3 if the report couldn't be written.
 
-| Option | What it sets |
+| Option | What it does |
 |-|-|
-| `--date 2027-01-08` | The day of the check, on which the sheet is sent. It's today in UTC if not given. Problems that are over by then are left out, with a warning if any are conflicts. |
-| `--lengths 30,60-180` | The calls to price, in seconds. The first that shows a problem is its example. The default, `60,1-3600`, is every length up to an hour. |
-| `--notice-days 7` | The notice that a rise needs. |
-| `--cuts-need-notice` | Cuts need that notice too. |
-| `--csv` | Prints a row for each finding, as in [example/report.csv](example/report.csv). `charge` is what the call earns, or its new price, and `compared_with` is its cost, or its old price. Both are cut off after 13 places. `charge` is for the call on `date`, which is the finding's first day that isn't past, or for short notice the day of the change, even if that's past. |
-| `--reprice` | Prints the customer's sheet, corrected, in place of the report. It can't be used with `--csv`. |
-| `--markup 2.5` | With `--reprice`, the percentage that each call has to earn over its cost. It runs from 0, the default, to 1000, with up to two decimals. |
-| `--decimals 3` | With `--reprice`, how many decimals every rate on the new sheet has, from 2 to 8. |
+| `--date 2027-01-08` | This is the day of the check, on which the sheet is sent. It's today in UTC unless you give it. Problems that are over by then are left out. |
+| `--lengths 30,60-180` | These are the sample calls to price, in seconds. The first that shows a problem is its example. The default, `60,1-3600`, is every length up to an hour. |
+| `--notice-days 7` | This is how many days of notice a rise needs. The default is 7. |
+| `--cuts-need-notice` | Cuts need that notice too. Without this option they need none. |
+| `--csv` | This prints a row for each finding in place of the report, as in [example/report.csv](example/report.csv). |
+| `--reprice` | This prints the customer's sheet, corrected, in place of the report. It can't be used with `--csv`. |
+| `--markup 2.5` | With `--reprice`, this is the percentage that each call has to earn over its cost. It runs from 0, the default, to 1000, with up to two decimals. |
+| `--decimals 3` | With `--reprice`, this is how many decimals every rate on the new sheet has, from 2 to 8. |
+
+In the CSV, `charge` is what the call earns, or its new price, and `compared_with` is its cost, or
+its old price. Both are cut off after 13 places. `charge` is for the call on `date`. That's the
+finding's first day that isn't past, or for short notice the day of the change, even if that's past.
 
 ## The sheets
-Each is a CSV file with a header row, and all prices are in one currency. The first file is the
-customer's sheet, and has to hold the rows that are in force as well as the proposed ones. Each
+Each sheet is a CSV file with a header row, and all prices are in one currency. The first file is
+the customer's sheet, and has to hold the rows that are in force as well as the proposed ones. Each
 other file is a supplier's, so alpha.csv is the supplier alpha.
 
 | Column | In | What it holds |
@@ -50,71 +61,80 @@ On every sheet, the longest matching prefix that's in force on the date decides.
 or suppliers, `blocked` offers those numbers nothing, and `removed` hands them back to a shorter
 prefix. [NOTES.md](NOTES.md) has the finer rules.
 
-A sheet with no rows is refused, so a supplier that offers nothing has to say so, as by blocking `*`.
-A file that's cut off but still well formed is read as it stands.
+A sheet with no rows is refused, so a supplier that offers nothing has to say so, as by blocking
+`*`.
 
-Prefixes are read as they're written, so `0044` isn't `44`. A supplier gets a warning on standard
-error if it's on the route of numbers that you sell, on days from the check on, but has neither a
-price nor a block for any such number on such a day:
+## Warnings
+A warning says what the check had to pass over, so read any that you get, even if the report says
+"No problems." They go to standard error, and don't change the exit code. There are five kinds,
+which come in this order. In the first two, a row is *undated* if it has no `announced` date, and a
+date is *within the notice period* if it's fewer than `--notice-days` days before or after the day
+of the check.
 
-    ratecheck: beta.csv has no row for any number that you sell and route to it. Check how its prefixes are written.
-
-One match is enough to silence this, so a sheet in which only some prefixes are wrong gets no warning.
-
-Stray quotes, such as ditto marks, make one cell of all that lies between them, and a row that's
-hidden there isn't checked. Real notes can run over lines too, so a sheet that isn't refused gets a
-warning that counts its cells with an LF or a CR between their quotes. So do the routes:
-
-    ratecheck: alpha.csv has 1 cell of several lines, starting at line 2. Check that no row is hidden between quotes.
-
-A row with no `announced` date can't show that it had its notice. If one raises a price fewer than
-`--notice-days` days before or after the day of the check, and that isn't reported as short notice,
-its sheet gets a warning on standard error, which doesn't change the exit code:
-
-    ratecheck: alpha.csv has 2 undated rows whose notice couldn't be checked, starting at line 5. Fill in the announced column.
-
-An undated rise that's backdated by the whole notice period or more is taken as history.
-
-A sheet that leaves out the rows in force can make a rise look like a first price. So another warning
-counts each prefix that an undated row first puts on sale within those same days, or whose first
-price would be short notice if it were a rise:
+**A prefix has no earlier price.** A sheet that leaves out the rows in force can make a rise look
+like a first price. So this warning counts each prefix that an undated row first puts on sale within
+the notice period, or whose first price would be short notice if it were a rise:
 
     ratecheck: notice wasn't checked for 1 prefix with no earlier price in alpha.csv. Add the rows that are in force, if there are any.
 
-A prefix that just goes on sale along with a shorter one, with no row of its own that day, isn't
-counted beside it.
+**A rise is undated.** An undated row can't show that it had its notice. It's counted if it raises a
+price within the notice period, and that isn't reported as short notice:
+
+    ratecheck: alpha.csv has 2 undated rows whose notice couldn't be checked, starting at line 5. Fill in the announced column.
+
+**A conflict has been settled.** A conflict isn't reported once a later row has replaced its rows,
+but a rise may still be measured from one of them:
+
+    ratecheck: left out 1 conflict that later rows have settled. An old price may come from one, and --date 2026-01-01 shows them all.
+
+**A supplier matches nothing.** Prefixes are read as they're written, so `0044` isn't `44`. A
+supplier gets this warning if it's on the route of numbers that you sell, on days from the check on,
+but has neither a price nor a block for any such number on such a day:
+
+    ratecheck: beta.csv has no row for any number that you sell and route to it. Check how its prefixes are written.
+
+**A cell has several lines.** Stray quotes, such as ditto marks, make one cell of all that lies
+between them, and a row that's hidden there isn't checked. Real notes can run over lines too, so any
+sheet that isn't refused, routes included, gets a count of its cells that hold an LF or a CR:
+
+    ratecheck: alpha.csv has 1 cell of several lines, starting at line 2. Check that no row is hidden between quotes.
 
 ## Repricing
-The example has two rows for 49 that conflict, which have to be settled first. Without the cheaper,
+A sheet can't be repriced while the check reports a conflict, since the program can't tell which row
+you meant. The example's customer.csv has two prices for 49 on one day, so
+[example/settled.csv](example/settled.csv) is a copy that keeps only the dearer one. Run this in the
+example folder to reprice that copy with a markup of 10%:
 
-    ../tmp/ratecheck customer.csv alpha.csv beta.csv --routes routes.csv --date 2027-01-08 --reprice --markup 10
+    ../tmp/ratecheck settled.csv alpha.csv beta.csv --routes routes.csv --date 2027-01-08 --reprice --markup 10
 
-prints [example/repriced.csv](example/repriced.csv), and this on standard error, after any warnings
-about the given sheets:
+It prints [example/repriced.csv](example/repriced.csv). Any warnings about the given sheets go to
+standard error, and then this summary does:
 
     ratecheck: repriced from 2027-01-15: 3 new rows, 2 problems left.
 
-The start is the day of the check plus `--notice-days`, and no price changes before it. From then on:
+The start is the day of the check plus `--notice-days`, and no price changes before it. From then
+on:
 - What you don't sell stays unsold, and what you sell with no route comes off sale.
-- A price stays if every sample call earns its cost plus the markup, with every supplier on the route
-  that carries it, fallbacks included.
+- A price stays if every sample call earns its cost plus the markup, with every supplier on the
+  route that carries it, fallbacks included.
 - Any other price takes the longer increment of the suppliers with which it fell short, and then a
   higher rate if it still needs one.
 
-New rows have the note `repriced`. The sheet's `announced` dates take it to be sent on the day of the
-check. [NOTES.md](NOTES.md) says just which rows are added, and how they're written.
+New rows have the note `repriced`. The sheet's `announced` dates take it to be sent on the day of
+the check. [NOTES.md](NOTES.md) says just which rows are added, and how they're written.
 
 A higher rate is the lowest of four decimals that earns enough. With `--decimals N` it's the lowest
-of N decimals, and every rate on the sheet is written with exactly that many, so 0.02 is `0.020` with
-`--decimals 3`. The suppliers' rates are still read in full. Your own rates are never rounded, since
-that would change your prices. If the new sheet would keep one that needs more than N decimals, even
-in a row that's history, the repricing is refused and names each such row:
+of N decimals, and every rate on the sheet is written with exactly that many, so 0.02 is `0.020`
+with `--decimals 3`. The suppliers' rates are still read in full. Your own rates are never rounded,
+since that would change your prices. If the new sheet would keep one that needs more than N
+decimals, even in a row that's history, the repricing is refused and names each such row. Adding
+`--decimals 2` to the command above gives several lines, of which the first is:
 
-    ratecheck: customer.csv:4: can't reprice, since this rate has more decimals than --decimals allows
+    ratecheck: settled.csv:2: can't reprice, since this rate has more decimals than --decimals allows
 
 The problems left are those that a check of the new sheet would report, with the same day, lengths
-and notice, so run that check to see them. They can only be:
-- A loss or a missing route before the start. It's over by then.
+and notice, so run that check to see them. They can only be of three kinds:
+- A loss or a missing route before the start, which is over by then.
 - Short notice of one of your own changes that takes effect before the start.
 - Short notice on a supplier's sheet, whatever its date.
 
@@ -123,8 +143,46 @@ can't be used, the check reports a conflict on any sheet, a rate or the start wo
 sheet, or a rate needs more decimals than `--decimals` allows. It's 3 if the sheet couldn't be
 written.
 
+## Limits
+These can surprise you when you check a sheet:
+- A comma in `--lengths` always separates two entries, so `--lengths 1-3,600` means 1 to 3 and 600.
+  For every call up to an hour, write `1-3600`.
+- A supplier's short notice has a blank `supplier` in the CSV. Only `rows` shows whose it is.
+- Leaving out a row in force can make a rise look like a cut from a shorter prefix's price. If a
+  sheet has `*` at 9 and a new row for 44 at 0.5, but not 44's old row, there's no finding and no
+  warning.
+- An undated rise that's backdated by the whole notice period or more is taken as history.
+- One match is enough to silence the warning that a supplier matches nothing, so a sheet in which
+  only some prefixes are wrong doesn't get it.
+- A file that's cut off but still well formed is read as it stands, even if a last rate of `0.5` has
+  become `0.`.
+
+These can surprise you when you reprice one:
+- If a supplier's file has lost rows, the numbers that nobody else carries come off sale. The
+  summary only counts the new rows, so look at those that are `blocked` or `removed`.
+- A repriced sheet damages destinations and notes that aren't UTF-8, with no warning. `Côte` in
+  Latin-1 gets U+FFFD for its `ô`.
+- It doesn't guard against formulas either, so a name such as `=1+1` goes out as it came.
+- `--decimals 3` can refuse a sheet that a plain `--reprice` printed, since that raises rates to
+  four decimals. You have to change such rates by hand.
+
+## Speed and memory
+These times depend on the machine.
+- Checking five sheets of 160,000 rows takes 4 to 11 seconds and 270 MB. Undated rows within the
+  notice period add about a fifth to the time, or two thirds if the period takes in every row.
+- Repricing those sheets takes up to half as long again, and 400 MB with 310,000 new rows.
+- Findings are held in memory, and a million of them take about 1.5 GB.
+- Each change to a short prefix is tried on every longer one beneath it, so 100 changes to come
+  above 160,000 prefixes take 7 to 15 seconds to check, and three or four times as long to reprice.
+  If each of those changes is a loss, the check can grow to 45 seconds, or to 1.3 GB.
+- Past changes are slow too, if many losses last through them. With 160,000 losses beneath a route
+  that has changed daily for two years, the check takes 70 to 100 seconds.
+- Rows that repeat a prefix and a date are one change, so 160,000 of them take a second or two.
+  Spread over 600 dates they take about 17 seconds, or a minute if half of those are still to come.
+
 ## What's proved, and what's tested
-Proved, for any sheets once they've been read, any day of the check and any sample calls:
+The compiler proves these rules for any sheets once they've been read, any day of the check and any
+sample calls:
 - A call is billed for the shortest length that its increment allows and that covers it. Its charge
   is exactly that length times the rate, and can't overflow.
 - Looking up a number on a date gives the latest row of the longest matching prefix that's in force.
@@ -141,8 +199,7 @@ Proved, for any sheets once they've been read, any day of the check and any samp
   bring it about, on the customer's sheet or a supplier's. A row with no `announced` date gives no
   finding of its own, unless it's a customer's and isn't yet past.
 - The warning of undated rows counts just those that raise a number's price on their own first day,
-  fewer than `--notice-days` days from the day of the check. It leaves out a rise that's found as
-  short notice.
+  within the notice period. It leaves out a rise that's found as short notice.
 - Each number that an undated row first puts on sale within those days has a prefix that's counted
   for the warning of no earlier price, and that goes on sale with it. A prefix with a row of its own
   on that day is counted itself.
@@ -153,18 +210,19 @@ Proved, for any sheets once they've been read, any day of the check and any samp
 
 With `--cuts-need-notice`, what's said of rises goes for cuts too.
 
-All but the first two are claims on `check`, `unchecked_lines` and `settled_conflicts` in
-[src/findings.stet](src/findings.stet), in the terms of [src/rules.stet](src/rules.stet), on
-`early_starts` in [src/notice.stet](src/notice.stet), and on `suppliers` in
-[src/unmatched.stet](src/unmatched.stet). Where the proofs stop:
+All but the first two are claims on `check` and `settled_conflicts` in
+[src/findings.stet](src/findings.stet), in the terms of [src/rules.stet](src/rules.stet), and on
+`unchecked_lines`, `unchecked_prefixes` and `suppliers` in [src/warnings/](src/warnings). The proofs
+have these limits:
 - They begin with the rows that were read, and end before anything is printed. A row that's missing
   from a file, or misread, is beyond them.
 - "Every number" is one that's dialed in full, so that no sheet has a longer prefix that starts with
   it.
 - They're about a check that finishes, and don't rule out a crash or running out of memory.
 
-Proved of a repricing that isn't refused, within those same limits. N is what `--decimals` gives,
-or 4:
+Within those same limits, these rules are proved of a repricing that isn't refused. N is what
+`--decimals` gives, or 4.
+- No sheet has a conflict, unless a later row has settled it.
 - The start is the day of the check plus the notice, and every price before it is as it was.
 - From the start on, a number is on sale on just the days when your sheet sells it and a supplier on
   its route carries it.
@@ -184,35 +242,40 @@ printed sheet follows them is only tested:
 These claims are on `corrected` in [src/reprice.stet](src/reprice.stet), `covering_tariff` in
 [src/markup.stet](src/markup.stet) and `fixed_rate_text` in [src/tariff.stet](src/tariff.stet).
 
-Checked at run time:
-- That each sheet has a row. It's proved that no report or sheet is printed unless they all do.
-- That each supplier on a route has a sheet. Reading the routes refuses one that doesn't, and the
+Two things are checked each time that the program runs:
+- Each sheet has a row. It's proved that no report or sheet is printed unless they all do.
+- Each supplier on a route has a sheet. Reading the routes refuses one that doesn't, and the
   check would stop if it met one.
 
-Only tested:
-- The report and the CSV. The command is run on generated sheets, and a plain checker prices each
-  printed number afresh, and has to give that very row and paragraph.
-- That a finding begins on its problem's first day and isn't split or repeated, the day that a short
-  notice ends, and that the call shown is the first sample that would do. The plain checker covers
-  these too. The order of findings and the joining of prefixes into ranges have their own tests.
-- That each rate sheet gets its warning of undated rows, with the right count and first line. The
-  plain checker covers that as well, and what else the warning of no earlier price counts, and that
-  each unmatched supplier's warning is printed.
-- That a row that's hidden between quotes gets a refusal or a warning, and the warning's count and
-  line. These are tried with quotes and line breaks in every part of a sheet.
-- Which rows a repricing adds and keeps, their dates, destinations and notes, and how they're
-  printed. The output on generated sheets has to match a plain repricer's, with and without
-  `--decimals`, and a check of it has to find as many problems as were said to be left, of just the
-  kinds above. When a repricing is refused, and which rows that names, is only tested too.
-- Reading the files and options, refusing bad rows, writing amounts, the warnings and the exit
-  codes.
-- Size: five sheets of 160,000 rows take 4 to 11 seconds, depending on the machine, and 270 MB.
-  Findings are held in memory, and a million of them take about 1.5 GB. Each change to a short
-  prefix is tried on every longer one beneath it, so 100 changes above 160,000 prefixes take about 7
-  to 15 seconds. If each of those changes is a loss, that can grow to 45 seconds, or to 1.3 GB.
-  Rows that repeat a prefix and a date are one change, so 160,000 of them take a second or two.
-  Spread over 600 dates they take about 17 seconds, or a minute if half of those are still to come.
-  Undated rows within the notice period add about a fifth to the time, or two thirds if the period
-  takes in every row. Repricing those five sheets takes up to half as long again as checking them,
-  and 400 MB with 310,000 new rows. With 100 changes above 160,000 prefixes, it takes three or four
-  times as long as the check.
+The rest is only tested:
+- The report and the CSV are tested on generated sheets. A plain checker prices each printed number
+  afresh, and has to give that very row and paragraph.
+- That checker also tests that a finding begins on its problem's first day and isn't split or
+  repeated, the day that a short notice ends, and that the call shown is the first sample that would
+  do. The order of findings and the joining of prefixes into ranges have their own tests.
+- It also tests that each rate sheet gets its warning of undated rows, with the right count and
+  first line, what else the warning of no earlier price counts, and that each unmatched supplier's
+  warning is printed.
+- Tests put quotes and line breaks in every part of a sheet. A row that's hidden between quotes has
+  to get a refusal or a warning, and the warning has to have the right count and line.
+- A repricing of generated sheets has to match a plain repricer's, with and without `--decimals`.
+  That tests which rows it adds and keeps, their dates, destinations and notes, and how they're
+  printed. A check of the new sheet has to find as many problems as were said to be left, of just
+  the kinds above. Tests also cover that a repricing isn't refused without a reason, and which rows
+  a refusal names.
+- Other tests cover reading the files and options, refusing bad rows, writing amounts, the counts,
+  wording and order of the warnings, and the exit codes.
+- Scripts run the built program on the examples above and on decks of 160,000 rows.
+
+## Finding your way in the code
+[src/main.stet](src/main.stet) reads the files and prints. The check is in
+[src/findings.stet](src/findings.stet), the warnings are in [src/warnings.stet](src/warnings.stet),
+and repricing is in [src/reprice.stet](src/reprice.stet). A comment such as "Rule 8" refers to
+[NOTES.md](NOTES.md).
+
+Each module's tests are beside it, and those in src/command/ run the whole command. The plain
+checker and repricer that they compare it with are src/model.tests and src/repricer.tests. The
+scripts in test/ run the built program. A change has to pass these two commands:
+
+    stet prove --thorough
+    stet test --thorough --scripts
