@@ -1,9 +1,9 @@
 // Helpers that the tests of several modules share.
 import time { Date }
 import ./carrier { Carrier }
-import ./sheet_csv
 import ./parse
 import ./sheet { Sheet }
+import ./sheet_csv
 import ./tariff { Decimals, Increment, Rate, Seconds, Tariff }
 
 // Routes every number to alpha.

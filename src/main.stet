@@ -6,8 +6,8 @@ import io
 import system
 import time { Date }
 import ./carrier { Carrier }
-import ./sheet_csv
 import ./findings { Finding, Settings }
+import ./findings_csv
 import ./markup { Markup }
 import ./notice { Days, NoticeRule }
 import ./parse { Parsed }
@@ -15,7 +15,7 @@ import ./report
 import ./reprice
 import ./samples { Samples }
 import ./sheet { Sheet }
-import ./findings_csv
+import ./sheet_csv
 import ./tariff { Decimals, Tariff }
 import ./warnings
 import ./warnings/multiline { MultilineCells }
