@@ -145,24 +145,27 @@ proof fn right_days_are_enough(
 
   claim is_right_from(start, rates, carrier, number, target)
 
+  // Each day has the rows of the last one that was tried.
+  prove every day: Date {
+    if day >= start {
+      days.has(last_by(days, day))
+        and rates.lookup(number, last_by(days, day)) == rates.lookup(number, day)
+        and are_alike(carrier, number, last_by(days, day), number, day)
+    }
+  } by {
+    no_change_since_last_day(start, days, changes, day)
+    sheet.holds_until_next_change(rates, number, changes + [start], last_by(days, day), day)
+    alike_until_next_change(carrier, number, changes, last_by(days, day), day)
+  }
+
   prove every day: Date {
     if day >= start {
       is_due(tariff_on(rates, number, day), carrier, number, day, target)
     }
   } by {
     spec last = last_by(days, day)
-    no_change_since_last_day(start, days, changes, day)
-    sheet.holds_until_next_change(rates, number, changes + [start], last, day)
-    alike_until_next_change(carrier, number, changes, last, day)
-    alike_are_due_the_same(
-      tariff_on(rates, number, last),
-      carrier,
-      number,
-      last,
-      number,
-      day,
-      target,
-    )
+    spec price = tariff_on(rates, number, last)
+    alike_are_due_the_same(price, carrier, number, last, number, day, target)
   }
 }
 
